@@ -1,0 +1,42 @@
+// The top of the counter, and all that lies flat on it.
+import ./friction { Contact, foot }
+import ./spills { Spills }
+import ./surface { Ground }
+import ./towel { Towel }
+import ./vector { Vector }
+
+pub data Top { spills: Spills = Spills {}, towel: Towel? = none }
+
+pub fn Top.is_still(self) -> Bool { @towel?.is_still() else true }
+
+pub fn Top.has_towel_at(self, spot: Vector) -> Bool { @towel?.area().has(spot) else false }
+
+pub fn Top.ground_at(self, spot: Vector) -> Ground {
+  claim (result.surface == :towel) == @has_towel_at(spot)
+  claim @has_towel_at(spot) or result.surface == @spills.surface_at(spot)
+  claim if @is_still() { result.velocity.is_zero() }
+
+  if @towel is some(towel) and towel.area().has(spot) {
+    Ground { surface: :towel, velocity: towel.velocity }
+  } else {
+    Ground { surface: @spills.surface_at(spot) }
+  }
+}
+
+// What each point of the foot stands on, for a plate whose center is here.
+pub fn Top.contacts_at(self, center: Vector) -> List<Contact> {
+  claim result.size == foot.size
+  claim every i, contact in result {
+    identical(contact, Contact { offset: foot[i], ground: @ground_at(center + foot[i]) })
+  }
+
+  foot.map(offset => Contact { offset, ground: @ground_at(center + offset) })
+}
+
+// A towel that's on the move mops up whatever it passes over.
+pub fn Top.advance(edit self, seconds: F64) {
+  if edit @towel is some(towel) and not towel.is_still() {
+    towel.advance(seconds)
+    @spills.wipe(towel.area(), _ => true)
+  }
+}
