@@ -1,0 +1,43 @@
+// Sauce on a plate. It's so thick that it only creeps, and it leaves a trail.
+import ./grip { Perch, Surroundings }
+import ./plate { Plate }
+import ./surface { gravity }
+import ./vector { Vector }
+
+pub const sauce_grip = 0.25 * gravity
+const thickness = 70.0
+
+// A trail gains a point each time that its dab has crept this far, up to a limit.
+const trail_step = 0.5
+const longest_trail = 40
+
+pub data Dab {
+  plate: Int,
+  perch: Perch,
+  radius: F64,
+  trail: List<Vector>,
+  has_dripped: Bool = false,
+}
+
+pub fn Dab.new(plate: Int, spot: Vector, radius: F64) -> Dab {
+  Dab { plate, perch: Perch { spot }, radius, trail: [spot] }
+}
+
+pub fn Dab.is_at_rest(self) -> Bool { @has_dripped or @perch.slip is none }
+
+// Returns where it dripped on the counter, if it has just gone over the rim.
+pub fn Dab.creep(edit self, under: Plate, seconds: F64) -> Vector? {
+  claim if old @perch.holds(under, sauce_grip) { identical(@perch, old @perch) }
+
+  if @has_dripped or @perch.holds(under, sauce_grip) { return none }
+
+  @perch.ride(under, sauce_grip, Surroundings { drag: thickness }, seconds)
+  if @trail.last() is some(last) and last.distance_to(@perch.spot) > trail_step {
+    if @trail.size >= longest_trail { _ = @trail.remove(1) }
+    @trail.push(@perch.spot)
+  }
+
+  if @perch.spot.length() <= plate.radius { return none }
+  @has_dripped = true
+  under.to_counter(@perch.spot)
+}
