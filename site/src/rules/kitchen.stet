@@ -1,7 +1,12 @@
 // The whole scene, and one step of its time.
 import ./collision { Pot, hit_back_edge, hit_plate, hit_pot }
+import ./dish { Dish }
+import ./food { Morsel, crowding }
+import ./motion { Motion }
 import ./plate { Plate }
+import ./sauce { Dab }
 import ./top { Top }
+import ./vector { Vector }
 
 // Every step is this many seconds, so that a throw goes the same way at any frame rate.
 pub const tick = 1.0 / 240.0
@@ -11,17 +16,66 @@ const quietest_clink = 8.0
 
 pub type Noise = clink(speed: F64) | smash
 
-pub data Kitchen { top: Top, pots: List<Pot> = [], plates: List<Plate> = [] }
+// A plate keeps its place in the list when it breaks, so its position there is its name.
+pub type Kitchen {
+  pub top: Top,
+  pub readonly pots: List<Pot>,
+  pub readonly plates: List<Plate> = [],
+  pub readonly dishes: List<Dish> = [],
+  pub readonly morsels: List<Morsel> = [],
+  pub readonly sauce: List<Dab> = [],
+}
+  // Food that's said to be on a plate is on one that exists, and is whole.
+  claim every morsel in @morsels { morsel.place.is_supported_by(@plates) }
+
+pub fn Kitchen.new(take top: Top = Top {}, take pots: List<Pot> = []) -> Kitchen {
+  Kitchen { top, pots }
+}
+
+pub fn Kitchen.serve(edit self, dish: Dish, center: Vector) {
+  claim @morsels.size >= old @morsels.size
+  claim every i, morsel in old @morsels { identical(@morsels[i], morsel) }
+
+  index = @plates.size
+  @plates.push(Plate { center })
+  @dishes.push(dish)
+  @morsels.append(dish.solids().map(((kind, spot)) => Morsel(kind, index, spot)))
+  @sauce.append(dish.sauce().map(((spot, radius)) => Dab(index, spot, radius)))
+}
+
+pub fn Kitchen.skim(edit self, index: Int, motion: Motion) { @plates[index].skim(motion) }
+pub fn Kitchen.grab(edit self, index: Int, spot: Vector) { @plates[index].grab(spot) }
+pub fn Kitchen.lead_to(edit self, index: Int, goal: Vector) { @plates[index].lead_to(goal) }
+pub fn Kitchen.let_go(edit self, index: Int) { @plates[index].let_go() }
 
 pub fn Kitchen.is_at_rest(self) -> Bool {
-  @top.is_still() and @plates.all(plate => plate.is_at_rest())
+  @top.is_still()
+    and @plates.all(plate => plate.is_at_rest())
+    and @morsels.all(morsel => morsel.is_at_rest())
+    and @sauce.all(dab => dab.is_at_rest())
 }
 
 // Moves everything on by one tick, and returns what was heard.
 pub fn Kitchen.step(edit self) -> List<Noise> {
+  // No pea is made, lost or turned into something else.
+  claim @morsels.size == old @morsels.size
+  claim every i, morsel in @morsels { morsel.food == old @morsels[i].food }
+
+  // Food stays just where it was on its plate, unless this step's jolt was more than its grip.
+  claim every i, morsel in old @morsels {
+    if morsel.is_held_by(@plates) { identical(@morsels[i], morsel) }
+  }
+
   @top.advance(tick)
-  var noises = move_plates(edit @plates, edit @top, @pots)
-  for edit plate in @plates {
+  noises = move_plates(edit @plates, edit @top, @pots) + drop_plates(edit @plates)
+  move_food(edit @morsels, @plates, @pots, @top)
+  move_sauce(edit @sauce, @plates, edit @top)
+  noises
+}
+
+fn drop_plates(edit plates: [Plate]) -> List<Noise> {
+  var noises = List<Noise>()
+  for edit plate in plates {
     if plate.is_falling() {
       plate.smash()
       noises.push(:smash)
@@ -29,6 +83,19 @@ pub fn Kitchen.step(edit self) -> List<Noise> {
   }
 
   noises
+}
+
+fn move_food(edit morsels: [Morsel], plates: [Plate], pots: [Pot], top: Top) {
+  pushes = morsels.map(morsel => crowding(morsel, morsels))
+  for i in 0..morsels.size { morsels[i].advance(pushes[i], plates, pots, top, tick) }
+}
+
+fn move_sauce(edit sauce: [Dab], plates: [Plate], edit top: Top) {
+  for edit dab in sauce {
+    if dab.creep(plates[dab.plate], tick) is some(drip) {
+      top.spills.pour(:sauce, drip, drip, dab.radius + 0.5)
+    }
+  }
 }
 
 fn move_plates(edit plates: [Plate], edit top: Top, pots: [Pot]) -> List<Noise> {

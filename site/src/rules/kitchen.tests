@@ -1,9 +1,12 @@
-import ./motion { Motion }
+import ./counter { worktop }
+import ./food { Food }
 import ./towel { Towel }
-import ./vector { Vector, xy }
+import ./vector { polar, xy }
 
 fn with_plates(centers: [Vector], take top: Top = Top {}) -> Kitchen {
-  Kitchen { top, plates: centers.map(center => Plate { center }) }
+  var kitchen = Kitchen(top: top)
+  for center in centers { kitchen.serve(:peas, center) }
+  kitchen
 }
 
 fn settle(edit kitchen: Kitchen) -> List<Noise> {
@@ -21,7 +24,7 @@ fn eastward(speed: F64, spin: F64 = 0.0) -> Motion { Motion { velocity: xy(speed
 // The push adds 720 cm/s² for a quarter of a second, and friction takes 117.7 all the way.
 test "a skimmed plate stops where the textbook says" {
   var kitchen = with_plates([xy(30.0, 40.0)])
-  kitchen.plates[0].skim(eastward(180.0))
+  kitchen.skim(0, eastward(180.0))
   expect settle(edit kitchen).is_empty()
   expect kitchen.plates[0].center.distance_to(xy(30.0 + 18.8 + 96.3, 40.0)) < 0.3
 }
@@ -30,7 +33,7 @@ test "a wet streak along one side bends a plate away, and gets smeared" {
   var kitchen = with_plates([xy(30.0, 40.0)])
   kitchen.top.spills.pour(:water, xy(60.0, 34.0), xy(110.0, 34.0), 6.0)
   expect kitchen.top.ground_at(xy(122.0, 39.0)).surface == :steel
-  kitchen.plates[0].skim(eastward(190.0))
+  kitchen.skim(0, eastward(190.0))
   _ = settle(edit kitchen)
   expect kitchen.plates[0].center.y > 47.0
   expect any y in 34..46 { kitchen.top.ground_at(xy(122.0, F64(y))).surface == :water }
@@ -38,24 +41,24 @@ test "a wet streak along one side bends a plate away, and gets smeared" {
 
 test "one plate knocks another on, with a clink" {
   var kitchen = with_plates([xy(30.0, 40.0), xy(90.0, 40.0)])
-  kitchen.plates[0].skim(eastward(180.0))
+  kitchen.skim(0, eastward(180.0))
   expect settle(edit kitchen) is [:clink(_)]
   expect kitchen.plates[0].center.x < 80.0 and kitchen.plates[1].center.x > 120.0
 }
 
 test "a plate that goes over the edge breaks on the floor, and can't be skimmed again" {
   var kitchen = with_plates([xy(150.0, 40.0)])
-  kitchen.plates[0].skim(eastward(180.0))
+  kitchen.skim(0, eastward(180.0))
   expect settle(edit kitchen) == [Noise.smash]
   expect kitchen.plates[0].is_broken and 200.0 < kitchen.plates[0].center.x < 213.0
-  kitchen.plates[0].skim(eastward(-180.0))
+  kitchen.skim(0, eastward(-180.0))
   expect kitchen.is_at_rest()
 }
 
 test "a held plate follows the hand, and one that's held by its rim swings round" {
   var kitchen = with_plates([xy(50.0, 40.0)])
-  kitchen.plates[0].grab(xy(50.0, 49.0))
-  kitchen.plates[0].lead_to(xy(120.0, 49.0))
+  kitchen.grab(0, xy(50.0, 49.0))
+  kitchen.lead_to(0, xy(120.0, 49.0))
   for _ in 0..480 { _ = kitchen.step() }
   expect kitchen.plates[0].to_counter(xy(0.0, 9.0)).distance_to(xy(120.0, 49.0)) < 0.5
   expect kitchen.plates[0].angle.abs() > 0.5
@@ -85,3 +88,79 @@ test "a towel that's drawn slowly takes the plate along" {
   _ = settle(edit kitchen)
   expect kitchen.plates[0].center.distance_to(xy(120.0, 40.0)) < 1.0
 }
+
+// How many are on plates, on the counter and on the floor.
+fn tally(kitchen: Kitchen, food: Food) -> (Int, Int, Int) {
+  places = kitchen.morsels.filter(morsel => morsel.food == food).map(morsel => morsel.place)
+  (
+    places.count(place => place is :on_plate(_, _)),
+    places.count(place => place is :on_counter(_)),
+    places.count(place => place is :on_floor(_)),
+  )
+}
+
+test "an ordinary skim rolls the peas about, and leaves the fishcake where it was" {
+  var kitchen = with_plates([xy(30.0, 40.0)])
+  served = copy kitchen.morsels
+  kitchen.skim(0, eastward(180.0))
+  for _ in 0..48 { _ = kitchen.step() }
+  expect every i in 1..13 { kitchen.morsels[i] != served[i] }
+  _ = settle(edit kitchen)
+  expect kitchen.morsels[0] == served[0] and tally(kitchen, :pea) == (12, 0, 0)
+}
+
+test "a wild spin throws peas onto the counter" {
+  var kitchen = with_plates([xy(100.0, 40.0)])
+  kitchen.skim(0, Motion { spin: 24.0 })
+  _ = settle(edit kitchen)
+  (plated, on_counter, on_floor) = tally(kitchen, :pea)
+  expect on_counter > 0 and plated + on_counter + on_floor == 12
+}
+
+test "a plate that breaks leaves all of its food on the floor" {
+  var kitchen = with_plates([xy(170.0, 40.0)])
+  kitchen.skim(0, eastward(130.0))
+  _ = settle(edit kitchen)
+  expect tally(kitchen, :pea) == (0, 0, 12) and tally(kitchen, :fishcake) == (0, 0, 1)
+}
+
+test "sauce that's spun off a plate becomes a spill" {
+  var kitchen = Kitchen()
+  kitchen.serve(:ravioli, xy(100.0, 40.0))
+  kitchen.skim(0, Motion { spin: 22.0 })
+  _ = settle(edit kitchen)
+  expect any i in 0..60 {
+    kitchen.top.ground_at(xy(100.0, 40.0) + polar(11.0, F64(i) / 10.0)).surface == :sauce
+  }
+}
+
+type Degrees = Int where 0 <= it < 360
+type Speed = Int where 0 <= it <= 300
+type Spin = Int where -20 <= it <= 20
+data Throw { degrees: Degrees, speed: Speed, spin: Spin }
+
+test "after any three throws at once, plates only lose energy and everything comes to rest" (
+  throws: [Throw; 3],
+) {
+  var kitchen = Kitchen(pots: [Pot { center: xy(100.0, 45.0), radius: 13.0 }])
+  kitchen.top.spills.pour(:water, xy(40.0, 30.0), xy(160.0, 20.0), 6.0)
+  kitchen.top.spills.pour(:oil, xy(60.0, 70.0), xy(130.0, 60.0), 7.0)
+  for i, throw in throws {
+    kitchen.serve(Dish.all[i], xy(50.0 + 50.0 * F64(i), if i == 1 { 15.0 } else { 45.0 }))
+    velocity = polar(F64(throw.speed), F64(throw.degrees).to_radians())
+    kitchen.skim(i, Motion { velocity, spin: F64(throw.spin) })
+  }
+
+  for _ in 0..61 { _ = kitchen.step() }
+  for _ in 0..240 * 30 {
+    if kitchen.is_at_rest() { break }
+    before = energy(kitchen)
+    _ = kitchen.step()
+    expect energy(kitchen) <= before + 1e-9
+  }
+
+  expect kitchen.is_at_rest()
+  expect kitchen.plates.all(plate => plate.is_broken != worktop.has(plate.center))
+}
+
+fn energy(kitchen: Kitchen) -> F64 { kitchen.plates.sum(plate => plate.motion.energy()) }

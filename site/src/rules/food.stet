@@ -1,0 +1,169 @@
+// Peas and the other solid food. Each morsel is on a plate, the counter or the floor.
+import ./collision { Pot }
+import ./counter { room, worktop }
+import ./grip { Perch, Surroundings }
+import ./loose { Loose, is_floor }
+import ./plate { Plate }
+import ./surface { gravity }
+import ./top { Top }
+import ./vector { Vector }
+
+// `grip` is the largest jolt that it can bear on a plate. `drag` is the share of the counter's
+// friction that it feels.
+pub table Food | label: Str | radius: F64 | grip: F64      | drag: F64 {
+  pea          | "Peas"     | 0.85        | 0.07 * gravity | 0.7
+  raviolo      | "Ravioli"  | 2.7         | 0.6 * gravity  | 4.0
+  custard      | "Custard"  | 4.2         | 0.75 * gravity | 5.0
+  fishcake     | "Fishcake" | 3.6         | 0.85 * gravity | 4.0
+}
+
+// A plate is flat out to here, and then slopes up to its rim, which pushes food back this hard.
+pub const well_radius = 8.2
+const rim_push = 2.0 * gravity
+
+// Food loses speed slowly while it runs free, and quickly while it's pressed against something.
+const free_drag = 1.2
+const pressed_drag = 14.0
+
+// How hard two morsels push each other apart, for each centimeter that they overlap.
+const firmness = 14000.0
+
+pub type Place = on_plate(index: Int, perch: Perch) | on_counter(Loose) | on_floor(Loose)
+
+// Whether the place is really where its name says.
+pub fn Place.is_real(self) -> Bool {
+  match self {
+    :on_plate(_, perch) => perch.spot.length() <= plate.radius
+    :on_counter(loose) => worktop.has(loose.spot)
+    :on_floor(loose) => is_floor(loose.spot)
+  }
+}
+
+pub fn Place.is_supported_by(self, plates: [Plate]) -> Bool {
+  :on_plate(index, _) = self else return true
+  0 <= index < plates.size and not plates[index].is_broken
+}
+
+pub type Morsel { pub readonly food: Food, pub readonly place: Place }
+  claim @place.is_real()
+
+// A morsel that would miss the plate goes in the middle.
+pub fn Morsel.new(food: Food, index: Int, spot: Vector) -> Morsel {
+  claim result.food == food and result.place is :on_plate(on, _) and on == index
+
+  perch = Perch { spot: if spot.length() <= plate.radius { spot } else { Vector {} } }
+  Morsel { food, place: :on_plate(index, perch) }
+}
+
+pub fn Morsel.is_at_rest(self) -> Bool {
+  match @place {
+    :on_plate(_, perch) => perch.slip is none
+    :on_counter(loose) | :on_floor(loose) => loose.velocity.is_zero()
+  }
+}
+
+// Whether it sits still on a whole plate whose jolt it can bear.
+pub fn Morsel.is_held_by(self, plates: [Plate]) -> Bool {
+  :on_plate(index, perch) = @place else return false
+  @place.is_supported_by(plates) and perch.holds(plates[index], @food.grip)
+}
+
+// Where it is, as seen from above the counter.
+pub fn Morsel.spot(self, plates: [Plate]) -> Vector {
+  match @place {
+    :on_plate(index, perch) => plates[index].to_counter(perch.spot)
+    :on_counter(loose) | :on_floor(loose) => loose.spot
+  }
+}
+
+// `crowding` is the push from its neighbors, which only counts once it's slipping.
+pub fn Morsel.advance(
+  edit self,
+  crowding: Vector,
+  plates: [Plate],
+  pots: [Pot],
+  top: Top,
+  seconds: F64,
+) {
+  claim @food == old @food and @place.is_supported_by(plates)
+  claim if (old self).is_held_by(plates) { identical(self, old self) }
+
+  @place = match @place {
+    :on_plate(index, perch) => ridden(@food, index, plates[index], perch, crowding, seconds)
+    :on_counter(loose) => rolled(@food, loose, plates, pots, top, seconds)
+    :on_floor(loose) => {
+      var rolling = loose
+      rolling.cross_floor(seconds)
+      :on_floor(rolling)
+    }
+  }
+}
+
+fn ridden(
+  food: Food,
+  index: Int,
+  under: Plate,
+  take perch: Perch,
+  crowding: Vector,
+  seconds: F64,
+) -> Place {
+  if under.is_broken {
+    // What was on a plate scatters where it breaks.
+    spot = under.center + perch.spot.turned(under.angle) * 0.4
+    return landed(Loose { spot, velocity: (spot - under.center) * 24.0 })
+  }
+
+  perch.ride(under, food.grip, surroundings(food, perch.spot, crowding), seconds)
+  if perch.spot.length() <= plate.radius { return :on_plate(index, perch) }
+
+  offset = perch.spot.turned(under.angle)
+  velocity = under.motion.at(offset) + (perch.slip else Vector {}).turned(under.angle)
+  landed(Loose { spot: under.center + offset, velocity })
+}
+
+fn surroundings(food: Food, spot: Vector, crowding: Vector) -> Surroundings {
+  climb = (spot.length() + food.radius - well_radius).clamp(0.0, 1.0)
+  is_pressed = climb > 0.0 or not crowding.is_zero()
+  Surroundings {
+    push: crowding - spot.direction() * (rim_push * climb),
+    drag: if is_pressed { pressed_drag } else { free_drag },
+  }
+}
+
+fn rolled(
+  food: Food,
+  take loose: Loose,
+  plates: [Plate],
+  pots: [Pot],
+  top: Top,
+  seconds: F64,
+) -> Place {
+  loose.cross_counter(top.ground_at(loose.spot), food.drag, seconds)
+  loose.dodge(food.radius, plates, pots)
+  landed(loose)
+}
+
+fn landed(take loose: Loose) -> Place {
+  claim result.is_real() and result is not :on_plate(_, _)
+
+  loose.spot = room.nearest(loose.spot)
+  if worktop.has(loose.spot) { :on_counter(loose) } else { :on_floor(loose) }
+}
+
+// The push on a slipping morsel from the others on its plate. A small one gives way to a large one.
+pub fn crowding(morsel: Morsel, all: [Morsel]) -> Vector {
+  :on_plate(index, perch) = morsel.place else return Vector {}
+  if perch.slip is none { return Vector {} }
+
+  var push = Vector {}
+  for other in all {
+    :on_plate(other_index, other_perch) = other.place else continue
+    if other_index != index { continue }
+    gap = perch.spot - other_perch.spot
+    reach = morsel.food.radius + other.food.radius
+    share = (other.food.radius / reach).powi(2)
+    push += gap.direction() * (firmness * share * max(reach - gap.length(), 0.0))
+  }
+
+  push
+}
