@@ -1,0 +1,45 @@
+// The kitchen from above, drawn from the floor up.
+import ../rules/food { Morsel }
+import ../rules/kitchen { Kitchen }
+import ../rules/spills { Liquid }
+import ./crockery { Bite, Shards, WholePlate }
+import ./fixtures { Counter, Floor, Spill, Stockpot, Towel }
+import ./paints { Paints }
+
+pub view Scene(kitchen: Kitchen) {
+  <Paints/>
+  <Floor/>
+  for i, plate in kitchen.plates key i {
+    if plate.is_broken {
+      <Shards dish={kitchen.dishes[i]} center={plate.center} angle={plate.angle}/>
+    }
+  }
+  <Counter/>
+  for liquid in Liquid.all {
+    <Spill liquid={liquid} film={kitchen.top.spills.film(liquid)}/>
+  }
+  if kitchen.top.towel is some(towel) { <Towel center={towel.center} velocity={towel.velocity}/> }
+  for i, plate in kitchen.plates key i {
+    if not plate.is_broken {
+      <WholePlate
+        dish={kitchen.dishes[i]}
+        center={plate.center}
+        angle={plate.angle}
+        sauce={kitchen.sauce.filter(dab => dab.plate == i)}
+      />
+    }
+  }
+  for i, morsel in kitchen.morsels key i {
+    <Bite
+      food={morsel.food}
+      spot={morsel.spot(kitchen.plates)}
+      angle={facing(kitchen, morsel)}
+      is_on_floor={morsel.place is :on_floor(_)}
+    />
+  }
+  for i, pot in kitchen.pots key i { <Stockpot pot={pot}/> }
+}
+
+fn facing(kitchen: Kitchen, morsel: Morsel) -> F64 {
+  if morsel.place is :on_plate(index, _) { kitchen.plates[index].angle } else { 0.0 }
+}
