@@ -1,11 +1,15 @@
-import ./picture/scene { Scene }
-import ./rules/layouts
-
-var kitchen = layouts.on_a_break()
+import ./panels/stage { Stage }
+import ./panels/throw { ThrowPanel }
+import ./state/play
+import ./state/pointer
 
 view Page() {
-  <main class="dark">
-    <h1>"Plates Along the Pass"</h1>
-    <svg viewBox="-13 -3 226 101" role="img" aria-label="The pass"><Scene kitchen={@kitchen}/></svg>
+  <main class="dark" on.keydown.escape={pointer.cancel()}>
+    <header><h1>"Plates Along the Pass"</h1></header>
+    <Stage/>
+    <div class="deck">
+      <ThrowPanel/>
+      <button on.click={play.start_over()}>"Start over"</button>
+    </div>
   </main>
 }

@@ -16,7 +16,7 @@ const clinging_depth = 70
 // How much of the rest a foot drags along with it.
 const dragged_percent = 96
 
-const puddle_depth = 520.0
+const puddle_depth = 260.0
 
 type Node = Int where 0 <= it < columns * rows
 

@@ -48,9 +48,19 @@ pub fn Kitchen.grab(edit self, index: Int, spot: Vector) { @plates[index].grab(s
 pub fn Kitchen.lead_to(edit self, index: Int, goal: Vector) { @plates[index].lead_to(goal) }
 pub fn Kitchen.let_go(edit self, index: Int) { @plates[index].let_go() }
 
+// Solid food is too light to change a plate's path, so a forecast can leave it out.
+pub fn Kitchen.without_solids(self) -> Kitchen { Kitchen { ..self, morsels: [] } }
+
+pub fn Kitchen.plate_at(self, spot: Vector) -> Int? {
+  @plates.find_where(plate => plate.covers(spot))
+}
+
+pub fn Kitchen.are_plates_at_rest(self) -> Bool {
+  @top.is_still() and @plates.all(plate => plate.is_at_rest())
+}
+
 pub fn Kitchen.is_at_rest(self) -> Bool {
-  @top.is_still()
-    and @plates.all(plate => plate.is_at_rest())
+  @are_plates_at_rest()
     and @morsels.all(morsel => morsel.is_at_rest())
     and @sauce.all(dab => dab.is_at_rest())
 }

@@ -15,6 +15,9 @@ const hand_eagerness = 12.0
 const hand_speed = 330.0
 const hand_strength = 1500.0
 
+// No foot is quite flat. One point in this many is a ridge, and it's those that draw streaks.
+const ridge_spacing = 3
+
 // What the cook is doing to a plate. `spot` is where it's held, as if the plate had never turned.
 pub type Hand =
   | off
@@ -94,7 +97,8 @@ pub fn Plate.travel(edit self, edit top: Top, seconds: F64) {
   (from, from_angle) = (copy @center, @angle)
   @center += @motion.velocity * seconds
   @angle += @motion.spin * seconds
-  for offset in foot {
+  for i in 0..foot.size by ridge_spacing {
+    offset = foot[i]
     start = from + offset.turned(from_angle)
     if not top.has_towel_at(start) { top.spills.smear(start, @to_counter(offset)) }
   }

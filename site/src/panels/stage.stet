@@ -1,0 +1,47 @@
+// The picture of the pass, which takes the pointer.
+import ../picture/fixtures { back_edge }
+import ../picture/guide { Sight, Trail }
+import ../picture/scene { Scene }
+import ../rules/counter { room }
+import ../rules/vector { Vector, xy }
+import ../state/aim
+import ../state/play
+import ../state/pointer
+
+const width = room.right - room.left
+const height = room.bottom + back_edge
+
+// The event gives pixels on the screen, and the picture may be drawn at any size.
+fn spot_of(event: PointerEvent) -> Vector {
+  xy(event.x, event.y) * (width / event.width) + xy(room.left, -back_edge)
+}
+
+pub view Stage() {
+  <div class="stage">
+    <svg
+      viewBox="{room.left} {-back_edge} {width} {height}"
+      role="img"
+      aria-label="The pass"
+      on.pointerdown={if event.button == 0 { pointer.down(event.id, spot_of(event)) }}
+      on.pointermove={pointer.move(event.id, spot_of(event))}
+      on.pointerup={pointer.up(event.id)}
+      on.pointercancel={pointer.cancel()}
+    >
+      <Scene kitchen={play.world}/>
+      <Aiming/>
+    </svg>
+  </div>
+}
+
+view Aiming() {
+  if aim.foreseen is some(forecast) { <Trail forecast={forecast}/> }
+  if aim.chosen is some(index) and play.world.plates.get(index) is some(plate) {
+    if plate.is_at_rest() or pointer.gesture is some(:pulling(_, _, _)) {
+      <Sight
+        center={plate.center}
+        shot={aim.next}
+        is_pulled={pointer.gesture is some(:pulling(_, _, true))}
+      />
+    }
+  }
+}
