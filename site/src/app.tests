@@ -1,4 +1,6 @@
-import test_tabs { css, open_tab }
+import test_tabs { css, open_tab, wait }
+import ./helpers { press, skim, spot_of }
+import ./rules/vector { xy }
 
 with test_tabs
 
@@ -8,4 +10,16 @@ test "the page opens on three plates, a towel and three spills" {
   expect tab.attribute(css(".plate.peas"), "transform") == "translate(28 42)"
   expect tab.attribute(css(".towel"), "transform") == "translate(164 21)"
   expect (tab.attribute(css(".oil .liquid"), "d") else "").starts_with("M")
+}
+
+test "the custard leans back as its plate is pushed, and ends up upright" {
+  tab = open_tab("/")
+  press(tab, 160.0, 21.0)
+  tab.pointer_up()
+  skim(tab, 180, 55, 0)
+  wait(150ms)
+  expect spot_of(tab, ".custard-top").x > 0.8
+  wait(4s)
+  expect spot_of(tab, ".custard-top") == xy(0.0, 0.0)
+  expect spot_of(tab, ".morsel.custard") == spot_of(tab, ".plate.custard")
 }

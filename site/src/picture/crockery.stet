@@ -48,14 +48,14 @@ pub view Shards(dish: Dish, center: Vector, angle: F64) {
   </g>
 }
 
-pub view Bite(food: Food, spot: Vector, angle: F64, is_on_floor: Bool) {
+pub view Bite(food: Food, spot: Vector, angle: F64, lean: Vector, is_on_floor: Bool) {
   <g class="morsel {food.name}" class.dropped={is_on_floor} transform={at(spot)}>
     <circle cx="0.2" cy="0.3" r={food.radius * 1.16} fill="url(#shadow)"/>
     match food {
       :pea => <circle r={food.radius} fill="url(#pea)"/>
       :fishcake => <Fishcake angle={angle}/>
       :raviolo => <Raviolo angle={angle}/>
-      :custard => <Custard lean={Vector {}}/>
+      :custard => <Custard lean={lean}/>
     }
   </g>
 }

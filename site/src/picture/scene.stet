@@ -34,6 +34,7 @@ pub view Scene(kitchen: Kitchen) {
       food={morsel.food}
       spot={morsel.spot(kitchen.plates)}
       angle={facing(kitchen, morsel)}
+      lean={morsel.wobble.lean}
       is_on_floor={morsel.place is :on_floor(_)}
     />
   }

@@ -1,12 +1,13 @@
 // Peas and the other solid food. Each morsel is on a plate, the counter or the floor.
 import ./collision { Pot }
 import ./counter { room, worktop }
-import ./grip { Perch, Surroundings }
+import ./grip { Perch, Surroundings, jolt }
 import ./loose { Loose, is_floor }
 import ./plate { Plate }
 import ./surface { gravity }
 import ./top { Top }
 import ./vector { Vector }
+import ./wobble { Wobble }
 
 // `grip` is the largest jolt that it can bear on a plate. `drag` is the share of the counter's
 // friction that it feels.
@@ -44,7 +45,11 @@ pub fn Place.is_supported_by(self, plates: [Plate]) -> Bool {
   0 <= index < plates.size and not plates[index].is_broken
 }
 
-pub type Morsel { pub readonly food: Food, pub readonly place: Place }
+pub type Morsel {
+  pub readonly food: Food,
+  pub readonly place: Place,
+  pub readonly wobble: Wobble = Wobble {},
+}
   claim @place.is_real()
 
 // A morsel that would miss the plate goes in the middle.
@@ -56,7 +61,7 @@ pub fn Morsel.new(food: Food, index: Int, spot: Vector) -> Morsel {
 }
 
 pub fn Morsel.is_at_rest(self) -> Bool {
-  match @place {
+  @wobble.is_still() and match @place {
     :on_plate(_, perch) => perch.slip is none
     :on_counter(loose) | :on_floor(loose) => loose.velocity.is_zero()
   }
@@ -86,8 +91,9 @@ pub fn Morsel.advance(
   seconds: F64,
 ) {
   claim @food == old @food and @place.is_supported_by(plates)
-  claim if (old self).is_held_by(plates) { identical(self, old self) }
+  claim if (old self).is_held_by(plates) { identical(@place, old @place) }
 
+  if @food == :custard { @wobble.shake(@base_jolt(plates), seconds) }
   @place = match @place {
     :on_plate(index, perch) => ridden(@food, index, plates[index], perch, crowding, seconds)
     :on_counter(loose) => rolled(@food, loose, plates, pots, top, seconds)
@@ -97,6 +103,12 @@ pub fn Morsel.advance(
       :on_floor(rolling)
     }
   }
+}
+
+// A plate can't pass on more of a jolt than the food's grip.
+fn Morsel.base_jolt(self, plates: [Plate]) -> Vector {
+  :on_plate(index, perch) = @place else return Vector {}
+  jolt(plates[index], perch.spot).turned(plates[index].angle).limited_to(@food.grip)
 }
 
 fn ridden(

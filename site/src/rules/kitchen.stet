@@ -73,7 +73,7 @@ pub fn Kitchen.step(edit self) -> List<Noise> {
 
   // Food stays just where it was on its plate, unless this step's jolt was more than its grip.
   claim every i, morsel in old @morsels {
-    if morsel.is_held_by(@plates) { identical(@morsels[i], morsel) }
+    if morsel.is_held_by(@plates) { identical(@morsels[i].place, morsel.place) }
   }
 
   @top.advance(tick)
