@@ -2,8 +2,17 @@
 
 @palette { color: #f08c2e; gray: warm }
 
-:root { --font-size: 14px; --font-heading: "Iowan Old Style", Palatino, Georgia, serif; }
-body { background: #171312; }
+:root {
+  --font-size: 14px;
+  --font-heading: "Iowan Old Style", Palatino, Georgia, serif;
+  --steel: #aab3ba;
+  --water: #58b0ea;
+  --oil: #ecc535;
+  --sauce: #e5553b;
+  --towel: #f0e9d8;
+}
+
+html, body { background: #171312; }
 
 /* The counter is as wide as it can be while the whole page still fits in the window. */
 main {

@@ -1,6 +1,6 @@
 import ./panels/stage { Stage }
 import ./panels/throw { ThrowPanel }
-import ./state/play
+import ./panels/tools { ToolPanel }
 import ./state/pointer
 
 view Page() {
@@ -9,7 +9,7 @@ view Page() {
     <Stage/>
     <div class="deck">
       <ThrowPanel/>
-      <button on.click={play.start_over()}>"Start over"</button>
+      <ToolPanel/>
     </div>
   </main>
 }

@@ -1,2 +1,18 @@
 .stage { position: relative; border-radius: 10px; overflow: hidden; box-shadow: 0 0 0 1px #0008, 0 12px 30px #0007; }
 svg { display: block; width: 100%; touch-action: none; user-select: none; }
+svg :global(:is(.plate, .morsel, .towel)) { cursor: grab; }
+.dragging svg, .dragging svg :global(*) { cursor: grabbing; }
+.painting svg, .painting svg :global(*) { cursor: crosshair; }
+
+.hint {
+  position: absolute;
+  inset: auto 0 2.4%;
+  width: fit-content;
+  margin: 0 auto;
+  padding: 5px 16px;
+  border-radius: 20px;
+  background: #140f0dcc;
+  color: #f4e9dc;
+  text-align: center;
+  pointer-events: none;
+}

@@ -17,7 +17,11 @@ fn spot_of(event: PointerEvent) -> Vector {
 }
 
 pub view Stage() {
-  <div class="stage">
+  <div
+    class="stage"
+    class.painting={pointer.tool is not :skim | :carry}
+    class.dragging={pointer.gesture is not none}
+  >
     <svg
       viewBox="{room.left} {-back_edge} {width} {height}"
       role="img"
@@ -30,6 +34,7 @@ pub view Stage() {
       <Scene kitchen={play.world}/>
       <Aiming/>
     </svg>
+    <p class="hint">{pointer.tool.hint}</p>
   </div>
 }
 

@@ -55,6 +55,24 @@ pub fn Kitchen.plate_at(self, spot: Vector) -> Int? {
   @plates.find_where(plate => plate.covers(spot))
 }
 
+// The first place for another plate, working down the counter from the cook's end.
+pub fn Kitchen.free_spot(self) -> Vector? {
+  for x in 16..190 by 6 {
+    for y in 15..75 by 6 {
+      spot = Vector { x: F64(x), y: F64(y) }
+      if @has_room_at(spot) { return spot }
+    }
+  }
+
+  none
+}
+
+fn Kitchen.has_room_at(self, spot: Vector) -> Bool {
+  reach = plate.radius + 2.0
+  @plates.all(other => other.is_broken or other.center.distance_to(spot) > reach + plate.radius)
+    and @pots.all(pot => pot.center.distance_to(spot) > reach + pot.radius)
+}
+
 pub fn Kitchen.are_plates_at_rest(self) -> Bool {
   @top.is_still() and @plates.all(plate => plate.is_at_rest())
 }

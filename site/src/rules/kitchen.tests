@@ -164,3 +164,11 @@ test "after any three throws at once, plates only lose energy and everything com
 }
 
 fn energy(kitchen: Kitchen) -> F64 { kitchen.plates.sum(plate => plate.motion.energy()) }
+
+test "plates that are served at free spots touch nothing, until the counter is full" {
+  var kitchen = Kitchen(pots: [Pot { center: xy(40.0, 40.0), radius: 13.0 }])
+  while kitchen.free_spot() is some(spot) { kitchen.serve(:custard, spot) }
+  served = copy kitchen.plates
+  _ = kitchen.step()
+  expect kitchen.plates == served and served.size > 12
+}

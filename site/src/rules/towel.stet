@@ -5,8 +5,10 @@ import ./vector { Vector, xy }
 pub const length = 58.0
 pub const width = 36.0
 
-// The towel closes this much of the gap to the hand each second, up to its top speed.
-const eagerness = 45.0
+// The towel closes this much of the gap to the hand each second, up to its top speed. It takes a
+// moment to reach that speed, which smooths over the jumps that a pointer moves in.
+const eagerness = 23.0
+const pickup = 92.0
 const top_speed = 1100.0
 
 pub type Towel { pub readonly center: Vector, pub readonly velocity: Vector, goal: Vector }
@@ -37,11 +39,11 @@ pub fn Towel.whip(edit self) {
 
 pub fn Towel.advance(edit self, seconds: F64) {
   gap = @goal - @center
-  if gap.length() < 0.01 {
+  if gap.length() < 0.01 and @velocity.length() < 0.5 {
     @center = @goal
     @velocity = Vector {}
   } else {
-    @velocity = (gap * eagerness).limited_to(top_speed)
+    @velocity += ((gap * eagerness).limited_to(top_speed) - @velocity) * (pickup * seconds)
     @center += @velocity * seconds
   }
 }

@@ -1,7 +1,14 @@
 // The kitchen that's on screen, and the clock that runs it.
+import ../rules/dish { Dish }
 import ../rules/kitchen { tick }
 import ../rules/layouts
 import ../rules/shot { Shot }
+import ../rules/spills { Liquid }
+import ../rules/vector { Vector }
+
+const pour_radius = 4.5
+const sponge_radius = 7.0
+const plates_on_the_shelf = 12
 
 pub var world = layouts.on_a_break()
 
@@ -24,6 +31,32 @@ task run_clock {
   }
 }
 
-pub fn skim(index: Int, shot: Shot) { @world.skim(index, shot.motion()) }
-
 pub fn start_over() { @world = layouts.on_a_break() }
+
+pub fn skim(index: Int, shot: Shot) { @world.skim(index, shot.motion()) }
+pub fn grab(index: Int, spot: Vector) { @world.grab(index, spot) }
+pub fn lead_to(index: Int, goal: Vector) { @world.lead_to(index, goal) }
+pub fn let_go(index: Int) { @world.let_go(index) }
+
+pub fn tow_to(goal: Vector) {
+  if edit @world.top.towel is some(towel) { towel.pull_to(goal) }
+}
+
+pub fn whip() {
+  if edit @world.top.towel is some(towel) { towel.whip() }
+}
+
+pub fn pour(liquid: Liquid, from: Vector, to: Vector) {
+  @world.top.spills.pour(liquid, from, to, pour_radius)
+}
+
+pub fn sponge(from: Vector, to: Vector) { @world.top.spills.sponge(from, to, sponge_radius) }
+
+pub live can_serve = @world.plates.size < plates_on_the_shelf and @world.free_spot() is not none
+
+// The dishes take turns.
+pub fn serve() {
+  if @can_serve and @world.free_spot() is some(spot) {
+    @world.serve(Dish.all[@world.plates.size % Dish.all.size], spot)
+  }
+}

@@ -1,34 +1,90 @@
 // What a press, a drag and a release on the counter do.
 import ../rules/shot { Shot }
+import ../rules/spills { Liquid }
 import ../rules/vector { Vector }
 import ./aim
 import ./play
 
-// `before` is the shot to go back to if the pull is called off.
-pub type Gesture = pulling(from: Vector, before: Shot, is_taut: Bool)
+pub table Tool | label: Str | liquid: Liquid? | hint: Str {
+  skim         | "Skim"     | none            | "Pull a plate back and let go. Or drag the towel: slowly to tow, fast to whip."
+  carry        | "Fling"    | none            | "Drag a plate and let go on the move. Take it by the rim to set it spinning."
+  sponge       | "Sponge"   | none            | "Drag to wipe the steel dry."
+  water        | "Water"    | :water          | "Drag to spill water. A plate with one side in it is shouldered away."
+  oil          | "Oil"      | :oil            | "Drag to spill oil. A plate glides a long way on it."
+  sauce        | "Sauce"    | :sauce          | "Drag to spill sauce. It's tacky, and drags a plate to a stop."
+}
+
+pub type Gesture =
+  // `before` is the shot to go back to if the pull is called off.
+  | pulling(from: Vector, before: Shot, is_taut: Bool)
+  | carrying(index: Int)
+  | towing(to_center: Vector)
+  | pouring(liquid: Liquid, last: Vector)
+  | wiping(last: Vector)
 
 // Only the pointer that began a gesture can go on with it, so a second finger does no harm.
 data Press { id: Int, gesture: Gesture }
 
 var press: Press? = none
+pub var tool = Tool.skim
 
 pub live gesture = @press?.gesture
 
+pub fn choose(choice: Tool) {
+  cancel()
+  @tool = choice
+}
+
 pub fn down(id: Int, spot: Vector) {
   if @press is not none { return }
-  index = play.world.plate_at(spot) else return
-  aim.pick(index)
-  @press = Press { id, gesture: :pulling(spot, aim.next, false) }
+  begun = begin(spot) else return
+  @press = Press { id, gesture: begun }
+  move(id, spot)
+}
+
+fn begin(spot: Vector) -> Gesture? {
+  if @tool.liquid is some(liquid) { return :pouring(liquid, spot) }
+  if @tool == :sponge { return :wiping(spot) }
+
+  if play.world.plate_at(spot) is some(index) {
+    aim.pick(index)
+    if @tool == :skim { return :pulling(spot, aim.next, false) }
+    play.grab(index, spot)
+    return :carrying(index)
+  }
+
+  towel = try play.world.top.towel
+  if towel.area().has(spot) { :towing(towel.center - spot) } else { none }
 }
 
 pub fn move(id: Int, spot: Vector) {
-  held = @press else return
-  if held.id != id { return }
-  match held.gesture {
+  if @press is some(held) and held.id == id {
+    @press = Press { id, gesture: go_on(held.gesture, spot) }
+  }
+}
+
+fn go_on(current: Gesture, spot: Vector) -> Gesture {
+  match current {
     :pulling(from, before, _) => {
       pulled = aim.next.pulled(spot - from)
       aim.set(pulled else Shot { ..before, spin: aim.next.spin })
-      @press = Press { id, gesture: :pulling(from, before, pulled is not none) }
+      :pulling(from, before, pulled is not none)
+    }
+    :carrying(index) => {
+      play.lead_to(index, spot)
+      current
+    }
+    :towing(to_center) => {
+      play.tow_to(spot + to_center)
+      current
+    }
+    :pouring(liquid, last) => {
+      play.pour(liquid, last, spot)
+      :pouring(liquid, spot)
+    }
+    :wiping(last) => {
+      play.sponge(last, spot)
+      :wiping(spot)
     }
   }
 }
@@ -36,11 +92,16 @@ pub fn move(id: Int, spot: Vector) {
 pub fn up(id: Int) {
   if @press?.id != id { return }
   if @gesture is some(:pulling(_, _, true)) { aim.skim() }
-  @press = none
+  release()
 }
 
 pub fn cancel() {
   if @gesture is some(:pulling(_, before, _)) { aim.set(before) }
+  release()
+}
+
+fn release() {
+  if @gesture is some(:carrying(index)) { play.let_go(index) }
   @press = none
 }
 

@@ -1,0 +1,34 @@
+// What the pointer does, and the things that can be done to the whole counter.
+import icons { Icon }
+import ../state/play
+import ../state/pointer { Tool }
+
+pub view ToolPanel() {
+  <section class="panel" aria-label="Tools">
+    for tool in Tool.all {
+      <button
+        class="ghost small tool {tool.name}"
+        aria-pressed={pointer.tool == tool}
+        on.click={pointer.choose(tool)}
+      >
+        match tool {
+          :skim => <Icon name={icons.crosshair}/>
+          :carry => <Icon name={icons.hand}/>
+          :sponge => <Icon name={icons.eraser}/>
+          else => <Icon name={icons.droplet}/>
+        }
+        {tool.label}
+      </button>
+    }
+    <button class="small" disabled={not play.can_serve} on.click={play.serve()}>"Add plate"</button>
+    <button class="small" disabled={play.world.top.towel is none} on.click={play.whip()}>
+      "Whip towel"
+    </button>
+    <button class="small" on.click={start_over()}>"Start over"</button>
+  </section>
+}
+
+pub fn start_over() {
+  pointer.cancel()
+  play.start_over()
+}

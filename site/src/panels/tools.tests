@@ -1,0 +1,86 @@
+import test_tabs { BrowserTab, css, open_tab, wait }
+import ../helpers { point, press, spot_of }
+import ../rules/vector { xy }
+
+with test_tabs
+
+// Drags along the counter, a frame at a time, and leaves the button down.
+fn slide_pointer(tab: BrowserTab, from: F64, to: F64, y: F64, frames: Int) {
+  press(tab, from, y)
+  for frame in 1..=frames {
+    point(tab, from + (to - from) * F64(frame) / F64(frames), y)
+    wait(17ms)
+  }
+}
+
+test "a plate that's flung slides on after it's let go" {
+  tab = open_tab("/")
+  tab.click("Fling")
+  slide_pointer(tab, 28.0, 68.0, 42.0, 16)
+  let_go_at = spot_of(tab, ".plate.peas")
+  tab.pointer_up()
+  wait(2s)
+  expect 40.0 < let_go_at.x < 68.0 and spot_of(tab, ".plate.peas").x > 90.0
+}
+
+test "starting over in the middle of a fling lets go of the plate" {
+  tab = open_tab("/")
+  tab.click("Fling")
+  slide_pointer(tab, 28.0, 48.0, 42.0, 4)
+  tab.press_in("Start over", "enter")
+  point(tab, 90.0, 42.0)
+  wait(300ms)
+  expect spot_of(tab, ".plate.peas") == xy(28.0, 42.0)
+}
+
+test "the towel tows its plate when it's dragged slowly" {
+  set_time_limit(2m)
+  tab = open_tab("/")
+  slide_pointer(tab, 185.0, 165.0, 30.0, 40)
+  tab.pointer_up()
+  wait(1s)
+  expect spot_of(tab, ".towel").distance_to(xy(144.0, 21.0)) < 0.3
+  expect spot_of(tab, ".plate.custard").distance_to(xy(140.0, 21.0)) < 1.5
+}
+
+test "the towel leaves its plate behind when it's whipped, by the pointer or the button" {
+  tab = open_tab("/")
+  for uses_button in [true, false] {
+    if uses_button { tab.click("Whip towel") } else { slide_pointer(tab, 185.0, 98.0, 30.0, 5) }
+    wait(1s)
+    expect spot_of(tab, ".towel").distance_to(xy(77.0, 21.0)) < 0.3
+    expect spot_of(tab, ".plate.custard").distance_to(xy(160.0, 21.0)) < 3.0
+    if uses_button { tab.click("Start over") }
+  }
+}
+
+test "what's poured in a plate's way changes where it will stop, until it's sponged up" {
+  tab = open_tab("/")
+  tab.type("Aim", "-90")
+  tab.type("Strength", "25")
+  tab.type("Spin", "0")
+  dry = spot_of(tab, ".landing").y
+  for tool in ["Sauce", "Oil", "Water"] {
+    tab.click(tool)
+    slide_pointer(tab, 15.0, 41.0, 30.0, 1)
+    tab.pointer_up()
+    expect if tool == "Sauce" {
+      spot_of(tab, ".landing").y > dry + 1.0
+    } else {
+      spot_of(tab, ".landing").y < dry - 1.0
+    }
+
+    tab.click("Sponge")
+    slide_pointer(tab, 10.0, 45.0, 30.0, 1)
+    tab.pointer_up()
+    expect spot_of(tab, ".landing").y == dry
+  }
+}
+
+test "plates are added clear of each other, until the shelf is empty" {
+  tab = open_tab("/")
+  while tab.is_enabled("Add plate") { tab.click("Add plate") }
+  expect tab.count(css(".plate")) == 12 and tab.count(css(".morsel.pea")) == 48
+  wait(200ms)
+  expect spot_of(tab, ":nth-child(1 of .plate)") == xy(28.0, 42.0)
+}
