@@ -1,3 +1,5 @@
+import ./panels/food { FoodPanel }
+import ./panels/foot { FootPanel }
 import ./panels/stage { Stage }
 import ./panels/throw { ThrowPanel }
 import ./panels/tools { ToolPanel }
@@ -10,6 +12,8 @@ view Page() {
     <div class="deck">
       <ThrowPanel/>
       <ToolPanel/>
+      <FootPanel/>
+      <FoodPanel/>
     </div>
   </main>
 }

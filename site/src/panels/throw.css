@@ -2,3 +2,5 @@ section { display: grid; gap: 4px; align-content: space-between; }
 .dial { display: grid; grid-template-columns: 3.9rem 1fr 4.9rem; align-items: center; gap: 6px; }
 input { width: 100%; min-width: 0; min-height: 0; height: 1.4rem; }
 .reading { text-align: end; font-variant-numeric: tabular-nums; color: var(--muted-foreground); white-space: nowrap; }
+.buttons { display: flex; gap: 5px; }
+.buttons button { flex: 1; padding-inline: 4px; white-space: nowrap; }

@@ -1,5 +1,6 @@
 // The sliders for a shot, which also let it be taken without a pointer.
 import ../state/aim
+import ../state/play
 
 pub view ThrowPanel() {
   <section class="panel" aria-label="Throw">
@@ -39,7 +40,14 @@ pub view ThrowPanel() {
       />
       <span class="reading">{spin_words(F64(aim.next.spin) / 10.0)}</span>
     </div>
-    <button class="primary" disabled={aim.chosen is none} on.click={aim.skim()}>"Skim it"</button>
+    <div class="buttons">
+      <button class="primary small" disabled={aim.chosen is none} on.click={aim.skim()}>
+        "Skim it"
+      </button>
+      <button class="small" aria-pressed={play.is_slow} on.click={play.toggle_slow_motion()}>
+        "Slow motion"
+      </button>
+    </div>
   </section>
 }
 

@@ -44,20 +44,30 @@ pub fn rub(motion: Motion, contacts: [Contact], seconds: F64) -> Motion {
   if rubbed.energy() <= motion.energy() { rubbed } else { motion }
 }
 
+// How each point of the foot is being pulled just now, as an acceleration of the whole plate.
+pub fn pulls(motion: Motion, contacts: [Contact]) -> List<Vector> {
+  limits = drags(motion, contacts)
+  List.filled_by(contacts.size, i => {
+    slip = contacts[i].slip(motion)
+    bow_wave(contacts[i], motion) / F64(contacts.size) - slip.limited_to(1.0) * limits[i]
+  })
+}
+
 // A puddle piles up against the leading half of the foot, and pushes straight back on it. When only
 // one side is in the puddle, that shoulders the plate toward the other.
+fn bow_wave(contact: Contact, motion: Motion) -> Vector {
+  outward = contact.offset / foot_radius
+  outward * -(contact.ground.surface.plowing * max(contact.slip(motion).dot(outward), 0.0))
+}
+
 fn plow(motion: Motion, contacts: [Contact], seconds: F64) -> Motion {
   var push = Vector {}
-  for contact in contacts {
-    outward = contact.offset / foot_radius
-    push -= outward * (contact.ground.surface.plowing * max(contact.slip(motion).dot(outward), 0.0))
-  }
-
+  for contact in contacts { push += bow_wave(contact, motion) }
   Motion { ..motion, velocity: motion.velocity + push * (seconds / F64(contacts.size)) }
 }
 
 // How hard each point of the foot can drag on the plate, as an acceleration.
-pub fn drags(motion: Motion, contacts: [Contact]) -> List<F64> {
+fn drags(motion: Motion, contacts: [Contact]) -> List<F64> {
   share = 1.0 / F64(contacts.size)
   var braking = Vector {}
   for contact in contacts {

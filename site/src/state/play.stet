@@ -6,11 +6,13 @@ import ../rules/shot { Shot }
 import ../rules/spills { Liquid }
 import ../rules/vector { Vector }
 
+const slow_rate = 0.25
 const pour_radius = 4.5
 const sponge_radius = 7.0
 const plates_on_the_shelf = 12
 
 pub var world = layouts.on_a_break()
+pub var is_slow = false
 
 pub live is_at_rest = @world.is_at_rest()
 
@@ -22,7 +24,7 @@ task run_clock {
     now = await Window.next_frame()
 
     // A hidden tab gets no frames, so a long gap counts as a short one.
-    owed += min(now - last_frame, 50.0) / 1000.0
+    owed += min(now - last_frame, 50.0) / 1000.0 * (if @is_slow { slow_rate } else { 1.0 })
     last_frame = now
     while owed >= tick {
       owed -= tick
@@ -30,6 +32,8 @@ task run_clock {
     }
   }
 }
+
+pub fn toggle_slow_motion() { @is_slow = not @is_slow }
 
 pub fn start_over() { @world = layouts.on_a_break() }
 

@@ -1,0 +1,35 @@
+import test_tabs { css, open_tab, wait }
+import ../helpers { skim }
+
+with test_tabs
+
+// This push is a jolt of 330 cm/s², which is 28% of a bar. Peas grip to 6%, and a fishcake to 71%.
+test "the gauges show the peas slipping while the fishcake holds" {
+  tab = open_tab("/")
+  expect tab.texts(css(".verdict")) == ["holding", "holding"]
+  skim(tab, 0, 40, 0)
+  wait(100ms)
+  expect tab.texts(css(".gauge > :first-child")) == ["Peas", "Fishcake"]
+  expect tab.texts(css(".verdict")) == ["slipping", "holding"]
+  expect tab.has_text(css(".slipping"), "Peas")
+  expect (tab.attribute(css(".slipping .jolt"), "style") else "").contains("28%")
+  expect (tab.attribute(css(".slipping .grip"), "style") else "").contains("6%")
+  expect (tab.attribute(css(".gauge:not(.slipping) .grip"), "style") else "").contains("71%")
+}
+
+test "the tally follows the peas to the floor" {
+  tab = open_tab("/")
+  expect tab.texts(css("li > b")) == ["12", "0", "0"]
+  skim(tab, 180, 45, 0)
+  wait(3s)
+  expect tab.texts(css("li > b")) == ["0", "0", "12"]
+  expect tab.count(css(".pea.dropped")) == 12
+}
+
+test "a crash into the pot leaves peas on the counter, and each one is counted" {
+  tab = open_tab("/")
+  skim(tab, -24, 90, 0)
+  wait(5s)
+  counts = tab.texts(css("li > b")).filter_map(text => text.to_int())
+  expect counts.sum() == 12 and counts[1] > 0 and counts[2] == tab.count(css(".pea.dropped"))
+}
