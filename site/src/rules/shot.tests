@@ -8,7 +8,7 @@ expect last_shot.pulled(xy(-60.0, -60.0)) == Shot { aim: 45, strength: 100, spin
 expect last_shot.pulled(xy(1.0, 2.0)) is none
 
 test "a forecast is exactly what then happens" (shot: Shot, is_ravioli: Bool) {
-  var kitchen = layouts.on_a_break()
+  var kitchen = layouts.set_up(:on_a_break)
   index = if is_ravioli { 1 } else { 0 }
   foreseen = forecast(kitchen, index, shot)
   kitchen.skim(index, shot.motion())

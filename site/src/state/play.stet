@@ -11,7 +11,7 @@ const pour_radius = 4.5
 const sponge_radius = 7.0
 const plates_on_the_shelf = 12
 
-pub var world = layouts.on_a_break()
+pub var world = layouts.set_up(:on_a_break)
 pub var is_slow = false
 
 pub live is_at_rest = @world.is_at_rest()
@@ -35,7 +35,7 @@ task run_clock {
 
 pub fn toggle_slow_motion() { @is_slow = not @is_slow }
 
-pub fn start_over() { @world = layouts.on_a_break() }
+pub fn start_over() { @world = layouts.set_up(:on_a_break) }
 
 pub fn skim(index: Int, shot: Shot) { @world.skim(index, shot.motion()) }
 pub fn grab(index: Int, spot: Vector) { @world.grab(index, spot) }

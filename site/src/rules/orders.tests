@@ -1,0 +1,92 @@
+import ./counter { worktop }
+import ./dish { Dish }
+import ./layouts { set_up }
+import ./motion { Motion }
+import ./shot { Shot }
+
+type Move = skim(index: Int, shot: Shot) | whip
+
+fn throw(aim: Int, strength: Int, spin: Int = 0, index: Int = 0) -> Move {
+  :skim(index, Shot { aim, strength, spin })
+}
+
+fn played(order: Order, moves: [Move]) -> Verdict {
+  var kitchen = set_up(order)
+  for move in moves {
+    match move {
+      :skim(index, shot) => kitchen.skim(index, shot.motion())
+      :whip => if edit kitchen.top.towel is some(towel) { towel.whip() }
+    }
+
+    while not kitchen.is_at_rest() { _ = kitchen.step() }
+  }
+
+  judge(order, kitchen, moves.size)
+}
+
+const perfect = Verdict.served(Score { is_clean: true, is_quick: true })
+
+test "every ticket can be done for three stars" {
+  expect played(:dry_run, [throw(-8, 64, spin: 6)]) == perfect
+  expect played(:wet_side, [throw(-9, 70)]) == perfect
+  expect played(:oil_slick, [throw(11, 52)]) == perfect
+  expect played(:old_trick, [:whip]) == perfect
+  expect played(:round_the_pot, [throw(-14, 64, spin: 12)]) == perfect
+  expect played(:two_for_one, [throw(6, 72)]) == perfect
+  expect played(:soft_landing, [throw(14, 68), :whip]) == perfect
+  three = [throw(-4, 72), throw(0, 66, index: 1), throw(0, 56, index: 2)]
+  expect played(:full_house, three) == perfect
+}
+
+test "each ticket begins at rest and unserved, with room for a plate of its own under each lamp" {
+  for order in Order.all {
+    var kitchen = set_up(order)
+    _ = kitchen.step()
+    expect kitchen == set_up(order) and judge(order, kitchen, 0) == :waiting
+    expect order == :on_a_break or order.lamps().size == kitchen.plates.size
+    for i, lamp in order.lamps() {
+      expect worktop.inset(lamp_radius).has(lamp)
+      expect order.lamps()[..i].all(other => other.distance_to(lamp) > 2.0 * lamp_radius)
+    }
+  }
+}
+
+test "a star is lost for an extra move" {
+  slow = Verdict.served(Score { is_clean: true, is_quick: false })
+  expect played(:dry_run, [throw(0, 0), throw(-8, 64, spin: 6)]) == slow
+}
+
+test "a star is lost for spilled peas, or for sauce that has dripped" {
+  for (dish, spin) in [(Dish.peas, 24.0), (Dish.custard, 19.0)] {
+    var kitchen = Kitchen()
+    kitchen.serve(dish, xy(150.0, 38.0))
+    kitchen.skim(0, Motion { spin })
+    while not kitchen.is_at_rest() { _ = kitchen.step() }
+    expect judge(:dry_run, kitchen, 1) == :served(Score { is_clean: false, is_quick: true })
+  }
+}
+
+expect Score { is_clean: false, is_quick: false }.stars() == 1
+expect Score { is_clean: false, is_quick: true }.stars() == 2
+expect Score { is_clean: true, is_quick: true }.stars() == 3
+
+test "a plate that's short, on the towel, or one of a pair isn't enough" {
+  expect played(:dry_run, [throw(-6, 55)]) == :waiting
+  expect played(:soft_landing, [throw(14, 68)]) == :waiting
+  expect played(:full_house, [throw(-4, 72)]) == :waiting
+}
+
+test "a plate has to be wholly inside the ring, and at rest" {
+  for (x, verdict) in [(157.0, perfect), (157.1, Verdict.waiting)] {
+    var kitchen = Kitchen()
+    kitchen.serve(:peas, xy(x, 38.0))
+    expect judge(:dry_run, kitchen, 1) == verdict
+    kitchen.skim(0, Motion { spin: 5.0 })
+    expect judge(:dry_run, kitchen, 1) == :waiting
+  }
+}
+
+test "a broken plate ends a ticket, but not a break" {
+  expect played(:dry_run, [throw(180, 60)]) == :smashed
+  expect played(:on_a_break, [throw(180, 60)]) == :waiting
+}
