@@ -18,11 +18,15 @@ html, body { background: #171312; }
 main {
   display: grid;
   gap: 10px;
-  width: min(100%, max(1020px, (100dvh - 300px) * 226 / 101));
+  width: min(100%, max(1020px, (100dvh - 246px) * 226 / 101));
   margin: auto;
   padding: 0 14px 14px;
   background: none;
 }
+
+main > header { display: flex; gap: 16px; align-items: center; min-width: 0; padding-top: 10px; }
+h1 { margin: 0; max-width: 6.6em; color: #f7e8d4; font-size: 22px; font-style: italic; line-height: 1.05; }
+[role="tabpanel"] { margin: 0; padding: 0; }
 
 .deck { display: grid; grid-template-columns: 1.15fr 1.1fr 1.05fr 1fr; gap: 10px; }
 .panel { padding: 10px 12px; border-radius: 10px; background: #241e1c; font-size: 13px; min-width: 0; }

@@ -1,5 +1,7 @@
+import widgets/tabs
 import ./panels/food { FoodPanel }
 import ./panels/foot { FootPanel }
+import ./panels/rail { Rail }
 import ./panels/stage { Stage }
 import ./panels/throw { ThrowPanel }
 import ./panels/tools { ToolPanel }
@@ -7,8 +9,11 @@ import ./state/pointer
 
 view Page() {
   <main class="dark" on.keydown.escape={pointer.cancel()}>
-    <header><h1>"Plates Along the Pass"</h1></header>
-    <Stage/>
+    <header>
+      <h1>"Plates Along the Pass"</h1>
+      <Rail/>
+    </header>
+    <tabs.Panel id="tickets"><Stage/></tabs.Panel>
     <div class="deck">
       <ThrowPanel/>
       <ToolPanel/>

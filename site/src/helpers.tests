@@ -1,5 +1,5 @@
 // What the page tests share. Spots are in centimeters on the counter.
-import test_tabs { BrowserTab, css, role }
+import test_tabs { BrowserTab, css, open_tab, role }
 import ./rules/vector { Vector, xy }
 
 pub fn pass() -> Text { role(:img, "The pass") }
@@ -24,4 +24,10 @@ pub fn spot_of(tab: BrowserTab, selector: Str) -> Vector {
   (inside, _) = (transform.strip_prefix("translate(") else panic("it isn't placed")).cut(')')
   [x, y] = inside.words().list().filter_map(word => word.to_float()) else panic("it has no x and y")
   xy(x, y)
+}
+
+pub fn open_ticket(title: Str) -> BrowserTab {
+  tab = open_tab("/")
+  tab.click(css(".title", text: title))
+  tab
 }

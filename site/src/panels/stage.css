@@ -16,3 +16,4 @@ svg :global(:is(.plate, .morsel, .towel)) { cursor: grab; }
   text-align: center;
   pointer-events: none;
 }
+.moves { margin-left: 6px; color: #ffb870; white-space: nowrap; }

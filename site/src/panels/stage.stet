@@ -1,12 +1,14 @@
 // The picture of the pass, which takes the pointer.
 import ../picture/fixtures { back_edge }
-import ../picture/guide { Sight, Trail }
+import ../picture/guide { Lamp, Sight, Trail }
 import ../picture/scene { Scene }
 import ../rules/counter { room }
+import ../rules/orders { is_filled }
 import ../rules/vector { Vector, xy }
 import ../state/aim
 import ../state/play
 import ../state/pointer
+import ./rail { Slip }
 
 const width = room.right - room.left
 const height = room.bottom + back_edge
@@ -32,16 +34,29 @@ pub view Stage() {
       on.pointercancel={pointer.cancel()}
     >
       <Scene kitchen={play.world}/>
-      <Aiming/>
+      for i, lamp in play.order.lamps() key i {
+        <Lamp center={lamp} is_filled={is_filled(lamp, play.world)}/>
+      }
+      if play.is_open { <Aiming/> }
     </svg>
-    <p class="hint">{pointer.tool.hint}</p>
+    <p class="hint">
+      if play.is_free_play {
+        {pointer.tool.hint}
+      } else {
+        "{play.order.brief} "
+        <b class="moves">"{play.moves.with_noun("move", "moves")}, par {play.order.par}"</b>
+      }
+    </p>
+    <Slip/>
   </div>
 }
 
 view Aiming() {
-  if aim.foreseen is some(forecast) { <Trail forecast={forecast}/> }
+  if aim.foreseen is some(forecast) {
+    <Trail forecast={forecast} shows_landing={play.order.shows_landing()}/>
+  }
   if aim.chosen is some(index) and play.world.plates.get(index) is some(plate) {
-    if plate.is_at_rest() or pointer.gesture is some(:pulling(_, _, _)) {
+    if plate.is_at_rest() {
       <Sight
         center={plate.center}
         shot={aim.next}

@@ -41,7 +41,11 @@ pub view ThrowPanel() {
       <span class="reading">{spin_words(F64(aim.next.spin) / 10.0)}</span>
     </div>
     <div class="buttons">
-      <button class="primary small" disabled={aim.chosen is none} on.click={aim.skim()}>
+      <button
+        class="primary small"
+        disabled={aim.chosen is none or not play.is_open}
+        on.click={aim.skim()}
+      >
         "Skim it"
       </button>
       <button class="small" aria-pressed={play.is_slow} on.click={play.toggle_slow_motion()}>

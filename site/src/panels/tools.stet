@@ -2,12 +2,14 @@
 import icons { Icon }
 import ../state/play
 import ../state/pointer { Tool }
+import ../state/service
 
 pub view ToolPanel() {
   <section class="panel" aria-label="Tools">
     for tool in Tool.all {
       <button
         class="ghost small tool {tool.name}"
+        disabled={tool != :skim and not play.is_free_play}
         aria-pressed={pointer.tool == tool}
         on.click={pointer.choose(tool)}
       >
@@ -21,14 +23,13 @@ pub view ToolPanel() {
       </button>
     }
     <button class="small" disabled={not play.can_serve} on.click={play.serve()}>"Add plate"</button>
-    <button class="small" disabled={play.world.top.towel is none} on.click={play.whip()}>
+    <button
+      class="small"
+      disabled={play.world.top.towel is none or not play.is_open}
+      on.click={play.whip()}
+    >
       "Whip towel"
     </button>
-    <button class="small" on.click={start_over()}>"Start over"</button>
+    <button class="small" on.click={service.start_over()}>"Start over"</button>
   </section>
-}
-
-pub fn start_over() {
-  pointer.cancel()
-  play.start_over()
 }

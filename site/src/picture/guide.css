@@ -11,3 +11,7 @@
 .spin-head { fill: var(--heat); }
 .band { fill: #fff2; stroke: #fff; stroke-width: 0.45; stroke-linejoin: round; }
 .knob { fill: var(--heat); stroke: #fff; stroke-width: 0.4; }
+
+.lamp { pointer-events: none; }
+.ring { fill: none; stroke: #c2410c; stroke-width: 0.45; stroke-dasharray: 0.6 0.4; }
+.filled .ring { stroke: #2b8a3e; stroke-width: 0.7; stroke-dasharray: none; }

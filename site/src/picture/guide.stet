@@ -1,4 +1,5 @@
 // The marks that show a shot before it's taken.
+import ../rules/orders { lamp_radius }
 import ../rules/plate { radius }
 import ../rules/shot { Forecast, Shot, full_pull }
 import ../rules/vector { Vector, polar }
@@ -6,24 +7,41 @@ import ./svg { at, point, turned }
 
 const ring = radius + 1.8
 
-// A dot for each thirtieth of a second, and a ring where the plate will stop.
-pub view Trail(forecast: Forecast) {
-  live start = forecast.path.first() else forecast.end.center
-  live dots = forecast.path
-    .filter(spot => spot.distance_to(@start) > ring + 5.0)
-    .map(spot => "M{point(spot)}h0")
-    .join("")
+// A dot for each thirtieth of a second, and a ring where the plate will stop. Without the landing,
+// the dots give out partway too.
+pub view Trail(forecast: Forecast, shows_landing: Bool) {
+  live dots = dots_along(
+    forecast.path[..if shows_landing { forecast.path.size } else { forecast.path.size * 2 / 5 }]
+  )
 
-  <g class="forecast" class.doomed={forecast.end.is_broken}>
+  <g class="forecast" class.doomed={shows_landing and forecast.end.is_broken}>
     <path class="dots edge" d={@dots}/>
     <path class="dots" d={@dots}/>
-    <g class="landing" transform={at(forecast.end.center)}>
-      if forecast.end.is_broken {
-        <path d="M-2.5 -2.5l5 5m0 -5l-5 5"/>
-      } else {
-        <circle r={radius}/>
-      }
-    </g>
+    if shows_landing {
+      <g class="landing" transform={at(forecast.end.center)}>
+        if forecast.end.is_broken {
+          <path d="M-2.5 -2.5l5 5m0 -5l-5 5"/>
+        } else {
+          <circle r={radius}/>
+        }
+      </g>
+    }
+  </g>
+}
+
+// Dots that would fall on the plate or its arrow are left out.
+fn dots_along(path: [Vector]) -> Text {
+  path
+    .filter(spot => spot.distance_to(path[0]) > ring + 5.0)
+    .map(spot => "M{point(spot)}h0")
+    .join("")
+}
+
+// A heat lamp's pool of light. Its ring closes up once a plate is inside.
+pub view Lamp(center: Vector, is_filled: Bool) {
+  <g class="lamp" class.filled={is_filled} transform={at(center)}>
+    <circle r={lamp_radius * 1.3} fill="url(#lamplight)"/>
+    <circle class="ring" r={lamp_radius} pathLength="60"/>
   </g>
 }
 

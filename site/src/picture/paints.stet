@@ -43,6 +43,12 @@ pub view Paints() {
       <stop offset="0.65" stop-color="#e3a94d"/>
       <stop offset="1" stop-color="#a8641d"/>
     </radialGradient>
+    <radialGradient id="lamplight">
+      <stop offset="0" stop-color="#ffc266" stop-opacity="0.22"/>
+      <stop offset="0.45" stop-color="#ffb14d" stop-opacity="0.3"/>
+      <stop offset="0.72" stop-color="#ff9230" stop-opacity="0.5"/>
+      <stop offset="1" stop-color="#ff7a1a" stop-opacity="0"/>
+    </radialGradient>
     <pattern id="tiles" width="16" height="16" x="3" y="9" patternUnits="userSpaceOnUse">
       <rect width="16" height="16" fill="#2a1c18"/>
       <path d="M.2 .2h7.6v7.6h-7.6zM8.2 8.2h7.6v7.6h-7.6z" fill="#5c3226"/>

@@ -1,9 +1,13 @@
 // Which plate is next, and how it will be skimmed.
+import ../rules/orders { Order }
 import ../rules/shot { Degrees, Percent, Shot, Spin, forecast }
 import ./play
 
+const showy_shot = Shot { aim: 0, strength: 66, spin: 10 }
+const plain_shot = Shot { aim: 0, strength: 45, spin: 0 }
+
 var picked = 0
-pub var next = Shot { aim: 0, strength: 66, spin: 10 }
+pub var next = showy_shot
 
 // When the plate that was picked breaks, the first whole one takes its place.
 pub live chosen = if play.world.plates.get(@picked) is some(plate) and not plate.is_broken {
@@ -16,6 +20,11 @@ pub live foreseen = if play.is_at_rest and @chosen is some(index) {
   some(forecast(play.world, index, @next))
 } else {
   none
+}
+
+pub fn reset(order: Order) {
+  @picked = 0
+  @next = if order == :on_a_break { showy_shot } else { plain_shot }
 }
 
 pub fn pick(index: Int) { @picked = index }

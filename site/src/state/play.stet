@@ -2,19 +2,34 @@
 import ../rules/dish { Dish }
 import ../rules/kitchen { tick }
 import ../rules/layouts
+import ../rules/orders { Order, judge }
 import ../rules/shot { Shot }
 import ../rules/spills { Liquid }
 import ../rules/vector { Vector }
+import ./progress
 
 const slow_rate = 0.25
 const pour_radius = 4.5
 const sponge_radius = 7.0
 const plates_on_the_shelf = 12
 
+pub var order = Order.on_a_break
 pub var world = layouts.set_up(:on_a_break)
+pub var moves = 0
 pub var is_slow = false
 
 pub live is_at_rest = @world.is_at_rest()
+pub live is_free_play = @order == :on_a_break
+pub live verdict = judge(@order, @world, @moves)
+
+// Once a ticket has its verdict, nothing more can be moved.
+pub live is_open = @verdict is :waiting
+
+task record_stars {
+  restart on @verdict
+
+  if @verdict is :served(score) { progress.record(@order, score.stars()) }
+}
 
 task run_clock {
   run while not @is_at_rest
@@ -35,19 +50,37 @@ task run_clock {
 
 pub fn toggle_slow_motion() { @is_slow = not @is_slow }
 
-pub fn start_over() { @world = layouts.set_up(:on_a_break) }
+pub fn set_up(ticket: Order) {
+  @order = ticket
+  @world = layouts.set_up(ticket)
+  @moves = 0
+}
 
-pub fn skim(index: Int, shot: Shot) { @world.skim(index, shot.motion()) }
+pub fn count_move() {
+  if @is_open { @moves += 1 }
+}
+
+// A plate that's still moving is left alone, so a double click doesn't push it twice.
+pub fn skim(index: Int, shot: Shot) {
+  if not @is_open or not @world.plates[index].is_at_rest() { return }
+  count_move()
+  @world.skim(index, shot.motion())
+}
+
 pub fn grab(index: Int, spot: Vector) { @world.grab(index, spot) }
 pub fn lead_to(index: Int, goal: Vector) { @world.lead_to(index, goal) }
 pub fn let_go(index: Int) { @world.let_go(index) }
 
 pub fn tow_to(goal: Vector) {
-  if edit @world.top.towel is some(towel) { towel.pull_to(goal) }
+  if @is_open and edit @world.top.towel is some(towel) { towel.pull_to(goal) }
 }
 
 pub fn whip() {
-  if edit @world.top.towel is some(towel) { towel.whip() }
+  if not @is_open or not @world.top.is_still() { return }
+  if edit @world.top.towel is some(towel) {
+    towel.whip()
+    @moves += 1
+  }
 }
 
 pub fn pour(liquid: Liquid, from: Vector, to: Vector) {
@@ -56,7 +89,8 @@ pub fn pour(liquid: Liquid, from: Vector, to: Vector) {
 
 pub fn sponge(from: Vector, to: Vector) { @world.top.spills.sponge(from, to, sponge_radius) }
 
-pub live can_serve = @world.plates.size < plates_on_the_shelf and @world.free_spot() is not none
+pub live can_serve =
+  @is_free_play and @world.plates.size < plates_on_the_shelf and @world.free_spot() is not none
 
 // The dishes take turns.
 pub fn serve() {

@@ -14,11 +14,14 @@ pub table Tool | label: Str | liquid: Liquid? | hint: Str {
   sauce        | "Sauce"    | :sauce          | "Drag to spill sauce. It's tacky, and drags a plate to a stop."
 }
 
+// A press on the towel isn't a move until it has gone this far.
+const towel_slack = 0.8
+
 pub type Gesture =
   // `before` is the shot to go back to if the pull is called off.
   | pulling(from: Vector, before: Shot, is_taut: Bool)
   | carrying(index: Int)
-  | towing(to_center: Vector)
+  | towing(from: Vector, to_center: Vector, has_moved: Bool)
   | pouring(liquid: Liquid, last: Vector)
   | wiping(last: Vector)
 
@@ -36,7 +39,7 @@ pub fn choose(choice: Tool) {
 }
 
 pub fn down(id: Int, spot: Vector) {
-  if @press is not none { return }
+  if @press is not none or not play.is_open { return }
   begun = begin(spot) else return
   @press = Press { id, gesture: begun }
   move(id, spot)
@@ -54,7 +57,7 @@ fn begin(spot: Vector) -> Gesture? {
   }
 
   towel = try play.world.top.towel
-  if towel.area().has(spot) { :towing(towel.center - spot) } else { none }
+  if towel.area().has(spot) { :towing(spot, towel.center - spot, false) } else { none }
 }
 
 pub fn move(id: Int, spot: Vector) {
@@ -74,9 +77,14 @@ fn go_on(current: Gesture, spot: Vector) -> Gesture {
       play.lead_to(index, spot)
       current
     }
-    :towing(to_center) => {
+    :towing(from, to_center, has_moved) => {
+      if not has_moved {
+        if spot.distance_to(from) < towel_slack { return current }
+        play.count_move()
+      }
+
       play.tow_to(spot + to_center)
-      current
+      :towing(from, to_center, true)
     }
     :pouring(liquid, last) => {
       play.pour(liquid, last, spot)

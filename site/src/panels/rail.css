@@ -1,0 +1,68 @@
+.rail {
+  --paper: #f7f0e1;
+  display: flex;
+  flex: 1;
+  gap: 6px;
+  align-items: start;
+  min-width: 0;
+  height: 62px;
+  padding: 0 8px;
+  border: 0;
+  border-top: 7px solid #9aa4ac;
+  border-radius: 0;
+  box-shadow: none;
+  background: none;
+  overflow-x: auto;
+  scrollbar-width: none;
+}
+
+.rail :global([role="tab"]) {
+  display: grid;
+  flex: 1 0 auto;
+  gap: 0;
+  justify-items: center;
+  align-content: end;
+  justify-content: center;
+  height: 44px;
+  padding: 0 7px 7px;
+  border: 0;
+  border-radius: 0;
+  box-shadow: none;
+  background: #bdb4a2;
+  color: #2b2019;
+  outline-offset: -4px;
+  outline-color: #2b2019;
+  /* A torn edge. */
+  mask: conic-gradient(from -45deg at bottom, #0000, #000 1deg 89deg, #0000 90deg) 50% / 7px 100%;
+  transition: height 0.15s, background 0.15s;
+}
+
+.rail :global([role="tab"]:hover) { background: #d9d0bd; }
+.rail :global([role="tab"][aria-selected="true"]) { height: 54px; background: var(--paper); }
+.title { font: 700 11px/1.3 ui-monospace, Menlo, Consolas, monospace; letter-spacing: -0.03em; white-space: nowrap; }
+small { color: #4d4036; font-size: 11px; line-height: 15px; }
+.rating { color: #5d5044; font-size: 13px; line-height: 15px; letter-spacing: 0.08em; }
+.rating b { color: #b53f00; }
+
+.slip-place { position: absolute; inset: 0; display: grid; place-items: center start; padding-left: 8%; pointer-events: none; }
+
+.slip {
+  display: grid;
+  gap: 8px;
+  justify-items: center;
+  padding: 16px 20px 22px;
+  background: #f7f0e1;
+  color: #2b2019;
+  font-family: ui-monospace, Menlo, Consolas, monospace;
+  rotate: -2deg;
+  box-shadow: 0 8px 24px #0008;
+  pointer-events: auto;
+  animation: arrive 0.3s ease-out;
+}
+
+.slip h2 { margin: 0; color: inherit; font-size: 26px; }
+.slip p, .slip ul, .slip li { margin: 0; padding: 0; list-style: none; }
+.slip .rating { font-size: 30px; line-height: 1; }
+.slip button { font-family: var(--font-sans); outline-color: #2b2019; }
+@keyframes arrive { from { opacity: 0; translate: 0 -30px; } }
+@media (prefers-reduced-motion: reduce) { .slip { animation: none; } }

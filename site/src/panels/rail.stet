@@ -1,0 +1,72 @@
+// The rail of tickets, and the slip that comes back when one is over.
+import widgets/tabs
+import ../rules/orders { Order, Score, Stars }
+import ../state/play
+import ../state/progress
+import ../state/service
+
+pub view Rail() {
+  <tabs.Tabs
+    id="tickets"
+    class="rail"
+    aria-label="Tickets"
+    items={Order.all}
+    selected={play.order}
+    on.select={service.start(value)}
+  >
+    view label(order) {
+      <span class="title">{order.title}</span>
+      if order == :on_a_break {
+        <small>"free play"</small>
+      } else {
+        <Rating stars={progress.best(order)}/>
+      }
+    }
+  </tabs.Tabs>
+}
+
+view Rating(stars: Stars) {
+  <span class="rating" role="img" aria-label="{stars} of 3 stars">
+    <b>{"★".repeat(stars)}</b>{"☆".repeat(3 - stars)}
+  </span>
+}
+
+pub view Slip() {
+  <div class="slip-place" role="status">
+    match play.verdict {
+      :waiting => {}
+      :smashed => <div class="slip">
+        <h2>"Eighty-six that"</h2>
+        <p>"A plate went over the edge."</p>
+        <button class="primary" autofocus on.click={service.start_over()}>"Try again"</button>
+      </div>
+      :served(score) => <Served score={score}/>
+    }
+  </div>
+}
+
+view Served(score: Score) {
+  <div class="slip">
+    <h2>"Service!"</h2>
+    <Rating stars={score.stars()}/>
+    <ul>
+      <li>"✓ Under the lamp"</li>
+      <li>
+        if score.is_clean { "✓ Nothing spilled" } else { "✗ Food was spilled" }
+      </li>
+      <li>
+        "{if score.is_quick { "✓" } else { "✗" }} {play.moves.with_noun("move", "moves")}, par {play.order.par}"
+      </li>
+    </ul>
+    <div class="row">
+      <button on.click={service.start_over()}>"Try again"</button>
+      <button
+        class="primary"
+        autofocus
+        on.click={service.start(play.order.next() else :on_a_break)}
+      >
+        if play.order.next() is none { "Take a break" } else { "Next ticket" }
+      </button>
+    </div>
+  </div>
+}

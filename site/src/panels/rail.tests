@@ -1,0 +1,88 @@
+import test_tabs { BrowserTab, css, open_tab, wait }
+import ../helpers { open_ticket, point, press, skim, spot_of }
+import ../rules/vector { xy }
+
+with test_tabs
+
+fn ratings(tab: BrowserTab) -> List<Text> { tab.texts(css("[role=tab] .rating")) }
+
+test "a plate that stops under the lamp is served, and its stars are kept" {
+  tab = open_ticket("Dry run")
+  expect spot_of(tab, ".lamp") == xy(150.0, 38.0) and tab.count(css(".lamp.filled")) == 0
+  skim(tab, -8, 64, 6)
+  wait(5s)
+  expect tab.count(css(".lamp.filled")) == 1
+  expect tab.texts(css(".slip li")) == ["✓ Under the lamp", "✓ Nothing spilled", "✓ 1 move, par 1"]
+  expect tab.is_disabled("Skim it")
+  tab.click("Next ticket")
+  expect tab.count(css(".slip")) == 0 and tab.count(css(".plate.ravioli")) == 1
+  tab.reload()
+  expect ratings(tab)[..2] == ["★★★", "☆☆☆"]
+}
+
+test "a slower try earns fewer stars, and doesn't take away better ones" {
+  tab = open_ticket("Dry run")
+  for (extra_moves, stars, best) in [(1, "★★☆", "★★☆"), (0, "★★★", "★★★"), (2, "★★☆", "★★★")] {
+    for _ in 0..extra_moves {
+      skim(tab, 0, 0, 0)
+      wait(400ms)
+    }
+
+    skim(tab, -8, 64, 6)
+    wait(5s)
+    expect tab.texts(css(".slip .rating")) == [stars] and ratings(tab)[0] == best
+    tab.click("Try again")
+  }
+}
+
+test "a second press while the plate is moving is neither a push nor a move" {
+  tab = open_ticket("Dry run")
+  skim(tab, -8, 64, 6)
+  wait(100ms)
+  tab.click("Skim it")
+  wait(5s)
+  expect tab.is_visible("✓ 1 move, par 1")
+}
+
+test "a broken plate ends the ticket, and trying again keeps the shot" {
+  tab = open_ticket("Oil slick")
+  skim(tab, 11, 90, 0)
+  wait(3s)
+  expect tab.is_visible("A plate went over the edge.") and tab.is_focused("Try again")
+  tab.click("Try again")
+  expect spot_of(tab, ".plate") == xy(28.0, 26.0) and tab.value("Strength") == "90"
+  expect tab.texts(css(".moves")) == ["0 moves, par 1"] and ratings(tab)[2] == "☆☆☆"
+}
+
+test "a ticket puts away the tools, and hides where the plate will land" {
+  tab = open_tab("/")
+  tab.click("Sponge")
+  expect tab.count(css(".landing")) == 1
+  tab.click(css(".title", text: "Wet side"))
+  expect ["Fling", "Sponge", "Oil", "Add plate", "Whip towel"].all(name => tab.is_disabled(name))
+  expect tab.attribute("Skim", "aria-pressed") == "true"
+  expect tab.count(css(".landing")) == 0 and tab.count(css(".forecast")) == 1
+}
+
+test "one drag of the towel is one move, and a click on it is none" {
+  tab = open_ticket("Old trick")
+  press(tab, 76.0, 58.0)
+  tab.pointer_up()
+  expect tab.texts(css(".moves")) == ["0 moves, par 1"]
+  press(tab, 76.0, 58.0)
+  for x in [100.0, 140.0, 170.0] {
+    point(tab, x, 58.0)
+    wait(17ms)
+  }
+
+  tab.pointer_up()
+  wait(3s)
+  expect tab.texts(css(".slip .rating")) == ["★★★"]
+}
+
+test "saved stars that make no sense are ignored" {
+  tab = open_tab("/")
+  tab.store(:local, "progress", `{"stars":{"dry_run":9}}`)
+  tab.reload()
+  expect ratings(tab) == List.filled(8, "☆☆☆")
+}
