@@ -25,6 +25,7 @@ main {
 }
 
 main > header { display: flex; gap: 16px; align-items: center; min-width: 0; padding-top: 10px; }
+.corner { display: flex; }
 h1 { margin: 0; max-width: 6.6em; color: #f7e8d4; font-size: 22px; font-style: italic; line-height: 1.05; }
 [role="tabpanel"] { margin: 0; padding: 0; }
 

@@ -1,17 +1,22 @@
+import icons { Icon }
 import widgets/tabs
 import ./panels/food { FoodPanel }
 import ./panels/foot { FootPanel }
+import ./panels/help { Help }
 import ./panels/rail { Rail }
 import ./panels/stage { Stage }
 import ./panels/throw { ThrowPanel }
 import ./panels/tools { ToolPanel }
-import ./state/pointer
+import ./state/keys
 
 view Page() {
-  <main class="dark" on.keydown.escape={pointer.cancel()}>
+  <main class="dark" on.keydown={keys.hear(event)}>
     <header>
       <h1>"Plates Along the Pass"</h1>
       <Rail/>
+      <div class="corner">
+        <button class="ghost icon" aria-label="Help" on.click={keys.show_help(true)}><Icon name={icons.circle_question_mark}/></button>
+      </div>
     </header>
     <tabs.Panel id="tickets"><Stage/></tabs.Panel>
     <div class="deck">
@@ -20,5 +25,6 @@ view Page() {
       <FootPanel/>
       <FoodPanel/>
     </div>
+    if keys.shows_help { <Help/> }
   </main>
 }

@@ -18,6 +18,14 @@ fn spot_of(event: PointerEvent) -> Vector {
   xy(event.x, event.y) * (width / event.width) + xy(room.left, -back_edge)
 }
 
+// At any other time, the wheel is left to scroll the page.
+fn turn_wheel(event: PointerEvent) {
+  if pointer.gesture is some(:pulling(_, _, _)) {
+    event.prevent_default()
+    aim.nudge(spin: (event.dy.sign() * (event.dy.abs() / 50.0).ceil()).to_int_clamped(-3, 3))
+  }
+}
+
 pub view Stage() {
   <div
     class="stage"
@@ -31,6 +39,7 @@ pub view Stage() {
       on.pointerdown={if event.button == 0 { pointer.down(event.id, spot_of(event)) }}
       on.pointermove={pointer.move(event.id, spot_of(event))}
       on.pointerup={pointer.up(event.id)}
+      on.wheel={turn_wheel(event)}
       on.pointercancel={pointer.cancel()}
     >
       <Scene kitchen={play.world}/>

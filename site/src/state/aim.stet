@@ -33,6 +33,20 @@ pub fn set_aim(aim: Degrees) { @next.aim = aim }
 pub fn set_strength(strength: Percent) { @next.strength = strength }
 pub fn set_spin(spin: Spin) { @next.spin = spin }
 
+pub fn nudge(degrees: Int = 0, strength: Int = 0, spin: Int = 0) {
+  @next = Shot {
+    aim: (@next.aim + degrees + 179).floor_mod(360) - 179,
+    strength: (@next.strength + strength).clamp(0, 100),
+    spin: (@next.spin + spin).clamp(-25, 25),
+  }
+}
+
+pub fn pick_next() {
+  current = @chosen else return
+  later = play.world.plates[current + 1..].find_where(plate => not plate.is_broken)
+  @picked = if later is some(skipped) { current + 1 + skipped } else { 0 }
+}
+
 pub fn skim() {
   if @chosen is some(index) { play.skim(index, @next) }
 }

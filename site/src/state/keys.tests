@@ -1,0 +1,76 @@
+import test_tabs { css, open_tab, role, wait }
+import ../helpers { pass, point, press, spot_of }
+import ../rules/vector { xy }
+
+with test_tabs
+
+test "the keys aim a shot and take it" {
+  tab = open_tab("/")
+  for key in ["a", "a", "a", "d", "w", "w", "s", "q", "q", "e", "n"] { tab.press(key) }
+  expect tab.texts(css(".reading")) == ["2° left", "67%", "↻ 0.9 rev/s"]
+  tab.press("f")
+  wait(300ms)
+  expect spot_of(tab, ".plate.ravioli").x > 50.0 and spot_of(tab, ".plate.peas").x == 28.0
+  tab.press("r")
+  expect spot_of(tab, ".plate.ravioli") == xy(36.0, 69.0)
+}
+
+test "the aim goes right round, and the strength and spin stop at their ends" {
+  tab = open_tab("/")
+  tab.type("Aim", "180")
+  tab.type("Strength", "100")
+  tab.type("Spin", "25")
+  for key in ["d", "w", "e"] { tab.press(key) }
+  expect tab.texts(css(".reading")) == ["179° left", "100%", "↻ 2.5 rev/s"]
+}
+
+test "the next plate skips broken ones, and the keys do no harm when all are broken" {
+  tab = open_tab("/")
+  tab.type("Aim", "90")
+  tab.type("Strength", "80")
+  tab.press("n")
+  tab.press("f")
+  wait(1s)
+  for spot in [xy(160.0, 21.0), xy(28.0, 42.0)] {
+    tab.press("n")
+    expect spot_of(tab, ".sight") == spot
+  }
+
+  for _ in 0..2 {
+    tab.press("f")
+    wait(2s)
+  }
+
+  for key in ["n", "f"] { tab.press(key) }
+  expect tab.is_visible("Every plate is on the floor.") and tab.is_disabled("Skim it")
+}
+
+test "the towel and slow motion have keys" {
+  tab = open_tab("/")
+  tab.press("t")
+  wait(1s)
+  tab.press("m")
+  expect spot_of(tab, ".towel") == xy(77.0, 21.0)
+  expect tab.attribute("Slow motion", "aria-pressed") == "true"
+}
+
+test "the wheel sets the spin only during a pull" {
+  tab = open_tab("/")
+  tab.scroll_by(pass(), 0.0, 100.0)
+  expect tab.value("Spin") == "10"
+  press(tab, 28.0, 42.0)
+  point(tab, 15.0, 42.0)
+  tab.scroll_by(pass(), 0.0, 100.0)
+  expect tab.value("Spin") == "12"
+}
+
+test "help opens by its button or its key, and the keys are quiet behind it" {
+  tab = open_tab("/")
+  tab.click("Help")
+  expect tab.has_text(role(:dialog), "Whip the towel")
+  tab.press("w")
+  tab.click("Close")
+  expect tab.count(role(:dialog)) == 0 and tab.value("Strength") == "66"
+  tab.press("?")
+  expect tab.count(role(:dialog)) == 1
+}
