@@ -26,10 +26,11 @@ main {
 
 main > header { display: flex; gap: 16px; align-items: center; min-width: 0; padding-top: 10px; }
 .corner { display: flex; }
+.corner button:not(:hover) { background: none; }
 h1 { margin: 0; max-width: 6.6em; color: #f7e8d4; font-size: 22px; font-style: italic; line-height: 1.05; }
 [role="tabpanel"] { margin: 0; padding: 0; }
 
 .deck { display: grid; grid-template-columns: 1.15fr 1.1fr 1.05fr 1fr; gap: 10px; }
 .panel { padding: 10px 12px; border-radius: 10px; background: #241e1c; font-size: 13px; min-width: 0; }
 .panel h2 { margin: 0; color: #d9b48f; font: 600 11px/1.5 var(--font-sans); letter-spacing: 0.08em; text-transform: uppercase; }
-button[aria-pressed="true"] { background: #f08c2e26; box-shadow: inset 0 0 0 1px var(--primary); }
+.deck button[aria-pressed="true"] { background: #f08c2e26; box-shadow: inset 0 0 0 1px var(--primary); }

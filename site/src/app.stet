@@ -8,6 +8,10 @@ import ./panels/stage { Stage }
 import ./panels/throw { ThrowPanel }
 import ./panels/tools { ToolPanel }
 import ./state/keys
+import ./state/sound
+import ./state/speaker { Speaker, WebAudio }
+
+with Speaker = WebAudio {}
 
 view Page() {
   <main class="dark" on.keydown={keys.hear(event)}>
@@ -15,7 +19,17 @@ view Page() {
       <h1>"Plates Along the Pass"</h1>
       <Rail/>
       <div class="corner">
-        <button class="ghost icon" aria-label="Help" on.click={keys.show_help(true)}><Icon name={icons.circle_question_mark}/></button>
+        <button
+          class="ghost icon"
+          aria-label="Sound"
+          aria-pressed={sound.is_on}
+          on.click={sound.toggle()}
+        >
+          <Icon name={if sound.is_on { icons.volume_2 } else { icons.volume_x }}/>
+        </button>
+        <button class="ghost icon" aria-label="Help" on.click={keys.show_help(true)}>
+          <Icon name={icons.circle_question_mark}/>
+        </button>
       </div>
     </header>
     <tabs.Panel id="tickets"><Stage/></tabs.Panel>

@@ -7,6 +7,7 @@ import ../rules/shot { Shot }
 import ../rules/spills { Liquid }
 import ../rules/vector { Vector }
 import ./progress
+import ./sound
 
 const slow_rate = 0.25
 const pour_radius = 4.5
@@ -25,10 +26,13 @@ pub live verdict = judge(@order, @world, @moves)
 // Once a ticket has its verdict, nothing more can be moved.
 pub live is_open = @verdict is :waiting
 
-task record_stars {
+task send_out {
   restart on @verdict
 
-  if @verdict is :served(score) { progress.record(@order, score.stars()) }
+  if @verdict is :served(score) {
+    progress.record(@order, score.stars())
+    sound.ring_bell()
+  }
 }
 
 task run_clock {
@@ -43,7 +47,7 @@ task run_clock {
     last_frame = now
     while owed >= tick {
       owed -= tick
-      _ = @world.step()
+      for noise in @world.step() { sound.hear(noise) }
     }
   }
 }
