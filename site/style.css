@@ -18,7 +18,7 @@ html, body { background: #171312; }
 main {
   display: grid;
   gap: 10px;
-  width: min(100%, max(1020px, (100dvh - 246px) * 226 / 101));
+  width: min(100%, max(1070px, (100dvh - 236px) * 226 / 101));
   margin: auto;
   padding: 0 14px 14px;
   background: none;
@@ -34,3 +34,15 @@ h1 { margin: 0; max-width: 6.6em; color: #f7e8d4; font-size: 22px; font-style: i
 .panel { padding: 10px 12px; border-radius: 10px; background: #241e1c; font-size: 13px; min-width: 0; }
 .panel h2 { margin: 0; color: #d9b48f; font: 600 11px/1.5 var(--font-sans); letter-spacing: 0.08em; text-transform: uppercase; }
 .deck button[aria-pressed="true"] { background: #f08c2e26; box-shadow: inset 0 0 0 1px var(--primary); }
+
+@media (max-width: 1060px) {
+  main > header { flex-wrap: wrap; gap: 0; padding-top: 2px; }
+  main > header [role="tablist"] { order: 1; min-width: 100%; }
+  h1 { flex: 1; max-width: none; }
+  .deck { grid-template-columns: 1fr 1fr; }
+}
+
+@media (max-width: 600px) {
+  main { gap: 6px; padding-inline: 10px; }
+  .deck { grid-template-columns: 1fr; }
+}

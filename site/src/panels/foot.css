@@ -16,3 +16,4 @@ dt { color: var(--muted-foreground); }
 dd { margin: 0; text-align: end; font-variant-numeric: tabular-nums; white-space: nowrap; }
 ul { display: flex; flex-wrap: wrap; gap: 0 8px; height: 2.5em; overflow: hidden; margin: 0; padding: 0; list-style: none; font-size: 11.5px; line-height: 1.25; }
 li { margin: 0; }
+.upright { rotate: -90deg; }

@@ -7,6 +7,7 @@ import ../rules/readings { FootPoint, foot_points, joules }
 import ../rules/surface { Surface }
 import ../state/aim
 import ../state/play
+import ../state/screen
 import ./throw { spin_words }
 
 // A pull of 1 cm/s² is drawn this long, up to a limit.
@@ -26,7 +27,7 @@ pub view FootPanel() {
 view Foot(plate: Plate) {
   live points = foot_points(play.world, plate)
 
-  <svg viewBox="-13 -13 26 26" role="img" aria-label="Friction around the foot">
+  <svg class.upright={screen.is_upright} viewBox="-13 -13 26 26" role="img" aria-label="Friction around the foot">
     <circle class="outline" r="11"/>
     for i, point in @points key i {
       <g class="foot-point {point.surface.name}">

@@ -66,3 +66,5 @@ small { color: #4d4036; font-size: 11px; line-height: 15px; }
 .slip button { font-family: var(--font-sans); outline-color: #2b2019; }
 @keyframes arrive { from { opacity: 0; translate: 0 -30px; } }
 @media (prefers-reduced-motion: reduce) { .slip { animation: none; } }
+
+@media (orientation: portrait) { .slip-place { place-items: end center; padding: 0 0 70px; } }

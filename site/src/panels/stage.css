@@ -17,3 +17,12 @@ svg :global(:is(.plate, .morsel, .towel)) { cursor: grab; }
   pointer-events: none;
 }
 .moves { margin-left: 6px; color: #ffb870; white-space: nowrap; }
+
+/* There's no room on the floor for the hint, so it goes below. */
+@media (max-width: 860px), (orientation: portrait) {
+  .stage { box-shadow: none; }
+  svg { border-radius: 10px; }
+  .hint { position: static; display: block; min-height: 3.6em; padding: 8px 0 0; background: none; font-size: 13px; }
+}
+
+.upright svg { width: min(100%, (100dvh - 205px) * 101 / 226); margin: auto; }

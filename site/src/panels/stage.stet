@@ -8,6 +8,7 @@ import ../rules/vector { Vector, xy }
 import ../state/aim
 import ../state/play
 import ../state/pointer
+import ../state/screen
 import ./rail { Slip }
 
 const width = room.right - room.left
@@ -15,8 +16,14 @@ const height = room.bottom + back_edge
 
 // The event gives pixels on the screen, and the picture may be drawn at any size.
 fn spot_of(event: PointerEvent) -> Vector {
-  xy(event.x, event.y) * (width / event.width) + xy(room.left, -back_edge)
+  if screen.is_upright {
+    xy(room.right, -back_edge) + xy(-event.y, event.x) * (height / event.width)
+  } else {
+    xy(room.left, -back_edge) + xy(event.x, event.y) * (width / event.width)
+  }
 }
+
+live view_box = if screen.is_upright { "{-back_edge} {-room.right} {height} {width}" } else { "{room.left} {-back_edge} {width} {height}" }
 
 // At any other time, the wheel is left to scroll the page.
 fn turn_wheel(event: PointerEvent) {
@@ -29,11 +36,12 @@ fn turn_wheel(event: PointerEvent) {
 pub view Stage() {
   <div
     class="stage"
+    class.upright={screen.is_upright}
     class.painting={pointer.tool is not :skim | :carry}
     class.dragging={pointer.gesture is not none}
   >
     <svg
-      viewBox="{room.left} {-back_edge} {width} {height}"
+      viewBox={@view_box}
       role="img"
       aria-label="The pass"
       on.pointerdown={if event.button == 0 { pointer.down(event.id, spot_of(event)) }}
@@ -42,11 +50,12 @@ pub view Stage() {
       on.wheel={turn_wheel(event)}
       on.pointercancel={pointer.cancel()}
     >
-      <Scene kitchen={play.world}/>
-      for i, lamp in play.order.lamps() key i {
-        <Lamp center={lamp} is_filled={is_filled(lamp, play.world)}/>
-      }
-      if play.is_open { <Aiming/> }
+      <g transform="rotate({if screen.is_upright { -90 } else { 0 }})">
+        <Scene kitchen={play.world}>
+          for i, lamp in play.order.lamps() key i { <Lamp center={lamp} is_filled={is_filled(lamp, play.world)}/> }
+        </Scene>
+        if play.is_open { <Aiming/> }
+      </g>
     </svg>
     <p class="hint">
       if play.is_free_play {

@@ -4,3 +4,6 @@ input { width: 100%; min-width: 0; min-height: 0; height: 1.4rem; }
 .reading { text-align: end; font-variant-numeric: tabular-nums; color: var(--muted-foreground); white-space: nowrap; }
 .buttons { display: flex; gap: 5px; }
 .buttons button { flex: 1; padding-inline: 4px; white-space: nowrap; }
+
+/* A pull sets the other two, so on a phone the spin comes first, where it's in reach. */
+@media (orientation: portrait) { .dial:nth-child(3) { order: -1; } }

@@ -44,9 +44,9 @@ pub view Paints() {
       <stop offset="1" stop-color="#a8641d"/>
     </radialGradient>
     <radialGradient id="lamplight">
-      <stop offset="0" stop-color="#ffc266" stop-opacity="0.22"/>
-      <stop offset="0.45" stop-color="#ffb14d" stop-opacity="0.3"/>
-      <stop offset="0.72" stop-color="#ff9230" stop-opacity="0.5"/>
+      <stop offset="0" stop-color="#fff0c4" stop-opacity="0.85"/>
+      <stop offset="0.5" stop-color="#ffc877" stop-opacity="0.7"/>
+      <stop offset="0.76" stop-color="#ff9e42" stop-opacity="0.45"/>
       <stop offset="1" stop-color="#ff7a1a" stop-opacity="0"/>
     </radialGradient>
     <pattern id="tiles" width="16" height="16" x="3" y="9" patternUnits="userSpaceOnUse">

@@ -6,7 +6,8 @@ import ./crockery { Bite, Shards, WholePlate }
 import ./fixtures { Counter, Floor, Spill, Stockpot, Towel }
 import ./paints { Paints }
 
-pub view Scene(kitchen: Kitchen) {
+// The children are drawn on the counter, under the plates.
+pub view Scene(kitchen: Kitchen, children: view()) {
   <Paints/>
   <Floor/>
   for i, plate in kitchen.plates key i {
@@ -19,6 +20,7 @@ pub view Scene(kitchen: Kitchen) {
     <Spill liquid={liquid} film={kitchen.top.spills.film(liquid)}/>
   }
   if kitchen.top.towel is some(towel) { <Towel center={towel.center} velocity={towel.velocity}/> }
+  children()
   for i, plate in kitchen.plates key i {
     if not plate.is_broken {
       <WholePlate
