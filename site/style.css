@@ -17,10 +17,10 @@ html, body { background: #171312; }
 /* The counter is as wide as it can be while the whole page still fits in the window. */
 main {
   display: grid;
-  gap: 10px;
-  width: min(100%, max(1070px, (100dvh - 236px) * 226 / 101));
+  gap: 8px;
+  width: min(100%, max(1070px, (100dvh - 256px) * 226 / 101));
   margin: auto;
-  padding: 0 14px 14px;
+  padding: 0 14px 10px;
   background: none;
 }
 

@@ -14,7 +14,9 @@ pub view FoodPanel() {
     <div>
       <h2>"Jolt against grip"</h2>
       if aim.chosen is some(index) {
-        for strain in strains(play.world, index) { <Gauge strain={strain}/> }
+        found = strains(play.world, index)
+        for strain in found { <Gauge strain={strain}/> }
+        if found.is_empty() { <span class="muted">"Nothing is left on this plate."</span> }
       }
     </div>
     <ul aria-label="Where the peas are">

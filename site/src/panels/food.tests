@@ -33,3 +33,11 @@ test "a crash into the pot leaves peas on the counter, and each one is counted" 
   counts = tab.texts(css("li > b")).filter_map(text => text.to_int())
   expect counts.sum() == 12 and counts[1] > 0 and counts[2] == tab.count(css(".pea.dropped"))
 }
+
+test "a plate that has lost all of its food says so" {
+  tab = open_tab("/")
+  skim(tab, -22, 90, 25)
+  wait(5s)
+  expect tab.count(css(".plate.peas")) == 1 and tab.texts(css("li > b"))[0] == "0"
+  expect tab.is_visible("Nothing is left on this plate.") and tab.count(css(".gauge")) == 0
+}

@@ -27,7 +27,12 @@ pub view FootPanel() {
 view Foot(plate: Plate) {
   live points = foot_points(play.world, plate)
 
-  <svg class.upright={screen.is_upright} viewBox="-13 -13 26 26" role="img" aria-label="Friction around the foot">
+  <svg
+    class.upright={screen.is_upright}
+    viewBox="-13 -13 26 26"
+    role="img"
+    aria-label="Friction around the foot"
+  >
     <circle class="outline" r="11"/>
     for i, point in @points key i {
       <g class="foot-point {point.surface.name}">

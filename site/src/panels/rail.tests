@@ -66,11 +66,11 @@ test "a ticket puts away the tools, and hides where the plate will land" {
 
 test "one drag of the towel is one move, and a click on it is none" {
   tab = open_ticket("Old trick")
-  press(tab, 76.0, 58.0)
+  press(tab, 140.0, 58.0)
   tab.pointer_up()
   expect tab.texts(css(".moves")) == ["0 moves, par 1"]
-  press(tab, 76.0, 58.0)
-  for x in [100.0, 140.0, 170.0] {
+  press(tab, 140.0, 58.0)
+  for x in [116.0, 76.0, 46.0] {
     point(tab, x, 58.0)
     wait(17ms)
   }

@@ -23,7 +23,11 @@ fn spot_of(event: PointerEvent) -> Vector {
   }
 }
 
-live view_box = if screen.is_upright { "{-back_edge} {-room.right} {height} {width}" } else { "{room.left} {-back_edge} {width} {height}" }
+live view_box = if screen.is_upright {
+  "{-back_edge} {-room.right} {height} {width}"
+} else {
+  "{room.left} {-back_edge} {width} {height}"
+}
 
 // At any other time, the wheel is left to scroll the page.
 fn turn_wheel(event: PointerEvent) {
@@ -51,9 +55,10 @@ pub view Stage() {
       on.pointercancel={pointer.cancel()}
     >
       <g transform="rotate({if screen.is_upright { -90 } else { 0 }})">
-        <Scene kitchen={play.world}>
-          for i, lamp in play.order.lamps() key i { <Lamp center={lamp} is_filled={is_filled(lamp, play.world)}/> }
-        </Scene>
+        <Scene kitchen={play.world} lamps={play.order.lamps()}/>
+        for i, lamp in play.order.lamps() key i {
+          <Lamp center={lamp} is_filled={is_filled(lamp, play.world)}/>
+        }
         if play.is_open { <Aiming/> }
       </g>
     </svg>

@@ -12,7 +12,8 @@
 .shard { fill: #e4e0d7; stroke: #17100d; stroke-width: 0.3; stroke-linejoin: round; animation: scatter 0.25s ease-out; }
 @keyframes scatter { from { transform: translateX(-4px) scale(1.5); } }
 
-.dropped { opacity: 0.85; }
+/* The floor is farther away. */
+.dropped > * { scale: 0.8; }
 .crumbs { fill: none; stroke: #8c4f14; stroke-width: 0.26; stroke-linecap: round; stroke-dasharray: 0 0.7 0.1 1.1 0 0.5; opacity: 0.55; }
 .lemon { fill: #fdf3a6; stroke: #f2cf1d; stroke-width: 0.32; stroke-linejoin: round; }
 .herb { fill: #35802a; }

@@ -13,11 +13,11 @@ pub view WholePlate(dish: Dish, center: Vector, angle: F64, sauce: [Dab]) {
     <circle cx="0.7" cy="1" r={radius + 1.8} fill="url(#shadow)"/>
     <circle class="china" r={radius} fill="url(#china)"/>
     <circle r={well_radius} fill="url(#well)"/>
-    <g class="turning" transform={turned(angle)}>
+    <g transform={turned(angle)} clip-path="url(#plate)">
       <circle class="band" r="10.3"/>
       <circle class="dashes" r="9.35" pathLength="36"/>
       for i, dab in sauce key i {
-        <path class="trail" d={line_through(dab.trail)} stroke-width={dab.radius * 1.3}/>
+        <path class="trail" d={line_through(dab.trail)} stroke-width={dab.radius * 1.05}/>
       }
       for i, dab in sauce key i {
         if not dab.has_dripped {
@@ -32,9 +32,9 @@ pub view WholePlate(dish: Dish, center: Vector, angle: F64, sauce: [Dab]) {
 fn dab_radius(dab: Dab) -> F64 { dab.radius * max(1.0 - 0.04 * F64(dab.trail.size - 1), 0.7) }
 
 pub view Shards(dish: Dish, center: Vector, angle: F64) {
-  <g class="shards {dish.name}" transform="{at(center)} {turned(angle)} scale(0.62)">
+  <g class="shards {dish.name}" transform="{at(center)} {turned(angle)} scale(0.7)">
     for i in 0..7 {
-      <g transform="{turned(tau * F64(i) / 7.0)} translate({2 + i * 5 % 4} 0) rotate({i * 37 % 50 - 25})">
+      <g transform="{turned(tau * F64(i) / 7.0)} translate({1 + i * 3 % 5} 0) rotate({i * 97 % 240 - 120} 6 0) scale({0.6 + 0.15 * F64(i % 4)})">
         <path
           class="shard"
           d="M{i % 3} 0L5 -1.2L{point(polar(radius, -0.38))}A11 11 0 0 1 {point(polar(radius, 0.38))}L6 3Z"

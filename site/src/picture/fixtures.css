@@ -7,9 +7,13 @@
 
 .spill path { fill-rule: evenodd; stroke-width: 0.2; }
 .spill .shine { fill: none; stroke: #fff; stroke-opacity: 0.7; stroke-width: 0.28; }
-.water .liquid { fill: #4aa3dd; fill-opacity: 0.42; stroke: #276a9c; stroke-opacity: 0.6; }
-.oil .liquid { fill: #e6bb22; fill-opacity: 0.62; stroke: #93700a; stroke-opacity: 0.7; }
-.sauce .liquid { fill: #bd3520; fill-opacity: 0.92; stroke: #7d1d10; }
+.spill .deep { stroke: #fff; stroke-opacity: 0.16; }
+.water .liquid { fill: #6ab8e8; fill-opacity: 0.4; stroke: #276a9c; stroke-opacity: 0.6; }
+.water .deep { fill: #2f8fd6; fill-opacity: 0.24; }
+.oil .liquid { fill: #ecc93e; fill-opacity: 0.52; stroke: #93700a; stroke-opacity: 0.7; }
+.oil .deep { fill: #dca50b; fill-opacity: 0.42; }
+.sauce .liquid { fill: #d2492a; fill-opacity: 0.8; stroke: #8d2412; }
+.sauce .deep { fill: #a82614; fill-opacity: 0.7; }
 .sauce .shine { stroke-opacity: 0.3; }
 
 .towel-shadow { fill: #10161c; opacity: 0.28; }

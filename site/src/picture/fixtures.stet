@@ -2,7 +2,7 @@
 import random
 import ../rules/collision { Pot }
 import ../rules/counter { room }
-import ../rules/film { Film }
+import ../rules/film { Film, wet_depth }
 import ../rules/outline { outlines }
 import ../rules/spills { Liquid }
 import ../rules/towel
@@ -54,13 +54,29 @@ pub view Counter() {
   <rect class="back-edge" y={-back_edge} width={counter.length} height={back_edge}/>
 }
 
+// Deeper liquid is drawn darker, so a foot's tracks show even in the middle of a puddle.
 pub view Spill(liquid: Liquid, film: Film) {
-  live path = outlines(film).map(corners => smooth_loop(corners)).join("")
+  live edge = contour(film, wet_depth)
+  live deep = contour(film, 150.5)
 
   <g class="spill {liquid.name}" clip-path="url(#worktop)">
-    <path class="shine" d={@path} transform="translate(0.16 0.2)"/>
-    <path class="liquid" d={@path}/>
+    <path class="shine" d={@edge} transform="translate(0.16 0.2)"/>
+    <path class="liquid" d={@edge}/>
+    <path class="deep" d={@deep}/>
   </g>
+}
+
+fn contour(film: Film, level: F64) -> Text {
+  outlines(film, level).map(corners => smooth_loop(eased(corners))).join("")
+}
+
+// Draws each corner toward its neighbors, which takes the grid's stairs out of a thin streak.
+fn eased(corners: [Vector]) -> List<Vector> {
+  count = corners.size
+  List.filled_by(
+    count,
+    i => corners[i] * 0.56 + (corners[(i + count - 1) % count] + corners[(i + 1) % count]) * 0.22,
+  )
 }
 
 pub view Towel(center: Vector, velocity: Vector) {

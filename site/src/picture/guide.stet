@@ -37,10 +37,9 @@ fn dots_along(path: [Vector]) -> Text {
     .join("")
 }
 
-// A heat lamp's pool of light. Its ring closes up once a plate is inside.
+// The ring in a heat lamp's pool of light, which closes up once a plate is inside.
 pub view Lamp(center: Vector, is_filled: Bool) {
   <g class="lamp" class.filled={is_filled} transform={at(center)}>
-    <circle r={lamp_radius * 1.3} fill="url(#lamplight)"/>
     <circle class="ring" r={lamp_radius} pathLength="60"/>
   </g>
 }

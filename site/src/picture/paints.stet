@@ -1,6 +1,7 @@
 // The gradients, patterns and clips that the drawings refer to by id. Light comes from the top
 // left.
 import ../rules/counter
+import ../rules/plate
 
 pub view Paints() {
   <defs>
@@ -58,5 +59,6 @@ pub view Paints() {
       <path d="M0 .4h.8M.4 0v.8" stroke="#6b5d45" stroke-opacity="0.16" stroke-width="0.16"/>
     </pattern>
     <clipPath id="worktop"><rect width={counter.length} height={counter.depth}/></clipPath>
+    <clipPath id="plate"><circle r={plate.radius}/></clipPath>
   </defs>
 }

@@ -1,13 +1,15 @@
 // The kitchen from above, drawn from the floor up.
 import ../rules/food { Morsel }
 import ../rules/kitchen { Kitchen }
+import ../rules/orders { lamp_radius }
 import ../rules/spills { Liquid }
+import ../rules/vector { Vector }
 import ./crockery { Bite, Shards, WholePlate }
 import ./fixtures { Counter, Floor, Spill, Stockpot, Towel }
 import ./paints { Paints }
+import ./svg { at }
 
-// The children are drawn on the counter, under the plates.
-pub view Scene(kitchen: Kitchen, children: view()) {
+pub view Scene(kitchen: Kitchen, lamps: [Vector]) {
   <Paints/>
   <Floor/>
   for i, plate in kitchen.plates key i {
@@ -16,11 +18,13 @@ pub view Scene(kitchen: Kitchen, children: view()) {
     }
   }
   <Counter/>
+  for i, lamp in lamps key i {
+    <circle transform={at(lamp)} r={lamp_radius * 1.3} fill="url(#lamplight)"/>
+  }
   for liquid in Liquid.all {
     <Spill liquid={liquid} film={kitchen.top.spills.film(liquid)}/>
   }
   if kitchen.top.towel is some(towel) { <Towel center={towel.center} velocity={towel.velocity}/> }
-  children()
   for i, plate in kitchen.plates key i {
     if not plate.is_broken {
       <WholePlate

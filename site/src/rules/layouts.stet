@@ -54,9 +54,9 @@ fn oil_slick() -> Kitchen {
 }
 
 fn old_trick() -> Kitchen {
-  var kitchen = Kitchen(top: with_towel(76.0, 44.0))
-  kitchen.serve(:custard, xy(59.0, 44.0))
-  kitchen.serve(:peas, xy(93.0, 44.0))
+  var kitchen = Kitchen(top: with_towel(140.0, 44.0))
+  kitchen.serve(:custard, xy(123.0, 44.0))
+  kitchen.serve(:peas, xy(157.0, 44.0))
   kitchen
 }
 

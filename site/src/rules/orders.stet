@@ -10,7 +10,7 @@ pub table Order | title: Str      | par: Int | brief: Str {
   dry_run       | "Dry run"       | 1        | "Pull the plate back and let go. Stop it wholly inside the lamp's ring."
   wet_side      | "Wet side"      | 1        | "Water under one side shoulders a plate away. From here on you see only part of the path."
   oil_slick     | "Oil slick"     | 1        | "A plate hardly slows on oil, and the edge is close. Go gently."
-  old_trick     | "Old trick"     | 1        | "No plate goes out on a towel. Take hold of it and snatch it away."
+  old_trick     | "Old trick"     | 1        | "No plate goes out on a towel. Grab the towel, and snatch it away fast."
   round_the_pot | "Round the pot" | 1        | "A plate curls the way it spins, and the water will help."
   two_for_one   | "Two for one"   | 1        | "Knock the custard under one lamp, and let the ravioli glance off to the other."
   soft_landing  | "Soft landing"  | 2        | "Let the towel catch the plate, and then whip it out."
@@ -26,7 +26,7 @@ pub fn Order.lamps(self) -> List<Vector> {
     :dry_run => [xy(150.0, 38.0)]
     :wet_side => [xy(166.0, 24.0)]
     :oil_slick => [xy(180.0, 56.0)]
-    :old_trick => [xy(57.0, 44.0), xy(95.0, 44.0)]
+    :old_trick => [xy(121.0, 44.0), xy(159.0, 44.0)]
     :round_the_pot => [xy(173.0, 40.0)]
     :two_for_one => [xy(98.0, 62.0), xy(170.0, 24.0)]
     :soft_landing => [xy(163.0, 56.0)]

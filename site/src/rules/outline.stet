@@ -1,18 +1,18 @@
 // The edges of a film's puddles, found by marching squares.
-import ./film { Film, columns, spacing, wet_depth }
+import ./film { Film, columns, spacing }
 import ./vector { Vector, xy }
 
-// A place where the edge passes between a wet point of the grid and the dry one that's a step away.
+// A place where the edge passes between a deep point of the grid and a shallow one a step away.
 data Crossing { column: Int, row: Int, across: Int, down: Int }
 
-// One closed loop for each puddle, and one for each dry island in a puddle.
-pub fn outlines(film: Film) -> List<List<Vector>> {
+// One closed loop round each part that's deeper than the level, and one for each island in it.
+pub fn outlines(film: Film, level: F64) -> List<List<Vector>> {
   var loops = List<List<Vector>>(), seen = Set<Int>()
   for node, depth in film.depths {
-    if F64(depth) <= wet_depth { continue }
+    if F64(depth) <= level { continue }
     (column, row) = (node % columns, node / columns)
-    if not is_wet(film, column - 1, row) and not seen.has(node) {
-      loops.push(follow(film, Crossing { column, row, across: -1, down: 0 }, edit seen))
+    if not is_deep(film, level, column - 1, row) and not seen.has(node) {
+      loops.push(follow(film, level, Crossing { column, row, across: -1, down: 0 }, edit seen))
     }
   }
 
@@ -20,33 +20,35 @@ pub fn outlines(film: Film) -> List<List<Vector>> {
 }
 
 // Walks once round an edge, and notes each point that it passes on the left.
-fn follow(film: Film, start: Crossing, edit seen: Set<Int>) -> List<Vector> {
+fn follow(film: Film, level: F64, start: Crossing, edit seen: Set<Int>) -> List<Vector> {
   var points = List<Vector>(), crossing = start
   loop {
     if crossing.across == -1 { seen.add(crossing.row * columns + crossing.column) }
-    points.push(place_of(film, crossing))
-    crossing = next(film, crossing)
+    points.push(place_of(film, level, crossing))
+    crossing = next(film, level, crossing)
     if crossing == start { return points }
   }
 }
 
-fn next(film: Film, crossing: Crossing) -> Crossing {
+fn next(film: Film, level: F64, crossing: Crossing) -> Crossing {
   Crossing { column, row, across, down } = crossing
   (ahead_column, ahead_row) = (column - down, row + across)
-  if is_wet(film, ahead_column + across, ahead_row + down) {
+  if is_deep(film, level, ahead_column + across, ahead_row + down) {
     Crossing { column: ahead_column + across, row: ahead_row + down, across: down, down: -across }
-  } else if is_wet(film, ahead_column, ahead_row) {
+  } else if is_deep(film, level, ahead_column, ahead_row) {
     Crossing { column: ahead_column, row: ahead_row, across, down }
   } else {
     Crossing { column, row, across: -down, down: across }
   }
 }
 
-fn place_of(film: Film, crossing: Crossing) -> Vector {
+fn place_of(film: Film, level: F64, crossing: Crossing) -> Vector {
   Crossing { column, row, across, down } = crossing
-  wet = film.depth(column, row)
-  share = (wet - wet_depth) / (wet - film.depth(column + across, row + down))
+  deep = film.depth(column, row)
+  share = (deep - level) / (deep - film.depth(column + across, row + down))
   xy(F64(column) + F64(across) * share, F64(row) + F64(down) * share) * spacing
 }
 
-fn is_wet(film: Film, column: Int, row: Int) -> Bool { film.depth(column, row) > wet_depth }
+fn is_deep(film: Film, level: F64, column: Int, row: Int) -> Bool {
+  film.depth(column, row) > level
+}
