@@ -39,3 +39,8 @@ test "on a phone the counter stands upright, fits the screen and follows a finge
   wait(500ms)
   expect spot_of(tab, ".plate.ravioli").x > 55.0
 }
+
+test "no run of clicks and keys makes the page panic" {
+  set_time_limit(2m)
+  open_tab("/").run_random_steps(60)
+}

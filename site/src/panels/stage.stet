@@ -31,7 +31,7 @@ live view_box = if screen.is_upright {
 
 // At any other time, the wheel is left to scroll the page.
 fn turn_wheel(event: PointerEvent) {
-  if pointer.gesture is some(:pulling(_, _, _)) {
+  if pointer.gesture is some(:pulling(_, _, _, _)) {
     event.prevent_default()
     aim.nudge(spin: (event.dy.sign() * (event.dy.abs() / 50.0).ceil()).to_int_clamped(-3, 3))
   }
@@ -83,7 +83,7 @@ view Aiming() {
       <Sight
         center={plate.center}
         shot={aim.next}
-        is_pulled={pointer.gesture is some(:pulling(_, _, true))}
+        is_pulled={pointer.gesture is some(:pulling(pulled, _, _, true)) and pulled == index}
       />
     }
   }

@@ -74,3 +74,15 @@ test "a shot over the edge is marked, and once it's taken the next plate is up" 
   expect tab.count(css(".shards.peas")) == 1 and tab.count(css(".plate")) == 2
   expect spot_of(tab, ".sight") == xy(36.0, 69.0)
 }
+
+test "if a plate breaks while it's being pulled, letting go doesn't skim another" {
+  tab = open_tab("/")
+  press(tab, 28.0, 42.0)
+  point(tab, 58.0, 42.0)
+  tab.press("f")
+  wait(1s)
+  expect tab.count(css(".shards")) == 1 and tab.count(css(".knob")) == 0
+  tab.pointer_up()
+  wait(200ms)
+  expect spot_of(tab, ".plate.ravioli") == xy(36.0, 69.0)
+}

@@ -94,6 +94,11 @@ pub fn Kitchen.step(edit self) -> List<Noise> {
     if morsel.is_held_by(@plates) { identical(@morsels[i].place, morsel.place) }
   }
 
+  // That jolt comes from the change that there really was in the plate's motion.
+  claim every i, after in @plates {
+    after.is_broken or identical(after.lurch, (after.motion - old @plates[i].motion) / tick)
+  }
+
   @top.advance(tick)
   noises = move_plates(edit @plates, edit @top, @pots) + drop_plates(edit @plates)
   move_food(edit @morsels, @plates, @pots, @top)

@@ -12,6 +12,8 @@ pub data Loose { spot: Vector, velocity: Vector }
 
 // `drag` is the share of the surface's friction that this food feels, which is small if it rolls.
 pub fn Loose.cross_counter(edit self, ground: Ground, drag: F64, seconds: F64) {
+  claim if ground.velocity.is_zero() { is_no_faster(@velocity, old @velocity) }
+
   slip = @velocity - ground.velocity
   braking = ground.surface.friction * drag * gravity + ground.surface.plowing * slip.length()
   @velocity = ground.velocity + slowed(slip, braking * seconds)
@@ -21,6 +23,7 @@ pub fn Loose.cross_counter(edit self, ground: Ground, drag: F64, seconds: F64) {
 
 // It bounces off the walls, and stops at the foot of the counter.
 pub fn Loose.cross_floor(edit self, seconds: F64) {
+  claim is_no_faster(@velocity, old @velocity)
   claim if is_floor(old @spot) { is_floor(@spot) }
 
   @velocity = slowed(@velocity, floor_friction * gravity * seconds)
@@ -34,9 +37,13 @@ pub fn Loose.cross_floor(edit self, seconds: F64) {
 
 pub fn is_floor(spot: Vector) -> Bool { room.has(spot) and not worktop.has(spot) }
 
+spec fn is_no_faster(after: Vector, before: Vector) -> Bool {
+  not (after.x.abs() > before.x.abs()) and not (after.y.abs() > before.y.abs())
+}
+
 // Takes this much off a speed, and never reverses it.
 fn slowed(velocity: Vector, loss: F64) -> Vector {
-  claim not (result.x.abs() > velocity.x.abs()) and not (result.y.abs() > velocity.y.abs())
+  claim is_no_faster(result, velocity)
 
   kept = 1.0 - loss / velocity.length()
   velocity * (if kept > 1.0 { 1.0 } else if kept > 0.0 { kept } else { 0.0 })

@@ -36,6 +36,8 @@ pub data Plate {
 
 pub fn Plate.is_at_rest(self) -> Bool { @motion.is_still() and @lurch.is_still() and @hand is :off }
 
+pub fn Plate.can_be_skimmed(self) -> Bool { @is_at_rest() and not @is_broken }
+
 pub fn Plate.covers(self, spot: Vector) -> Bool {
   not @is_broken and @center.distance_to(spot) <= radius
 }

@@ -66,7 +66,7 @@ pub fn count_move() {
 
 // A plate that's still moving is left alone, so a double click doesn't push it twice.
 pub fn skim(index: Int, shot: Shot) {
-  if not @is_open or not @world.plates[index].is_at_rest() { return }
+  if not @is_open or not @world.plates[index].can_be_skimmed() { return }
   count_move()
   @world.skim(index, shot.motion())
 }

@@ -19,7 +19,7 @@ const towel_slack = 0.8
 
 pub type Gesture =
   // `before` is the shot to go back to if the pull is called off.
-  | pulling(from: Vector, before: Shot, is_taut: Bool)
+  | pulling(index: Int, from: Vector, before: Shot, is_taut: Bool)
   | carrying(index: Int)
   | towing(from: Vector, to_center: Vector, has_moved: Bool)
   | pouring(liquid: Liquid, last: Vector)
@@ -39,6 +39,8 @@ pub fn choose(choice: Tool) {
 }
 
 pub fn down(id: Int, spot: Vector) {
+  // A pointer can only press twice if its release was lost, as it is to a context menu.
+  if @press?.id == id { cancel() }
   if @press is not none or not play.is_open { return }
   begun = begin(spot) else return
   @press = Press { id, gesture: begun }
@@ -51,7 +53,7 @@ fn begin(spot: Vector) -> Gesture? {
 
   if play.world.plate_at(spot) is some(index) {
     aim.pick(index)
-    if @tool == :skim { return :pulling(spot, aim.next, false) }
+    if @tool == :skim { return :pulling(index, spot, aim.next, false) }
     play.grab(index, spot)
     return :carrying(index)
   }
@@ -68,10 +70,10 @@ pub fn move(id: Int, spot: Vector) {
 
 fn go_on(current: Gesture, spot: Vector) -> Gesture {
   match current {
-    :pulling(from, before, _) => {
+    :pulling(index, from, before, _) => {
       pulled = aim.next.pulled(spot - from)
       aim.set(pulled else Shot { ..before, spin: aim.next.spin })
-      :pulling(from, before, pulled is not none)
+      :pulling(index, from, before, pulled is not none)
     }
     :carrying(index) => {
       play.lead_to(index, spot)
@@ -99,12 +101,12 @@ fn go_on(current: Gesture, spot: Vector) -> Gesture {
 
 pub fn up(id: Int) {
   if @press?.id != id { return }
-  if @gesture is some(:pulling(_, _, true)) { aim.skim() }
+  if @gesture is some(:pulling(index, _, _, true)) { play.skim(index, aim.next) }
   release()
 }
 
 pub fn cancel() {
-  if @gesture is some(:pulling(_, before, _)) { aim.set(before) }
+  if @gesture is some(:pulling(_, _, before, _)) { aim.set(before) }
   release()
 }
 
