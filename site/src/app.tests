@@ -44,3 +44,14 @@ test "no run of clicks and keys makes the page panic" {
   set_time_limit(2m)
   open_tab("/").run_random_steps(60)
 }
+
+test "a counter full of plates comes to rest after a break shot, with every pea in the picture" {
+  set_time_limit(2m)
+  tab = open_tab("/")
+  for _ in 0..9 { tab.click("Add plate") }
+  skim(tab, -10, 100, 25)
+  wait(8s)
+  expect tab.count(css(".forecast")) == 1
+  expect tab.texts(css("li > b")).filter_map(text => text.to_int()).sum() == 48
+  expect tab.count(css(".morsel.pea")) == 48
+}

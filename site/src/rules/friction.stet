@@ -20,6 +20,9 @@ const most_lean = 0.9
 // Slower than this, in centimeters a second, a point counts as stuck.
 const least_slip = 0.001
 
+// With fewer passes of the solver, a gentle push goes measurably too far.
+const passes = 6
+
 // With less energy than this, a plate on still ground has stopped.
 const least_energy = 0.0001
 
@@ -86,7 +89,7 @@ fn drags(motion: Motion, contacts: [Contact]) -> List<F64> {
 fn solve(motion: Motion, contacts: [Contact], seconds: F64) -> Motion {
   limits = drags(motion, contacts)
   var guess = motion
-  for _ in 0..3 {
+  for _ in 0..passes {
     var balance = Balance.of(motion)
     for i, contact in contacts {
       balance.add(contact, limits[i] * seconds / max(contact.slip(guess).length(), least_slip))
