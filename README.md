@@ -30,7 +30,7 @@ A plate that's still moving can't be skimmed again. One whose center passes an o
 - Only tested: collisions add no energy to the plates either.
 
 **Food slips only when the plate's jolt exceeds its grip.**
-- Proved: in every step, solid food that's sitting on a whole plate stays exactly where it is on it, unless the jolt at that spot is more than its grip. Not even another pea can dislodge it. The same is proved for one step of a dab of sauce. The test that both use is proved to let go whenever the jolt is greater, and the jolt is proved to be worked out from that step's real change in the plate's motion.
+- Proved: in every step, solid food that's sitting on a whole plate stays exactly where it is on it, unless the jolt at that spot is more than its grip. Not even another pea can dislodge it. The same is proved for one step of a dab of sauce. It's also proved that the grip lets go whenever the jolt is greater, and a plate's jolt is proved to be worked out from that step's real change in the plate's motion.
 - Only tested: the formula for the jolt, against a spot's measured acceleration, and how food moves once it's slipping. Food that has begun to slip goes on until it comes to rest. A custard's lean isn't a slip, since its base stays put.
 
 **Every pea remains on a plate, the counter or the floor.**

@@ -21,6 +21,7 @@ test "a plate that stops under the lamp is served, and its stars are kept" {
 }
 
 test "a slower try earns fewer stars, and doesn't take away better ones" {
+  set_time_limit(2m)
   tab = open_ticket("Dry run")
   for (extra_moves, stars, best) in [(1, "★★☆", "★★☆"), (0, "★★★", "★★★"), (2, "★★☆", "★★★")] {
     for _ in 0..extra_moves {

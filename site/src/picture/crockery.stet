@@ -34,7 +34,7 @@ fn dab_radius(dab: Dab) -> F64 { dab.radius * max(1.0 - 0.04 * F64(dab.trail.siz
 pub view Shards(dish: Dish, center: Vector, angle: F64) {
   <g class="shards {dish.name}" transform="{at(center)} {turned(angle)} scale(0.7)">
     for i in 0..7 {
-      <g transform="{turned(tau * F64(i) / 7.0)} translate({1 + i * 3 % 5} 0) rotate({i * 97 % 240 - 120} 6 0) scale({0.6 + 0.15 * F64(i % 4)})">
+      <g transform={scattered(i)}>
         <path
           class="shard"
           d="M{i % 3} 0L5 -1.2L{point(polar(radius, -0.38))}A11 11 0 0 1 {point(polar(radius, 0.38))}L6 3Z"
@@ -46,6 +46,13 @@ pub view Shards(dish: Dish, center: Vector, angle: F64) {
       </g>
     }
   </g>
+}
+
+// The remainders make each shard land differently, with nothing to remember.
+fn scattered(shard: Int) -> Text {
+  around = turned(tau * F64(shard) / 7.0)
+  "{around} translate({1 + shard * 3 % 5} 0) rotate({shard * 97 % 240 - 120} 6 0)"
+    + " scale({0.6 + 0.15 * F64(shard % 4)})"
 }
 
 pub view Bite(food: Food, spot: Vector, angle: F64, lean: Vector, is_on_floor: Bool) {

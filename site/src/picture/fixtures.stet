@@ -101,7 +101,8 @@ pub view Towel(center: Vector, velocity: Vector) {
 
 fn cloth_outline(pinch: F64) -> Text {
   (x, y) = (towel.length / 2.0, towel.width / 2.0)
-  "M{-x} {-y}Q0 {0.8 + pinch - y} {x} {-y}q-.6 {y} 0 {2.0 * y}Q0 {y - 0.8 - pinch} {-x} {y}q.6 {-y} 0 {-2.0 * y}Z"
+  waist = y - 0.8 - pinch
+  "M{-x} {-y}Q0 {-waist} {x} {-y}Q{x - 0.6} 0 {x} {y}Q0 {waist} {-x} {y}Q{0.6 - x} 0 {-x} {-y}Z"
 }
 
 pub view Stockpot(pot: Pot) {

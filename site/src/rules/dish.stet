@@ -3,11 +3,7 @@ import math { tau }
 import ./food { Food }
 import ./vector { Vector, polar, xy }
 
-pub table Dish | label: Str {
-  peas         | "Fishcake and peas"
-  custard      | "Crème caramel"
-  ravioli      | "Ravioli"
-}
+pub type Dish = peas | custard | ravioli
 
 pub fn Dish.solids(self) -> List<(Food, Vector)> {
   match self {

@@ -67,10 +67,14 @@ pub fn Morsel.is_at_rest(self) -> Bool {
   }
 }
 
-// Whether it sits still on a whole plate whose jolt it can bear.
-pub fn Morsel.is_held_by(self, plates: [Plate]) -> Bool {
+// Whether it sits still on a whole plate whose jolt it can bear. This is the rule as the claims
+// state it, so it doesn't share the test that the code uses.
+pub spec fn Morsel.is_held_by(self, plates: [Plate]) -> Bool {
   :on_plate(index, perch) = @place else return false
-  @place.is_supported_by(plates) and perch.holds(plates[index], @food.grip)
+  0 <= index < plates.size
+    and not plates[index].is_broken
+    and perch.slip is none
+    and not (jolt(plates[index], perch.spot).length() > @food.grip)
 }
 
 // Where it is, as seen from above the counter.

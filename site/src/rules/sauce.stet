@@ -1,5 +1,5 @@
 // Sauce on a plate. It's so thick that it only creeps, and it leaves a trail.
-import ./grip { Perch, Surroundings }
+import ./grip { Perch, Surroundings, jolt }
 import ./plate { Plate }
 import ./surface { gravity }
 import ./vector { Vector }
@@ -27,7 +27,9 @@ pub fn Dab.is_at_rest(self) -> Bool { @has_dripped or @perch.slip is none }
 
 // Returns where it dripped on the counter, if it has just gone over the rim.
 pub fn Dab.creep(edit self, under: Plate, seconds: F64) -> Vector? {
-  claim if old @perch.holds(under, sauce_grip) { identical(@perch, old @perch) }
+  claim if old @perch.slip is none and not (jolt(under, old @perch.spot).length() > sauce_grip) {
+    identical(@perch, old @perch)
+  }
 
   if @has_dripped or @perch.holds(under, sauce_grip) { return none }
 

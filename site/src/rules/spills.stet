@@ -22,9 +22,10 @@ pub fn Spills.film(self, liquid: Liquid) -> edit Film {
 }
 
 pub fn Spills.surface_at(self, spot: Vector) -> Surface {
-  if @sauce.is_wet_at(spot) { return :sauce }
-  if @oil.is_wet_at(spot) { return :oil }
-  if @water.is_wet_at(spot) { return :water }
+  for liquid in reverse Liquid.all {
+    if @film(liquid).is_wet_at(spot) { return liquid.surface }
+  }
+
   :steel
 }
 
