@@ -1,5 +1,5 @@
 import test_tabs { css, open_tab, wait }
-import ../helpers { skim }
+import ../helpers { open_ticket, skim }
 
 with test_tabs
 
@@ -15,6 +15,39 @@ test "the gauges show the peas slipping while the fishcake holds" {
   expect (tab.attribute(css(".slipping .jolt"), "style") else "").contains("28%")
   expect (tab.attribute(css(".slipping .grip"), "style") else "").contains("6%")
   expect (tab.attribute(css(".gauge:not(.slipping) .grip"), "style") else "").contains("71%")
+}
+
+test "peas slip while their plate slides, and then it's served" {
+  tab = open_ticket("Dry run")
+  skim(tab, -8, 64, 6)
+  wait(1s)
+  expect tab.texts(css(".verdict")) == ["slipping", "holding"] and tab.count(css(".slip")) == 0
+  wait(6s)
+  expect tab.is_visible("Service!") and tab.texts(css(".slip .rating")) == ["★★★"]
+}
+
+test "peas that end in a tight heap hold, and their ticket is served" {
+  tab = open_ticket("Dry run")
+  skim(tab, -32, 78, 14)
+  wait(7s)
+  expect tab.texts(css(".verdict")) == ["holding", "holding"]
+  expect tab.is_visible("Service!") and tab.texts(css(".slip .rating")) == ["★★★"]
+  expect tab.texts(css("li > b")) == ["12", "0", "0"]
+}
+
+test "peas that end in a tight heap beyond the ring hold, and the dots come back" {
+  tab = open_ticket("Dry run")
+  skim(tab, -29, 81, 13)
+  wait(7s)
+  expect tab.texts(css(".verdict")) == ["holding", "holding"] and tab.count(css(".forecast")) == 1
+  expect tab.texts(css(".moves")) == ["1 move, par 1"] and tab.count(css(".slip")) == 0
+}
+
+test "peas that end in a tight heap on a break hold, and the dots come back" {
+  tab = open_tab("/")
+  skim(tab, -6, 78, 10)
+  wait(7s)
+  expect tab.texts(css(".verdict")) == ["holding", "holding"] and tab.count(css(".forecast")) == 1
 }
 
 test "the tally follows the peas to the floor" {

@@ -56,13 +56,29 @@ test "a star is lost for an extra move" {
   expect played(:dry_run, [throw(0, 0), throw(-8, 64, spin: 6)]) == slow
 }
 
+// The kitchen seven seconds after one skim of its first plate.
+fn after_skim(order: Order, aim: Int, strength: Int, spin: Int) -> Kitchen {
+  var kitchen = set_up(order)
+  kitchen.skim(0, Shot { aim, strength, spin }.motion())
+  for _ in 0..240 * 7 { _ = kitchen.step() }
+  kitchen
+}
+
+const spilled = Verdict.served(Score { is_clean: false, is_quick: true })
+
+test "a skim that leaves the peas in a tight heap is served" {
+  expect judge(:dry_run, after_skim(:dry_run, -32, 78, 14), 1) == perfect
+  expect judge(:dry_run, after_skim(:dry_run, -35, 82, 2), 1) == spilled
+  expect judge(:dry_run, after_skim(:dry_run, -33, 80, 14), 1) == spilled
+}
+
 test "a star is lost for spilled peas, or for sauce that has dripped" {
   for (dish, spin) in [(Dish.peas, 24.0), (Dish.custard, 19.0)] {
     var kitchen = Kitchen()
     kitchen.serve(dish, xy(150.0, 38.0))
     kitchen.skim(0, Motion { spin })
     while not kitchen.is_at_rest() { _ = kitchen.step() }
-    expect judge(:dry_run, kitchen, 1) == :served(Score { is_clean: false, is_quick: true })
+    expect judge(:dry_run, kitchen, 1) == spilled
   }
 }
 
