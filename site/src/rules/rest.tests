@@ -1,0 +1,107 @@
+// Everything comes to rest soon after the plates and the towel do, and nothing is stopped short.
+import random { Rng }
+import ./counter
+import ./dish { Dish }
+import ./kitchen { Kitchen, tick }
+import ./layouts { set_up }
+import ./orders { Order }
+import ./shot { Shot }
+import ./spills { Liquid }
+import ./vector { Vector, polar, xy }
+
+// In centimeters a second. It's two or three pixels a second on a laptop.
+const visible_speed = 0.5
+
+fn run(edit kitchen: Kitchen, steps: Int) {
+  for _ in 0..steps { _ = kitchen.step() }
+}
+
+fn expect_rest(edit kitchen: Kitchen) {
+  for _ in 0..240 * 30 {
+    if kitchen.are_plates_at_rest() { break }
+    _ = kitchen.step()
+  }
+
+  for _ in 0..240 * 5 {
+    if kitchen.is_at_rest() { break }
+    before = copy kitchen.morsels
+    _ = kitchen.step()
+    for i, morsel in kitchen.morsels {
+      (:on_plate(_, from), :on_plate(_, to)) = (before[i].place, morsel.place) else continue
+      if to.slip is none { expect from.spot.distance_to(to.spot) / tick < visible_speed }
+    }
+  }
+
+  expect kitchen.is_at_rest()
+}
+
+fn any_spot(edit rng: Rng) -> Vector {
+  xy(rng.float() * counter.length, rng.float() * counter.depth)
+}
+
+fn any_shot(edit rng: Rng) -> Shot {
+  Shot { aim: rng.between(-180, 180), strength: rng.between(0, 100), spin: rng.between(-25, 25) }
+}
+
+type Move = skim | whip | tow | fling | pour | add_plate
+
+fn make(move: Move, edit kitchen: Kitchen, edit rng: Rng) {
+  index = rng.below(kitchen.plates.size)
+  match move {
+    :skim => if kitchen.plates[index].can_be_skimmed() {
+      kitchen.skim(index, any_shot(edit rng).motion())
+    }
+    :whip => if edit kitchen.top.towel is some(towel) { towel.whip() }
+    :tow => if edit kitchen.top.towel is some(towel) { towel.pull_to(any_spot(edit rng)) }
+    :fling => {
+      kitchen.grab(
+        index,
+        kitchen.plates[index].center + polar(rng.float() * 11.0, rng.float() * 6.3),
+      )
+      kitchen.lead_to(index, any_spot(edit rng))
+      run(edit kitchen, rng.below(240))
+      kitchen.let_go(index)
+    }
+    :pour => {
+      liquid = Liquid.all[rng.below(Liquid.all.size)]
+      kitchen.top.spills.pour(liquid, any_spot(edit rng), any_spot(edit rng), 4.5)
+    }
+    :add_plate => if kitchen.free_spot() is some(spot) {
+      kitchen.serve(Dish.all[kitchen.plates.size % Dish.all.size], spot)
+    }
+  }
+}
+
+test "after any moves on any ticket, all is at rest within five seconds of the plates and towel" (
+  order: Order,
+  moves: [Move; 6],
+  seed: u32,
+) {
+  set_time_limit(2m)
+  var kitchen = set_up(order), rng = random.new(seed)
+  for move in moves {
+    make(move, edit kitchen, edit rng)
+
+    // A cook doesn't always wait for the last move to play out.
+    if rng.chance(0.7) { expect_rest(edit kitchen) } else { run(edit kitchen, rng.below(240)) }
+  }
+
+  expect_rest(edit kitchen)
+}
+
+// Few heaps are slow to settle, so this makes many, by hard skims down the counter.
+test "however peas are heaped, they're at rest within five seconds of their plate" (seed: u32) {
+  set_time_limit(2m)
+  var rng = random.new(seed)
+  for _ in 0..20 {
+    var kitchen = set_up(:dry_run)
+    shot = Shot {
+      aim: rng.between(-45, 10),
+      strength: rng.between(60, 90),
+      spin: rng.between(-25, 25),
+    }
+
+    kitchen.skim(0, shot.motion())
+    expect_rest(edit kitchen)
+  }
+}
