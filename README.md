@@ -33,6 +33,10 @@ A plate that's still moving can't be skimmed again. One whose center passes an o
 - Proved: in every step, solid food that's sitting on a whole plate stays exactly where it is on it, unless the jolt at that spot is more than its grip. Not even another pea can dislodge it. The same is proved for one step of a dab of sauce. It's also proved that the grip lets go whenever the jolt is greater, and a plate's jolt is proved to be worked out from that step's real change in the plate's motion.
 - Only tested: the formula for the jolt, against a spot's measured acceleration, and how food moves once it's slipping. Food that has begun to slip goes on until it comes to rest. A custard's lean isn't a slip, since its base stays put.
 
+**Once the plates and the towel have stopped, everything is at rest within five seconds.** Then every gauge says "holding", and the ticket is served or the dots come back. A plate that's in the hand hasn't stopped.
+- Food in a heap can creep too slowly to see. So once it has slipped for 1.5 seconds on a still plate, it stalls at a speed that starts from nothing and grows by 2.5 mm/s each second, if its grip can hold it there. Anything faster rolls on, and a ticket waits for it.
+- Only tested: the five seconds, and that nothing on a plate is stopped at 5 mm/s or more. The tests draw moves on every ticket and in free play, and thousands of heaps of peas.
+
 **Every pea remains on a plate, the counter or the floor.**
 - Proved: no step makes or loses a pea, and nor does adding a plate lose one. Each is inside the rim of a whole plate, within the counter's edges, or on the floor inside the room. The three counts add up to the number of peas. Starting over lays out a new kitchen.
 - Only tested: that the page shows those counts and draws each pea.

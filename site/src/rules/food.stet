@@ -29,6 +29,12 @@ const pressed_drag = 14.0
 // How hard two morsels push each other apart, for each centimeter that they overlap.
 const firmness = 14000.0
 
+// Food in a heap can creep ever more slowly and never quite stop. So once it has slipped for this
+// long on a still plate, it stalls at a speed that grows by this much each second. No one speed
+// would do: a low one leaves some heaps creeping too long, and a high one cuts real rolls short.
+const seconds_before_stalling = 1.5
+const stall_speed_growth = 0.25
+
 pub type Place = on_plate(index: Int, perch: Perch) | on_counter(Loose) | on_floor(Loose)
 
 // Whether the place is really where its name says.
@@ -49,6 +55,8 @@ pub type Morsel {
   pub readonly food: Food,
   pub readonly place: Place,
   pub readonly wobble: Wobble = Wobble {},
+  // For how many seconds it has gone on slipping since its plate stopped.
+  lingering: F64 = 0.0,
 }
   claim @place.is_real()
 
@@ -98,8 +106,12 @@ pub fn Morsel.advance(
   claim if (old self).is_held_by(plates) { identical(@place, old @place) }
 
   if @food == :custard { @wobble.shake(@base_jolt(plates), seconds) }
+  @lingering = if @is_slipping_on_still_plate(plates) { @lingering + seconds } else { 0.0 }
   @place = match @place {
-    :on_plate(index, perch) => ridden(@food, index, plates[index], perch, crowding, seconds)
+    :on_plate(index, perch) => {
+      around = surroundings(@food, perch.spot, crowding, @lingering)
+      ridden(@food, index, plates[index], perch, around, seconds)
+    }
     :on_counter(loose) => rolled(@food, loose, plates, pots, top, seconds)
     :on_floor(loose) => {
       var rolling = loose
@@ -107,6 +119,11 @@ pub fn Morsel.advance(
       :on_floor(rolling)
     }
   }
+}
+
+fn Morsel.is_slipping_on_still_plate(self, plates: [Plate]) -> Bool {
+  :on_plate(index, perch) = @place else return false
+  perch.slip is not none and plates[index].motion.is_still()
 }
 
 // A plate can't pass on more of a jolt than the food's grip.
@@ -120,7 +137,7 @@ fn ridden(
   index: Int,
   under: Plate,
   take perch: Perch,
-  crowding: Vector,
+  around: Surroundings,
   seconds: F64,
 ) -> Place {
   if under.is_broken {
@@ -129,7 +146,7 @@ fn ridden(
     return landed(Loose { spot, velocity: (spot - under.center) * 24.0 })
   }
 
-  perch.ride(under, food.grip, surroundings(food, perch.spot, crowding), seconds)
+  perch.ride(under, food.grip, around, seconds)
   if perch.spot.length() <= plate.radius { return :on_plate(index, perch) }
 
   offset = perch.spot.turned(under.angle)
@@ -137,12 +154,13 @@ fn ridden(
   landed(Loose { spot: under.center + offset, velocity })
 }
 
-fn surroundings(food: Food, spot: Vector, crowding: Vector) -> Surroundings {
+fn surroundings(food: Food, spot: Vector, crowding: Vector, lingering: F64) -> Surroundings {
   climb = (spot.length() + food.radius - well_radius).clamp(0.0, 1.0)
   is_pressed = climb > 0.0 or not crowding.is_zero()
   Surroundings {
     push: crowding - spot.direction() * (rim_push * climb),
     drag: if is_pressed { pressed_drag } else { free_drag },
+    stall_speed: max(lingering - seconds_before_stalling, 0.0) * stall_speed_growth,
   }
 }
 

@@ -35,3 +35,30 @@ test "a towel that's drawn slowly carries the food that has fallen on it" {
 
   expect pea.spot([]).distance_to(xy(80.0, 40.0)) < 0.5
 }
+
+// A pea that's slipping in the middle of a plate.
+fn loosened_pea() -> Morsel {
+  Morsel { food: :pea, place: :on_plate(0, Perch { spot: Vector {}, slip: Vector {} }) }
+}
+
+// A push of 58 cm/s² is within a pea's grip, but keeps one that's slipping going at 2.2 mm/s.
+fn creep(edit pea: Morsel, plate_speed: F64, steps: Int) {
+  plates = [Plate { center: xy(60.0, 40.0), motion: Motion { velocity: xy(plate_speed, 0.0) } }]
+  for _ in 0..steps { pea.advance(xy(58.0, 0.0), plates, [], Top {}, tick) }
+}
+
+test "a pea that creeps on a still plate stalls, but not at once" {
+  var pea = loosened_pea()
+  creep(edit pea, 0.0, 240 * 2)
+  expect not pea.is_at_rest()
+  creep(edit pea, 0.0, 240)
+  expect pea.is_at_rest()
+}
+
+test "a pea never stalls on a moving plate, and its wait starts over when that stops" {
+  var pea = loosened_pea()
+  for (plate_speed, seconds) in [(0.0, 2), (10.0, 6), (0.0, 2)] {
+    creep(edit pea, plate_speed, 240 * seconds)
+    expect not pea.is_at_rest()
+  }
+}

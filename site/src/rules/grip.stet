@@ -10,8 +10,8 @@ const slipping_share = 0.8
 pub data Perch { spot: Vector, slip: Vector? = none }
 
 // What else acts on something once it's slipping. `drag` is the share of its speed that it loses
-// in a second.
-pub data Surroundings { push: Vector = Vector {}, drag: F64 }
+// in a second. At `stall_speed` or less, its grip can take hold again.
+pub data Surroundings { push: Vector = Vector {}, drag: F64, stall_speed: F64 = 0.0 }
 
 // The plate's jolt at a spot is that spot's acceleration: from the slide changing, from the spin
 // changing, and from being swung round in a circle.
@@ -46,6 +46,7 @@ pub fn Perch.ride(edit self, plate: Plate, grip: F64, around: Surroundings, seco
   free = (coasting + pull * seconds) / (1.0 + around.drag * seconds)
   slip = free - free.limited_to(grip * slipping_share * seconds / (1.0 + around.drag * seconds))
   @spot += slip * seconds
-  has_settled = slip.is_zero() and jolted.length() <= grip and pull.length() <= grip
+  has_stalled = slip.length() <= around.stall_speed
+  has_settled = has_stalled and jolted.length() <= grip and pull.length() <= grip
   @slip = if has_settled { none } else { slip }
 }

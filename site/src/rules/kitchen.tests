@@ -1,5 +1,6 @@
 import ./counter { worktop }
 import ./food { Food }
+import ./orders { Score, judge }
 import ./towel { Towel }
 import ./vector { polar, xy }
 
@@ -115,6 +116,18 @@ test "a wild spin throws peas onto the counter" {
   _ = settle(edit kitchen)
   (plated, on_counter, on_floor) = tally(kitchen, :pea)
   expect on_counter > 0 and plated + on_counter + on_floor == 12
+}
+
+test "a ticket waits for a pea that's rolling over the rim of a still plate, which costs a star" {
+  var kitchen = with_plates([xy(150.0, 38.0)])
+
+  // One sharp jolt sets the outermost pea going at 200 cm/s.
+  jolting = Plate { ..kitchen.plates[0], lurch: eastward(-200.0 / tick) }
+  kitchen.morsels[9].advance(Vector {}, [jolting], [], Top {}, tick)
+  expect kitchen.are_plates_at_rest() and tally(kitchen, :pea) == (12, 0, 0)
+  expect judge(:dry_run, kitchen, 1) == :waiting
+  _ = settle(edit kitchen)
+  expect judge(:dry_run, kitchen, 1) == :served(Score { is_clean: false, is_quick: true })
 }
 
 test "a plate that breaks leaves all of its food on the floor" {

@@ -105,3 +105,12 @@ test "however peas are heaped, they're at rest within five seconds of their plat
     expect_rest(edit kitchen)
   }
 }
+
+// These were among the slowest to settle, of three quarters of a million skims.
+test "a heap that gives way late still rolls, and is at rest in time" {
+  for (aim, strength, spin) in [(-73, 56, 6), (-7, 74, -18), (-22, 74, 7), (-29, 77, -10)] {
+    var kitchen = set_up(:dry_run)
+    kitchen.skim(0, Shot { aim, strength, spin }.motion())
+    expect_rest(edit kitchen)
+  }
+}
