@@ -28,16 +28,108 @@ pub fn Film.new() -> Film { Film { depths: List.filled(columns * rows, 0) } }
 
 // Off the grid, everything is dry.
 pub fn Film.depth(self, column: Int, row: Int) -> F64 {
+  claim identical(result, @stored(column, row))
+  claim 0.0 <= result <= 1e19
+
   if 0 <= column < columns and 0 <= row < rows { F64(@depths[row * columns + column]) } else { 0.0 }
 }
 
 pub fn Film.is_wet_at(self, spot: Vector) -> Bool {
+  // A spot is wet or dry as the depths at the four corners of its square of the grid say.
+  claim every column in -1..columns {
+    every row in -1..rows {
+      if is_in_square(spot, column, row) { @is_judged_by_corners(spot, column, row, result) }
+    }
+  }
+
+  // Nothing is wet beyond the squares that border the counter.
+  claim if result {
+    -1.0 <= spot.x / spacing < 161.0 and -1.0 <= spot.y / spacing < 69.0
+  }
+
   at = spot / spacing
-  (column, row) = (at.x.floor().to_int_clamped(-2, columns), at.y.floor().to_int_clamped(-2, rows))
+  if not (-1.0 <= at.x < F64(columns) and -1.0 <= at.y < F64(rows)) { return false }
+
+  (column, row) = (line_before(at.x), line_before(at.y))
   (across, down) = (at.x - F64(column), at.y - F64(row))
-  upper = @depth(column, row) * (1.0 - across) + @depth(column + 1, row) * across
-  lower = @depth(column, row + 1) * (1.0 - across) + @depth(column + 1, row + 1) * across
-  upper * (1.0 - down) + lower * down > wet_depth
+  upper = between(@depth(column, row), @depth(column + 1, row), across)
+  lower = between(@depth(column, row + 1), @depth(column + 1, row + 1), across)
+  is_wet = between(upper, lower, down) > wet_depth
+  proof blends(
+    @depth(column, row),
+    @depth(column + 1, row),
+    @depth(column, row + 1),
+    @depth(column + 1, row + 1),
+    across,
+    down,
+  )
+  is_wet
+}
+
+fn between(from: F64, to: F64, share: F64) -> F64 { from * (1.0 - share) + to * share }
+
+fn line_before(place: F64) -> Int {
+  claim every line in -1..columns {
+    if F64(line) <= place < F64(line + 1) { result == line }
+  }
+
+  place.floor().to_int_clamped(-1, columns)
+}
+
+spec fn is_in_square(spot: Vector, column: Int, row: Int) -> Bool {
+  require -1 <= column < columns, -1 <= row < rows
+
+  F64(column) <= spot.x / spacing < F64(column + 1) and F64(row) <= spot.y / spacing < F64(row + 1)
+}
+
+spec fn Film.is_judged_by_corners(self, spot: Vector, column: Int, row: Int, is_wet: Bool) -> Bool {
+  require -1 <= column < columns, -1 <= row < rows
+
+  fits_blend(
+    is_wet,
+    @stored(column, row),
+    @stored(column + 1, row),
+    @stored(column, row + 1),
+    @stored(column + 1, row + 1),
+    spot.x / spacing - F64(column),
+    spot.y / spacing - F64(row),
+  )
+}
+
+// Each corner counts for more as the spot nears it. Rounding may decide a spot that's on the very
+// edge of a puddle.
+spec fn fits_blend(
+  is_wet: Bool,
+  nw: F64,
+  ne: F64,
+  sw: F64,
+  se: F64,
+  east: F64,
+  south: F64,
+) -> Bool {
+  opaque
+
+  (west, north) = (1.0 - east, 1.0 - south)
+  blend = north * west * nw + north * east * ne + south * west * sw + south * east * se
+  rounding = 1e-12 * (1.0 + nw + ne + sw + se)
+  if is_wet { blend >= wet_depth - rounding } else { blend <= wet_depth + rounding }
+}
+
+proof fn blends(nw: F64, ne: F64, sw: F64, se: F64, east: F64, south: F64) {
+  require 0.0 <= nw <= 1e19, 0.0 <= ne <= 1e19, 0.0 <= sw <= 1e19, 0.0 <= se <= 1e19
+  require east.abs() <= 2.0, south.abs() <= 2.0
+
+  spec depth = between(between(nw, ne, east), between(sw, se, east), south)
+  claim fits_blend(depth > wet_depth, nw, ne, sw, se, east, south)
+
+  (west, north) = (1.0 - east, 1.0 - south)
+  blend = north * west * nw + north * east * ne + south * west * sw + south * east * se
+  prove (blend - depth).abs() <= 1e-13 * (1.0 + nw + ne + sw + se)
+}
+
+spec fn Film.stored(self, column: Int, row: Int) -> F64 {
+  if column < 0 or column >= columns or row < 0 or row >= rows { return 0.0 }
+  F64(@depths[column + columns * row])
 }
 
 // Tops the film up to a round puddle, which is deepest in the middle.

@@ -22,6 +22,15 @@ pub fn Spills.film(self, liquid: Liquid) -> edit Film {
 }
 
 pub fn Spills.surface_at(self, spot: Vector) -> Surface {
+  // Sauce lies on oil, and oil on water.
+  spec has_water = @water.is_wet_at(spot)
+  spec has_oil = @oil.is_wet_at(spot)
+  spec has_sauce = @sauce.is_wet_at(spot)
+  claim (result == :sauce) == has_sauce
+  claim (result == :oil) == (has_oil and not has_sauce)
+  claim (result == :water) == (has_water and not has_oil and not has_sauce)
+  claim (result == :steel) == not (has_water or has_oil or has_sauce)
+
   for liquid in reverse Liquid.all {
     if @film(liquid).is_wet_at(spot) { return liquid.surface }
   }

@@ -54,3 +54,34 @@ test "a point that's dragged through a puddle draws a streak out of its far side
   expect spills.surface_at(xy(40.0, 40.0)) == :steel
   expect spills.surface_at(xy(110.0, 40.0)) == :steel
 }
+
+type Near = Int where 0 <= it <= 40
+type Radius = Int where 3 <= it <= 12
+data Puddle { liquid: Liquid, x: Near, y: Near, radius: Radius }
+
+// The plain model has only circles. The grid blurs an edge, so spots near one are left out.
+test "a spot has the topmost liquid of the puddles that cover it" (
+  puddles: [Puddle; 5],
+  is_far_corner: Bool,
+) {
+  corner = if is_far_corner { xy(160.0, 45.0) } else { xy(0.0, 0.0) }
+  var spills = Spills {}
+  for poured in puddles {
+    center = corner + xy(F64(poured.x), F64(poured.y))
+    spills.pour(poured.liquid, center, center, F64(poured.radius))
+  }
+
+  for x in 0..=40 {
+    for y in 0..=40 {
+      inside = puddles.map(one => F64(one.radius) - F64(one.x - x).hypot(F64(one.y - y)))
+      if inside.any(distance => distance.abs() < 1.25) { continue }
+
+      var expected = Surface.steel
+      for (liquid, surface) in [(Liquid.water, Surface.water), (:oil, :oil), (:sauce, :sauce)] {
+        if any i in 0..5 { puddles[i].liquid == liquid and inside[i] > 0.0 } { expected = surface }
+      }
+
+      expect spills.surface_at(corner + xy(F64(x), F64(y))) == expected
+    }
+  }
+}

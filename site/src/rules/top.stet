@@ -9,12 +9,23 @@ pub data Top { spills: Spills = Spills {}, towel: Towel? = none }
 
 pub fn Top.is_still(self) -> Bool { @towel?.is_still() else true }
 
-pub fn Top.has_towel_at(self, spot: Vector) -> Bool { @towel?.area().has(spot) else false }
+pub fn Top.has_towel_at(self, spot: Vector) -> Bool {
+  // The towel is 58 cm by 36.
+  claim result
+    == (@towel is some(Towel { center, .. })
+      and center.x - 29.0 <= spot.x <= center.x + 29.0
+      and center.y - 18.0 <= spot.y <= center.y + 18.0)
+
+  @towel?.area().has(spot) else false
+}
 
 pub fn Top.ground_at(self, spot: Vector) -> Ground {
   claim (result.surface == :towel) == @has_towel_at(spot)
   claim @has_towel_at(spot) or result.surface == @spills.surface_at(spot)
-  claim if @is_still() { result.velocity.is_zero() }
+  claim if @is_still() or not @has_towel_at(spot) { result.velocity.is_zero() }
+  claim if @has_towel_at(spot) and @towel is some(towel) {
+    identical(result.velocity, towel.velocity)
+  }
 
   if @towel is some(towel) and towel.area().has(spot) {
     Ground { surface: :towel, velocity: towel.velocity }
