@@ -1,7 +1,13 @@
 // The tickets on the rail, and how each is judged.
+import ./counter { Area, worktop }
 import ./kitchen { Kitchen }
+import ./motion { Motion }
 import ./plate { Plate }
+import ./top { Top }
 import ./vector { Vector, xy }
+import ./wobble { Wobble }
+
+part proofs/orders
 
 // `par` is the most moves that still earn a star for speed. A move is a skim or a pull of the
 // towel.
@@ -21,6 +27,15 @@ pub const lamp_radius = 18.0
 
 // The heat lamps, each of which needs a plate under it.
 pub fn Order.lamps(self) -> List<Vector> {
+  // Every ticket has a ring. Each is on the counter, and too far from the others to share a plate.
+  claim result.is_empty() == (self == :on_a_break)
+  claim every lamp in result { worktop.has(lamp) }
+  claim every later in 0..result.size {
+    every earlier in 0..later {
+      result[earlier].distance_to(result[later]) > 2.0 * lamp_radius
+    }
+  }
+
   match self {
     :on_a_break => []
     :dry_run => [xy(150.0, 38.0)]
@@ -44,6 +59,13 @@ pub type Stars = Int where 0 <= it <= 3
 pub data Score { is_clean: Bool, is_quick: Bool }
 
 pub fn Score.stars(self) -> Stars {
+  // Being served earns one star, spilling nothing another, and keeping to par another.
+  claim result == match (@is_clean, @is_quick) {
+    (true, true) => 3
+    (true, false) | (false, true) => 2
+    (false, false) => 1
+  }
+
   1 + (if @is_clean { 1 } else { 0 }) + (if @is_quick { 1 } else { 0 })
 }
 
@@ -55,6 +77,18 @@ pub fn judge(order: Order, kitchen: Kitchen, moves: Int) -> Verdict {
     every plate in kitchen.plates { not plate.is_broken and plate.motion.is_still() }
   }
 
+  // A ticket is lost just when a plate has broken. Otherwise it's served just when everything has
+  // stopped and every ring is filled. A break is never judged.
+  spec is_ticket = order != :on_a_break
+  spec is_lost = any plate in kitchen.plates { plate.is_broken }
+  spec is_done = has_stopped(kitchen) and every lamp in order.lamps() { is_filled(lamp, kitchen) }
+  claim (result is :smashed) == (is_ticket and is_lost)
+  claim (result is :served(_)) == (is_ticket and is_done and not is_lost)
+
+  claim if result is :served(score) {
+    score.is_clean == not has_spilled(kitchen) and score.is_quick == (moves <= order.par)
+  }
+
   if order == :on_a_break { return :waiting }
   if kitchen.plates.any(plate => plate.is_broken) { return :smashed }
   if not kitchen.is_at_rest() or not order.lamps().all(lamp => is_filled(lamp, kitchen)) {
@@ -64,7 +98,73 @@ pub fn judge(order: Order, kitchen: Kitchen, moves: Int) -> Verdict {
   :served(Score { is_clean: is_clean(kitchen), is_quick: moves <= order.par })
 }
 
+spec fn has_stopped(kitchen: Kitchen) -> Bool {
+  kitchen.top.is_still()
+    and (every plate in kitchen.plates {
+      plate.motion == Motion {} and plate.lurch == Motion {} and plate.hand is :off
+    })
+    and (every morsel in kitchen.morsels {
+      morsel.wobble == Wobble {} and match morsel.place {
+        :on_plate(_, perch) => perch.slip is none
+        :on_counter(loose) | :on_floor(loose) => loose.velocity == Vector {}
+      }
+    })
+    and (every dab in kitchen.sauce { dab.has_dripped or dab.perch.slip is none })
+}
+
+spec fn has_spilled(kitchen: Kitchen) -> Bool {
+  (any morsel in kitchen.morsels { morsel.place is :on_counter(_) | :on_floor(_) })
+    or (any dab in kitchen.sauce { dab.has_dripped })
+}
+
+// A plate's radius is 11 cm and a ring's is 18. Rounding may decide the last hundredth of a
+// millimeter.
+spec fn is_wholly_in_ring(candidate: Plate, lamp: Vector, top: Top) -> Bool {
+  not candidate.is_broken and every spot: Vector {
+    if is_within(spot, 10.999, candidate.center) {
+      is_within(spot, 18.0, lamp) and not top.has_towel_at(spot)
+    }
+  }
+}
+
+spec fn is_well_placed(candidate: Plate, lamp: Vector, top: Top) -> Bool {
+  not candidate.is_broken and is_within(candidate.center, 6.999, lamp) and every spot: Vector {
+    if is_within(spot, 11.001, candidate.center) { not top.has_towel_at(spot) }
+  }
+}
+
+spec fn is_within(spot: Vector, reach: F64, center: Vector) -> Bool {
+  (x, y) = (spot.x - center.x, spot.y - center.y)
+  x.abs() <= 20.0 and y.abs() <= 20.0 and x * x + y * y <= reach * reach
+}
+
 pub fn is_filled(lamp: Vector, kitchen: Kitchen) -> Bool {
+  // A ring is filled only by a plate that has no part outside it or over the towel, and any plate
+  // that's placed so does fill it.
+  claim if result and worktop.has(lamp) {
+    any candidate in kitchen.plates { is_wholly_in_ring(candidate, lamp, kitchen.top) }
+  }
+
+  claim every candidate in kitchen.plates {
+    if worktop.has(lamp) and is_well_placed(candidate, lamp, kitchen.top) { result }
+  }
+
+  prove every candidate in kitchen.plates {
+    if worktop.has(lamp) and is_under(candidate, lamp) and not is_on_towel(candidate, kitchen) {
+      is_wholly_in_ring(candidate, lamp, kitchen.top)
+    }
+  } by {
+    fills_wholly(candidate, lamp, kitchen)
+  }
+
+  prove every candidate in kitchen.plates {
+    if worktop.has(lamp) and is_well_placed(candidate, lamp, kitchen.top) {
+      is_under(candidate, lamp) and not is_on_towel(candidate, kitchen)
+    }
+  } by {
+    fills_if_well_placed(candidate, lamp, kitchen)
+  }
+
   kitchen.plates.any(candidate => is_under(candidate, lamp) and not is_on_towel(candidate, kitchen))
 }
 

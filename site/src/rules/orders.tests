@@ -1,8 +1,7 @@
-import ./counter { worktop }
 import ./dish { Dish }
 import ./layouts { set_up }
-import ./motion { Motion }
 import ./shot { Shot }
+import ./towel { Towel }
 
 type Move = skim(index: Int, shot: Shot) | whip
 
@@ -26,16 +25,20 @@ fn played(order: Order, moves: [Move]) -> Verdict {
 
 const perfect = Verdict.served(Score { is_clean: true, is_quick: true })
 
+table solution(order: Order) -> List<Move> {
+  :on_a_break    => []
+  :dry_run       => [throw(-8, 64, spin: 6)]
+  :wet_side      => [throw(-9, 70)]
+  :oil_slick     => [throw(11, 52)]
+  :old_trick     => [:whip]
+  :round_the_pot => [throw(-14, 64, spin: 12)]
+  :two_for_one   => [throw(6, 72)]
+  :soft_landing  => [throw(14, 68), :whip]
+  :full_house    => [throw(-4, 72), throw(0, 66, index: 1), throw(0, 56, index: 2)]
+}
+
 test "every ticket can be done for three stars" {
-  expect played(:dry_run, [throw(-8, 64, spin: 6)]) == perfect
-  expect played(:wet_side, [throw(-9, 70)]) == perfect
-  expect played(:oil_slick, [throw(11, 52)]) == perfect
-  expect played(:old_trick, [:whip]) == perfect
-  expect played(:round_the_pot, [throw(-14, 64, spin: 12)]) == perfect
-  expect played(:two_for_one, [throw(6, 72)]) == perfect
-  expect played(:soft_landing, [throw(14, 68), :whip]) == perfect
-  three = [throw(-4, 72), throw(0, 66, index: 1), throw(0, 56, index: 2)]
-  expect played(:full_house, three) == perfect
+  for order in Order.all[1..] { expect played(order, solution(order)) == perfect }
 }
 
 test "each ticket begins at rest and unserved, with room for a plate of its own under each lamp" {
@@ -51,9 +54,11 @@ test "each ticket begins at rest and unserved, with room for a plate of its own 
   }
 }
 
-test "a star is lost for an extra move" {
+test "on every ticket, a star is lost for one extra move" {
   slow = Verdict.served(Score { is_clean: true, is_quick: false })
-  expect played(:dry_run, [throw(0, 0), throw(-8, 64, spin: 6)]) == slow
+  for order in Order.all[1..] {
+    expect played(order, [throw(0, 0)] + solution(order)) == slow
+  }
 }
 
 // The kitchen seven seconds after one skim of its first plate.
@@ -99,6 +104,15 @@ test "a plate has to be wholly inside the ring, and at rest" {
     expect judge(:dry_run, kitchen, 1) == verdict
     kitchen.skim(0, Motion { spin: 5.0 })
     expect judge(:dry_run, kitchen, 1) == :waiting
+  }
+}
+
+// The towel's corner is at 9 by 6.3 cm from the plate's center, or at 9 by 6.4.
+test "a plate isn't served with its rim over a corner of the towel, though its foot is clear" {
+  for (gap, verdict) in [(6.3, Verdict.waiting), (6.4, perfect)] {
+    var kitchen = Kitchen(top: Top { towel: Towel(xy(150.0 - 9.0 - 29.0, 38.0 + gap + 18.0)) })
+    kitchen.serve(:peas, xy(150.0, 38.0))
+    expect judge(:dry_run, kitchen, 1) == verdict
   }
 }
 
