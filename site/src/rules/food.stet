@@ -82,8 +82,16 @@ pub spec fn Morsel.is_held_by(self, plates: [Plate]) -> Bool {
   0 <= index < plates.size
     and not plates[index].is_broken
     and perch.slip is none
-    and not (jolt(plates[index], perch.spot).length() > @food.grip)
+    and not perch.is_overpowered(plates[index], @food.grip)
 }
+
+// Whether it's on a plate whose jolt is more than it can bear.
+pub spec fn Morsel.is_shaken_by(self, plates: [Plate]) -> Bool {
+  :on_plate(index, perch) = @place else return false
+  0 <= index < plates.size and perch.is_overpowered(plates[index], @food.grip)
+}
+
+pub spec fn Morsel.is_holding(self) -> Bool { @place is :on_plate(_, perch) and perch.slip is none }
 
 // Where it is, as seen from above the counter.
 pub fn Morsel.spot(self, plates: [Plate]) -> Vector {
@@ -104,6 +112,7 @@ pub fn Morsel.advance(
 ) {
   claim @food == old @food and @place.is_supported_by(plates)
   claim if (old self).is_held_by(plates) { identical(@place, old @place) }
+  claim if (old self).is_shaken_by(plates) { not @is_holding() }
 
   if @food == :custard { @wobble.shake(@base_jolt(plates), seconds) }
   @lingering = if @is_slipping_on_still_plate(plates) { @lingering + seconds } else { 0.0 }

@@ -16,9 +16,34 @@ pub data Surroundings { push: Vector = Vector {}, drag: F64, stall_speed: F64 = 
 // The plate's jolt at a spot is that spot's acceleration: from the slide changing, from the spin
 // changing, and from being swung round in a circle.
 pub fn jolt(plate: Plate, spot: Vector) -> Vector {
+  claim identical(result, acceleration_at(plate, spot))
+
   plate.lurch.velocity.turned(-plate.angle)
     + spot.quarter_turn() * plate.lurch.spin
     - spot * (plate.motion.spin * plate.motion.spin)
+}
+
+// The jolt as the claims state it. It's written out along the plate's own axes, and shares no
+// helper with `jolt`, so that a slip in one can't change both.
+pub spec fn acceleration_at(plate: Plate, spot: Vector) -> Vector {
+  (cos, sin) = ((-plate.angle).cos(), (-plate.angle).sin())
+  (slide, twist, spin) = (plate.lurch.velocity, plate.lurch.spin, plate.motion.spin)
+  Vector {
+    x: (slide.x * cos + -slide.y * sin) + -spot.y * twist - spot.x * (spin * spin),
+    y: (slide.y * cos + slide.x * sin) + spot.x * twist - spot.y * (spin * spin),
+  }
+}
+
+pub spec fn size_of(vector: Vector) -> F64 { (vector.x * vector.x + vector.y * vector.y).sqrt() }
+
+pub spec fn Perch.is_overpowered(self, plate: Plate, grip: F64) -> Bool {
+  size_of(acceleration_at(plate, @spot)) > grip
+}
+
+// Whatever the formula, a plate that's still, or that glides evenly with no spin, shakes nothing.
+pub proof fn a_steady_plate_has_no_jolt(plate: Plate, perch: Perch, grip: F64) {
+  require plate.lurch.is_still(), plate.motion.spin == 0.0, grip >= 0.0
+  claim not perch.is_overpowered(plate, grip)
 }
 
 pub fn Perch.holds(self, plate: Plate, grip: F64) -> Bool {
@@ -28,7 +53,7 @@ pub fn Perch.holds(self, plate: Plate, grip: F64) -> Bool {
 // `grip` is the largest jolt that it can bear.
 pub fn Perch.ride(edit self, plate: Plate, grip: F64, around: Surroundings, seconds: F64) {
   claim if old @slip is none {
-    if jolt(plate, old @spot).length() > grip {
+    if (old self).is_overpowered(plate, grip) {
       @slip is not none
     } else {
       identical(self, old self)

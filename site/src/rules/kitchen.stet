@@ -27,6 +27,9 @@ pub type Kitchen {
 }
   // Food that's said to be on a plate is on one that exists, and is whole.
   claim every morsel in @morsels { morsel.place.is_supported_by(@plates) }
+  // Each dab of sauce belongs to a plate, and each plate has its dish.
+  claim every dab in @sauce { 0 <= dab.plate < @plates.size }
+  claim @dishes.size == @plates.size
 
 pub fn Kitchen.new(take top: Top = Top {}, take pots: List<Pot> = []) -> Kitchen {
   Kitchen { top, pots }
@@ -92,6 +95,21 @@ pub fn Kitchen.step(edit self) -> List<Noise> {
   // Food stays just where it was on its plate, unless this step's jolt was more than its grip.
   claim every i, morsel in old @morsels {
     if morsel.is_held_by(@plates) { identical(@morsels[i].place, morsel.place) }
+  }
+
+  // So does sauce.
+  claim @sauce.size == old @sauce.size and @plates.size == old @plates.size
+  claim every i, dab in old @sauce {
+    if dab.is_held_by(@plates[dab.plate]) { identical(@sauce[i], dab) }
+  }
+
+  // Neither holds on through a greater jolt.
+  claim every i, morsel in old @morsels {
+    if morsel.is_shaken_by(@plates) { not @morsels[i].is_holding() }
+  }
+
+  claim every i, dab in old @sauce {
+    if dab.is_shaken_by(@plates[dab.plate]) { @sauce[i].perch.slip is not none }
   }
 
   // That jolt comes from the change that there really was in the plate's motion.

@@ -1,5 +1,5 @@
 // Sauce on a plate. It's so thick that it only creeps, and it leaves a trail.
-import ./grip { Perch, Surroundings, jolt }
+import ./grip { Perch, Surroundings }
 import ./plate { Plate }
 import ./surface { gravity }
 import ./vector { Vector }
@@ -25,11 +25,19 @@ pub fn Dab.new(plate: Int, spot: Vector, radius: F64) -> Dab {
 
 pub fn Dab.is_at_rest(self) -> Bool { @has_dripped or @perch.slip is none }
 
+pub spec fn Dab.is_held_by(self, under: Plate) -> Bool {
+  @perch.slip is none and not @perch.is_overpowered(under, sauce_grip)
+}
+
+pub spec fn Dab.is_shaken_by(self, under: Plate) -> Bool {
+  not @has_dripped and @perch.is_overpowered(under, sauce_grip)
+}
+
 // Returns where it dripped on the counter, if it has just gone over the rim.
 pub fn Dab.creep(edit self, under: Plate, seconds: F64) -> Vector? {
-  claim if old @perch.slip is none and not (jolt(under, old @perch.spot).length() > sauce_grip) {
-    identical(@perch, old @perch)
-  }
+  claim @plate == old @plate
+  claim if (old self).is_held_by(under) { identical(self, old self) and result is none }
+  claim if (old self).is_shaken_by(under) { @perch.slip is not none }
 
   if @has_dripped or @perch.holds(under, sauce_grip) { return none }
 
