@@ -1,7 +1,7 @@
 // Peas and the other solid food. Each morsel is on a plate, the counter or the floor.
 import ./collision { Pot }
 import ./counter { room, worktop }
-import ./grip { Perch, Surroundings, jolt }
+import ./grip { Perch, Surroundings, jolt, size_of }
 import ./loose { Loose, is_floor }
 import ./plate { Plate }
 import ./surface { gravity }
@@ -56,7 +56,7 @@ pub type Morsel {
   pub readonly place: Place,
   pub readonly wobble: Wobble = Wobble {},
   // For how many seconds it has gone on slipping since its plate stopped.
-  lingering: F64 = 0.0,
+  pub readonly lingering: F64 = 0.0,
 }
   claim @place.is_real()
 
@@ -93,6 +93,22 @@ pub spec fn Morsel.is_shaken_by(self, plates: [Plate]) -> Bool {
 
 pub spec fn Morsel.is_holding(self) -> Bool { @place is :on_plate(_, perch) and perch.slip is none }
 
+// The rule for taking hold again, between one step and the next. The wait counts only time spent
+// slipping on a still plate. Until that's 1.5 seconds, the morsel has to have stopped dead.
+pub spec fn Morsel.keeps_stall_rule(self, before: Morsel, plates: [Plate], seconds: F64) -> Bool {
+  :on_plate(index, from) = before.place else return @lingering == 0.0
+  if from.slip is none or not (0 <= index < plates.size) { return @lingering == 0.0 }
+
+  under = plates[index]
+  identical(@lingering, if under.motion.is_still() { before.lingering + seconds } else { 0.0 })
+    and if @place is :on_plate(_, to) and to.slip is none {
+      not from.is_overpowered(under, @food.grip)
+        and to.has_crept_from(from, stall_speed_after(@lingering), seconds)
+    }
+}
+
+spec fn stall_speed_after(seconds: F64) -> F64 { max(seconds - 1.5, 0.0) * 0.25 }
+
 // Where it is, as seen from above the counter.
 pub fn Morsel.spot(self, plates: [Plate]) -> Vector {
   match @place {
@@ -113,6 +129,17 @@ pub fn Morsel.advance(
   claim @food == old @food and @place.is_supported_by(plates)
   claim if (old self).is_held_by(plates) { identical(@place, old @place) }
   claim if (old self).is_shaken_by(plates) { not @is_holding() }
+  claim @keeps_stall_rule(old self, plates, seconds)
+
+  // It doesn't go on slipping once it's slow enough, if its grip can hold it there.
+  claim if old @place is :on_plate(index, from)
+      and 0 <= index < plates.size
+      and @place is :on_plate(_, to)
+      and to.slip is some(velocity) {
+    push = surroundings(@food, from.spot, crowding, @lingering).push
+    not (from.can_be_borne(plates[index], @food.grip, push)
+      and size_of(velocity) <= stall_speed_after(@lingering))
+  }
 
   if @food == :custard { @wobble.shake(@base_jolt(plates), seconds) }
   @lingering = if @is_slipping_on_still_plate(plates) { @lingering + seconds } else { 0.0 }

@@ -2,6 +2,8 @@
 import ./plate { Plate }
 import ./vector { Vector }
 
+part proofs/grip
+
 // Once something is slipping, it drags with only this much of its grip.
 const slipping_share = 0.8
 
@@ -40,6 +42,22 @@ pub spec fn Perch.is_overpowered(self, plate: Plate, grip: F64) -> Bool {
   size_of(acceleration_at(plate, @spot)) > grip
 }
 
+// Whether the grip is enough for the jolt, both by itself and with a push from the surroundings.
+pub spec fn Perch.can_be_borne(self, plate: Plate, grip: F64, push: Vector) -> Bool {
+  jolted = acceleration_at(plate, @spot)
+  size_of(jolted) <= grip and size_of(push - jolted) <= grip
+}
+
+// Whether it got here at no more than this speed, but for rounding. This says nothing of a spot
+// that's far off any plate, a speed over 10 m/s or a step over a second.
+pub spec fn Perch.has_crept_from(self, before: Perch, speed: F64, seconds: F64) -> Bool {
+  opaque
+
+  if size_of(before.spot) <= 100.0 and 0.0 <= speed <= 1000.0 and 0.0 <= seconds <= 1.0 {
+    size_of(@spot - before.spot) <= speed * seconds + 1e-9
+  }
+}
+
 // Whatever the formula, a plate that's still, or that glides evenly with no spin, shakes nothing.
 pub proof fn a_steady_plate_has_no_jolt(plate: Plate, perch: Perch, grip: F64) {
   require plate.lurch.is_still(), plate.motion.spin == 0.0, grip >= 0.0
@@ -60,6 +78,17 @@ pub fn Perch.ride(edit self, plate: Plate, grip: F64, around: Surroundings, seco
     }
   }
 
+  // What's slipping takes hold again just when its grip can bear it and it's no faster than its
+  // stall speed.
+  spec can_be_borne = (old self).can_be_borne(plate, grip, around.push)
+  claim if old @slip is not none and @slip is none {
+    can_be_borne and @has_crept_from(old self, around.stall_speed, seconds)
+  }
+
+  claim if can_be_borne and @slip is some(velocity) {
+    not (size_of(velocity) <= around.stall_speed)
+  }
+
   if @holds(plate, grip) { return }
 
   jolted = jolt(plate, @spot)
@@ -70,6 +99,7 @@ pub fn Perch.ride(edit self, plate: Plate, grip: F64, around: Surroundings, seco
   coasting = (@slip else Vector {}).turned(-2.0 * plate.motion.spin * seconds)
   free = (coasting + pull * seconds) / (1.0 + around.drag * seconds)
   slip = free - free.limited_to(grip * slipping_share * seconds / (1.0 + around.drag * seconds))
+  proof creeps(self, slip, around.stall_speed, seconds)
   @spot += slip * seconds
   has_stalled = slip.length() <= around.stall_speed
   has_settled = has_stalled and jolted.length() <= grip and pull.length() <= grip

@@ -55,3 +55,22 @@ test "what's slipping comes to rest on a steady plate, and holds again" {
   perch = ridden(Perch { spot: Vector {}, slip: xy(20.0, 0.0) }, plate_with(), 240)
   expect perch.slip is none and perch.spot.x.is_near(2.5, 0.06)
 }
+
+// In one step, a grip of 100 cm/s² can take off 0.33 cm/s, and a jolt that it can bear 0.42 more.
+test "what takes hold again was already all but still" (
+  x: Small,
+  y: Small,
+  spin: Small,
+  push: Small,
+) {
+  plate = plate_with(motion: Motion { spin: F64(spin) / 20.0 }, lurch: Motion {
+    velocity: xy(F64(push), 0.0),
+  })
+
+  var perch = Perch { spot: xy(1.0, 2.0), slip: xy(F64(x), F64(y)) / 10.0 }
+  for _ in 0..240 {
+    before = perch.slip else break
+    perch.ride(plate, 100.0, bare, tick)
+    if perch.slip is none { expect before.length() <= 0.75 }
+  }
+}

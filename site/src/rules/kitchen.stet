@@ -112,7 +112,11 @@ pub fn Kitchen.step(edit self) -> List<Noise> {
     if dab.is_shaken_by(@plates[dab.plate]) { @sauce[i].perch.slip is not none }
   }
 
-  // That jolt comes from the change that there really was in the plate's motion.
+  // What's slipping takes hold again only once it has stopped or stalled.
+  claim every i, morsel in old @morsels { @morsels[i].keeps_stall_rule(morsel, @plates, tick) }
+  claim every i, dab in old @sauce { @sauce[i].keeps_stall_rule(dab, @plates[dab.plate], tick) }
+
+  // The jolt comes from the change that there really was in the plate's motion.
   claim every i, after in @plates {
     after.is_broken or identical(after.lurch, (after.motion - old @plates[i].motion) / tick)
   }

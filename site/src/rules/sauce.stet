@@ -33,11 +33,20 @@ pub spec fn Dab.is_shaken_by(self, under: Plate) -> Bool {
   not @has_dripped and @perch.is_overpowered(under, sauce_grip)
 }
 
+// Sauce never stalls. It takes hold again only when it has stopped dead, and can bear the jolt.
+pub spec fn Dab.keeps_stall_rule(self, before: Dab, under: Plate, seconds: F64) -> Bool {
+  if before.perch.slip is not none and @perch.slip is none {
+    not before.perch.is_overpowered(under, sauce_grip)
+      and @perch.has_crept_from(before.perch, 0.0, seconds)
+  }
+}
+
 // Returns where it dripped on the counter, if it has just gone over the rim.
 pub fn Dab.creep(edit self, under: Plate, seconds: F64) -> Vector? {
   claim @plate == old @plate
   claim if (old self).is_held_by(under) { identical(self, old self) and result is none }
   claim if (old self).is_shaken_by(under) { @perch.slip is not none }
+  claim @keeps_stall_rule(old self, under, seconds)
 
   if @has_dripped or @perch.holds(under, sauce_grip) { return none }
 
