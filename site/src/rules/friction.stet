@@ -1,9 +1,13 @@
 // Friction, worked out all around a plate's foot. Each point of the foot is dragged against its own
 // slip, by whatever lies under it. That alone ties the slide to the spin, and makes a plate swerve.
 import math { tau }
-import ./motion { Motion, inertia }
-import ./surface { Ground, gravity }
+import ./motion { Motion, energy_limits_motion, inertia, most_energy }
+import ./surface { Ground, Surface, gravity }
 import ./vector { Vector, polar }
+
+part proofs/foot
+part proofs/plowing
+part proofs/solver
 
 pub const foot_radius = 8.0
 const foot_points = 24
@@ -35,15 +39,40 @@ pub fn are_still(contacts: [Contact]) -> Bool {
   contacts.all(contact => contact.ground.velocity.is_zero())
 }
 
+pub spec fn are_the_foot(contacts: [Contact]) -> Bool {
+  contacts.size == 24 and every i in 0..24 { identical(contacts[i].offset, foot[i]) }
+}
+
+// What the proofs about energy cover: a whole foot on still ground, for about one tick.
+spec fn is_covered(contacts: [Contact], seconds: F64) -> Bool {
+  are_the_foot(contacts) and are_still(contacts) and 0.004 <= seconds <= 0.005
+}
+
+// Whether a plate has stopped, or its energy's square root has fallen by a fixed step. Any run of
+// such steps ends at a stop.
+pub spec fn has_slowed(after: Motion, before: Motion) -> Bool {
+  after.is_still() or after.energy() <= before.energy() - 0.001 * before.energy().sqrt()
+}
+
 // The plate's motion after friction has worked on it for a moment.
 pub fn rub(motion: Motion, contacts: [Contact], seconds: F64) -> Motion {
   claim if are_still(contacts) { not (result.energy() > motion.energy()) }
 
+  // Keeping the old motion wouldn't meet this, so the check below can't be hiding a bad answer.
+  claim if is_covered(contacts, seconds) and motion.energy() <= most_energy {
+    has_slowed(result, motion)
+  }
+
+  proof if motion.energy() <= most_energy { energy_limits_motion(motion) }
   rubbed = solve(plow(motion, contacts, seconds), contacts, seconds)
   if not are_still(contacts) { return rubbed }
+  proof if is_covered(contacts, seconds) and motion.energy() <= most_energy {
+    both_steps_slow(motion, plow(motion, contacts, seconds), rubbed)
+  }
+
   if rubbed.energy() < least_energy and motion.energy() >= 0.0 { return Motion {} }
 
-  // In exact arithmetic both steps only take energy away. This keeps that true under rounding.
+  // This only matters for a speed or a step that the proof doesn't cover.
   if rubbed.energy() <= motion.energy() { rubbed } else { motion }
 }
 
@@ -64,41 +93,108 @@ fn bow_wave(contact: Contact, motion: Motion) -> Vector {
 }
 
 fn plow(motion: Motion, contacts: [Contact], seconds: F64) -> Motion {
+  spec is_proved = is_covered(contacts, seconds) and motion.is_in_range()
+  claim if is_proved { result.energy() <= motion.energy() + 1e-6 }
+
   var push = Vector {}
-  for contact in contacts { push += bow_wave(contact, motion) }
+  spec var strongest = 0.0
+  for i, contact in contacts {
+    invariant if is_proved { opposes(push, motion.velocity, strongest, F64(i)) }
+
+    proof if is_proved { adds_wave(push, strongest, i, contact, motion) }
+    spec strongest = max(strongest, wave_strength(contact, motion))
+    push += bow_wave(contact, motion)
+  }
+
+  proof if is_proved { waves_slow(push, strongest, motion, seconds) }
   Motion { ..motion, velocity: motion.velocity + push * (seconds / F64(contacts.size)) }
 }
 
 // How hard each point of the foot can drag on the plate, as an acceleration.
 fn drags(motion: Motion, contacts: [Contact]) -> List<F64> {
+  // Each point has its own surface's friction, under a tenth to twice its share of the weight.
+  spec is_proved = are_the_foot(contacts)
+    and motion.is_in_range()
+    and every contact in contacts { contact.ground.velocity.has_parts_within(1e4) }
+  claim result.size == contacts.size
+  claim if is_proved {
+    every i in 0..24 { is_fair_drag(result[i], contacts[i].ground.surface) }
+  }
+
   share = 1.0 / F64(contacts.size)
   var braking = Vector {}
-  for contact in contacts {
+  for i, contact in contacts {
+    invariant if is_proved { braking.has_parts_within(F64(i)) }
+
+    proof if is_proved { brakes_a_little(braking, i, contact, motion) }
     braking += contact.slip(motion).direction() * (contact.ground.surface.friction * share)
   }
 
   lean = (braking * lean_by_braking).limited_to(most_lean)
-  contacts.map(contact => {
-    load = share * (1.0 - lean.dot(contact.offset) / foot_radius)
-    contact.ground.surface.friction * gravity * load
-  })
+  proof if is_proved { all_bear_fair_loads(contacts, lean) }
+  contacts.map(contact => drag(contact, share, lean))
+}
+
+fn drag(contact: Contact, share: F64, lean: Vector) -> F64 {
+  load = share * (1.0 - lean.dot(contact.offset) / foot_radius)
+  contact.ground.surface.friction * gravity * load
+}
+
+spec fn is_fair_drag(pull: F64, surface: Surface) -> Bool {
+  even = surface.friction * 981.0 / 24.0
+  0.099 * even <= pull <= 1.901 * even
 }
 
 // Friction has to oppose the slip at the end of the step, or it would overshoot and throw a slow
 // plate backward. That slip isn't known yet, so each pass improves on the last one's guess.
 fn solve(motion: Motion, contacts: [Contact], seconds: F64) -> Motion {
+  spec is_proved = is_covered(contacts, seconds) and motion.energy() <= 1.1 * most_energy
+  claim if is_proved { is_well_under(result, pace_of(motion)) }
+
+  proof if is_proved { starts_within_pace(motion) }
   limits = drags(motion, contacts)
   var guess = motion
-  for _ in 0..passes {
-    var balance = Balance.of(motion)
-    for i, contact in contacts {
-      balance.add(contact, limits[i] * seconds / max(contact.slip(guess).length(), least_slip))
-    }
+  for pass in 0..passes {
+    invariant if is_proved { is_within(guess, pace_of(motion)) }
+    invariant if is_proved and pass > 0 { is_well_under(guess, pace_of(motion)) }
 
-    guess = balance.motion()
+    guess = improved(guess, motion, contacts, limits, seconds)
   }
 
   guess
+}
+
+fn improved(
+  guess: Motion,
+  motion: Motion,
+  contacts: [Contact],
+  limits: [F64],
+  seconds: F64,
+) -> Motion {
+  spec pace = pace_of(motion)
+  spec is_proved = is_covered(contacts, seconds)
+    and is_within(motion, pace)
+    and is_within(guess, pace)
+    and limits.size == 24
+    and every i in 0..24 { is_fair_drag(limits[i], contacts[i].ground.surface) }
+  claim if is_proved { is_within(result, pace) and is_well_under(result, pace) }
+
+  var balance = Balance.of(motion)
+  proof if is_proved { starts_bare(motion, pace) }
+  for i, contact in contacts {
+    invariant if is_proved { balance.has_weights(i, motion, least_weight(pace)) }
+
+    weight = limits[i] * seconds / max(contact.slip(guess).length(), least_slip)
+    proof if is_proved {
+      is_heavy_enough(i, contact, guess, pace, limits[i], seconds)
+      adds_weight(balance, i, contact, weight, motion, least_weight(pace))
+    }
+
+    balance.add(contact, weight)
+  }
+
+  proof if is_proved { loses_energy(balance, motion, pace) }
+  balance.motion()
 }
 
 // Dragging on a point is like sticking a small weight to it that was moving with the ground. These

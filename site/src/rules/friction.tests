@@ -109,6 +109,54 @@ test "the solver agrees with adding up each point's friction" (
   expect (solve(motion, contacts, tick) - plain).energy() < 0.001
 }
 
+// A plain model, with its own numbers and none of the code's helpers. It's the friction and the
+// plowing of each surface, and the acceleration that they give a plate on still ground.
+table plain_surface(surface: Surface) -> (F64, F64) {
+  :steel => (0.12, 0.0)
+  :water => (0.02, 2.4)
+  :oil   => (0.01, 1.2)
+  :sauce => (0.3, 0.0)
+  :towel => (0.34, 0.0)
+}
+
+fn plain_acceleration(x: F64, y: F64, spin: F64, surfaces: [Surface; 24]) -> Motion {
+  angles = List.filled_by(24, i => F64(15 * i).to_radians())
+  headings = angles.map(angle => (y + 8.0 * spin * angle.cos()).atan2(x - 8.0 * spin * angle.sin()))
+  var braking_x = 0.0, braking_y = 0.0
+  for i, heading in headings {
+    braking_x += plain_surface(surfaces[i]).0 * heading.cos() / 24.0
+    braking_y += plain_surface(surfaces[i]).0 * heading.sin() / 24.0
+  }
+
+  lean = min(7.5 * braking_x.hypot(braking_y), 0.9)
+  var total = Motion {}
+  for i, angle in angles {
+    (friction, plowing) = plain_surface(surfaces[i])
+    pull = friction * 981.0 * (1.0 - lean * (angle - braking_y.atan2(braking_x)).cos()) / 24.0
+    wave = plowing * max(x * angle.cos() + y * angle.sin(), 0.0) / 24.0
+    total.velocity.x -= pull * headings[i].cos() + wave * angle.cos()
+    total.velocity.y -= pull * headings[i].sin() + wave * angle.sin()
+    total.spin -= 8.0 * pull * (headings[i] - angle).sin() / 52.0
+  }
+
+  total
+}
+
+type Degrees = Int where 0 <= it < 360
+
+// The plate slides faster than its foot turns, so no point is about to stick.
+test "a plate on any patchwork is slowed and turned as a plain model says" (
+  surfaces: [Surface; 24],
+  heading: Degrees,
+  spin: Spin,
+) {
+  motion = Motion { velocity: polar(280.0, F64(heading).to_radians()), spin: F64(spin) / 20.0 }
+  expected = plain_acceleration(motion.velocity.x, motion.velocity.y, motion.spin, surfaces)
+  found = (rub(motion, patchwork(surfaces), tick) - motion) / tick
+  expect found.velocity.distance_to(expected.velocity) < 1.5
+  expect found.spin.is_near(expected.spin, 0.15)
+}
+
 test "ground that gathers speed gently carries a plate, and ground that's snatched leaves it" {
   var carried = Motion {}
   for step in 1..=240 {

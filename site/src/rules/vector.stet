@@ -20,13 +20,40 @@ pub fn Vector.turned(self, angle: F64) -> Vector {
   self * angle.cos() + @quarter_turn() * angle.sin()
 }
 
-// A vector of zero has no direction, and stays zero.
+pub spec fn Vector.has_parts_within(self, limit: F64) -> Bool {
+  @x.abs() <= limit and @y.abs() <= limit
+}
+
+// A vector of zero has no direction, and stays zero. So does one that's too short to measure, as
+// squaring it would lose its digits.
 pub fn Vector.direction(self) -> Vector {
+  claim if not (@length() > 1e6) {
+    result.has_parts_within(1.001)
+      and (result.is_zero() or (result.dot(result) - 1.0).abs() <= 1e-14)
+  }
+
   length = @length()
-  if length > 0.0 { self / length } else { Vector {} }
+  proof if 1e-25 < length <= 1e6 { divides_to_unit(self) }
+  if length > 1e-25 { self / length } else { Vector {} }
+}
+
+proof fn divides_to_unit(vector: Vector) {
+  require 1e-25 < vector.length() <= 1e6
+
+  spec unit = vector / vector.length()
+  claim unit.has_parts_within(1.001) and (unit.dot(unit) - 1.0).abs() <= 1e-14
+
+  length = vector.length()
+  prove vector.has_parts_within(2e6)
+  prove vector.dot(vector) >= 9e-51
+  prove (length * length - vector.dot(vector)).abs() <= 1e-15 * vector.dot(vector)
 }
 
 pub fn Vector.limited_to(self, limit: F64) -> Vector {
+  claim if @has_parts_within(1e6) and 0.1 <= limit <= 1e6 {
+    result.has_parts_within(2e6) and result.dot(result) <= limit * limit * (1.0 + 1e-12)
+  }
+
   length = @length()
   if length > limit { self * (limit / length) } else { self }
 }
@@ -35,3 +62,4 @@ expect xy(3.0, 4.0).limited_to(2.5) == xy(1.5, 2.0)
 expect xy(1.0, 0.0).quarter_turn() == xy(0.0, 1.0)
 expect xy(2.0, 0.0).turned(0.5).distance_to(polar(2.0, 0.5)) < 1e-12
 expect Vector {}.direction().is_zero()
+expect xy(1.5e-162, 1.7e-162).direction().length() <= 1.0
