@@ -1,15 +1,21 @@
 // The whole scene, and one step of its time.
-import ./collision { Pot, hit_back_edge, hit_plate, hit_pot }
+import ./collision { Pot, has_gained_nothing, hit_back_edge, hit_plate, hit_pot }
 import ./dish { Dish }
+import ./friction { has_slowed }
 import ./food { Morsel, crowding }
-import ./motion { Motion }
+import ./motion { Motion, energy_limits_motion, most_energy }
 import ./plate { Plate }
 import ./sauce { Dab }
 import ./top { Top }
 import ./vector { Vector }
 
+part proofs/kitchen
+
 // Every step is this many seconds, so that a throw goes the same way at any frame rate.
 pub const tick = 1.0 / 240.0
+
+// The shelf has no more than this, and the proof about energy counts on it.
+pub const most_plates = 12
 
 // Plates that close more slowly than this touch in silence.
 const quietest_clink = 8.0
@@ -121,6 +127,12 @@ pub fn Kitchen.step(edit self) -> List<Noise> {
     after.is_broken or identical(after.lurch, (after.motion - old @plates[i].motion) / tick)
   }
 
+  // Left to themselves on a still counter, the plates gain no energy from friction, hits and falls
+  // together. The allowance for rounding is under a millionth of a joule.
+  claim if is_coasting(old @plates, old @top) and are_ordinary(@pots) {
+    total_energy(@plates) <= total_energy(old @plates) + 15_000
+  }
+
   @top.advance(tick)
   noises = move_plates(edit @plates, edit @top, @pots) + drop_plates(edit @plates)
   move_food(edit @morsels, @plates, @pots, @top)
@@ -128,9 +140,32 @@ pub fn Kitchen.step(edit self) -> List<Noise> {
   noises
 }
 
+// In whole millionths of the unit that `Motion.energy` has, so that adding it up rounds nothing.
+spec fn counted(energy: F64) -> Int { (energy * 1e6).to_int_clamped(0, 1_000_000_000_000_000) }
+
+spec fn counted_energy(plate: Plate) -> Int { counted(plate.motion.energy()) }
+
+spec fn total_energy(plates: [Plate]) -> Int { plates.sum(plate => counted_energy(plate)) }
+
+// No hand is on any plate, and the towel is still.
+spec fn is_coasting(plates: [Plate], top: Top) -> Bool {
+  top.is_still()
+    and plates.size <= most_plates
+    and total_energy(plates) <= 10_000_000_000_000
+    and every plate in plates { plate.hand is :off and plate.motion.energy() <= most_energy }
+}
+
+spec fn are_ordinary(pots: [Pot]) -> Bool {
+  pots.size <= 4 and every pot in pots { 0.0 <= pot.radius <= 1000.0 }
+}
+
 fn drop_plates(edit plates: [Plate]) -> List<Noise> {
+  claim total_energy(plates) <= total_energy(old plates)
+
   var noises = List<Noise>()
   for edit plate in plates {
+    invariant total_energy(plates) <= total_energy(old plates)
+
     if plate.is_falling() {
       plate.smash()
       noises.push(:smash)
@@ -154,30 +189,69 @@ fn move_sauce(edit sauce: [Dab], plates: [Plate], edit top: Top) {
 }
 
 fn move_plates(edit plates: [Plate], edit top: Top, pots: [Pot]) -> List<Noise> {
+  spec is_proved = is_coasting(old plates, old top) and are_ordinary(pots)
+  claim if is_proved { total_energy(plates) <= total_energy(old plates) + 15_000 }
+
   before = plates.map(plate => plate.motion)
   for edit plate in plates {
+    invariant if is_proved {
+      is_coasting(plates, top) and total_energy(plates) <= total_energy(old plates)
+    }
+
     if plate.is_broken { continue }
+    spec entered = plate
     plate.feel_forces(top, tick)
     plate.travel(edit top, tick)
+    proof if is_proved { counts_no_more(plate, entered) }
   }
 
   hardest = collide(edit plates, pots)
-  for i, motion in before { plates[i].lurch = (plates[i].motion - motion) / tick }
+  spec collided = total_energy(plates)
+  for i, motion in before {
+    invariant total_energy(plates) == collided
+
+    plates[i].lurch = (plates[i].motion - motion) / tick
+  }
+
   if hardest > quietest_clink { [:clink(hardest)] } else { [] }
 }
 
 // Returns the speed of the hardest hit.
 fn collide(edit plates: [Plate], pots: [Pot]) -> F64 {
+  spec start = total_energy(old plates)
+  spec is_proved = plates.size <= most_plates
+    and are_ordinary(pots)
+    and has_at_most(old plates, start)
+    and start <= 10_000_000_000_000
+  claim if is_proved { total_energy(plates) <= start + 15_000 }
+
   var hardest = 0.0
   for i in 0..plates.size {
+    invariant if is_proved { has_at_most(plates, start + 1200 * i) }
+
     if plates[i].is_broken { continue }
     for j in i + 1..plates.size {
+      invariant if is_proved { has_at_most(plates, start + 1200 * i + 60 * j) }
+
       if plates[j].is_broken { continue }
+      spec before = plates
       hardest = max(hardest, hit_plate(edit plates[..j][i], edit plates[j]))
+      proof if is_proved { counts_pair(plates, before, i, j, start + 1200 * i + 60 * j) }
     }
 
-    for pot in pots { hardest = max(hardest, hit_pot(edit plates[i], pot)) }
+    for k, pot in pots {
+      invariant if is_proved { has_at_most(plates, start + 1200 * i + 60 * (12 + k)) }
+
+      spec before = plates
+      hardest = max(hardest, hit_pot(edit plates[i], pot))
+      proof if is_proved {
+        counts_one(plates, before, i, start + 1200 * i + 60 * (12 + k))
+      }
+    }
+
+    spec before = plates
     hardest = max(hardest, hit_back_edge(edit plates[i]))
+    proof if is_proved { counts_one(plates, before, i, start + 1200 * i + 60 * 16) }
   }
 
   hardest

@@ -1,7 +1,7 @@
 // A plate, and how a hand and the counter move it.
 import ./counter { room, worktop }
-import ./friction { foot, rub }
-import ./motion { Motion, inertia, kick }
+import ./friction { foot, has_slowed, rub }
+import ./motion { Motion, inertia, kick, most_energy }
 import ./top { Top }
 import ./vector { Vector }
 
@@ -66,6 +66,19 @@ pub fn Plate.let_go(edit self) {
 // Lets the hand and then friction change the plate's motion.
 pub fn Plate.feel_forces(edit self, top: Top, seconds: F64) {
   claim if old @hand is :off and top.is_still() { not (@motion.energy() > old @motion.energy()) }
+
+  // On a still counter, friction slows a plate that's left to itself, until it stops.
+  claim if old @hand is :off
+      and top.is_still()
+      and old @motion.energy() <= most_energy
+      and 0.004 <= seconds <= 0.005 {
+    has_slowed(@motion, old @motion)
+  }
+
+  // That's the friction of the ground that's under it now.
+  claim if old @hand is :off and not (old @motion.is_still() and top.is_still()) {
+    identical(@motion, rub(old @motion, top.contacts_at(@center), seconds))
+  }
 
   @feel_hand(seconds)
   if @motion.is_still() and top.is_still() { return }

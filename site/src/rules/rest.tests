@@ -4,6 +4,7 @@ import ./counter
 import ./dish { Dish }
 import ./kitchen { Kitchen, tick }
 import ./layouts { set_up }
+import ./motion { most_energy }
 import ./orders { Order }
 import ./shot { Shot }
 import ./spills { Liquid }
@@ -112,5 +113,23 @@ test "a heap that gives way late still rolls, and is at rest in time" {
     var kitchen = set_up(:dry_run)
     kitchen.skim(0, Shot { aim, strength, spin }.motion())
     expect_rest(edit kitchen)
+  }
+}
+
+// The proofs about energy stop at these limits.
+test "every ticket has pots that the proofs cover, and no fling or whip nears the most energy" (
+  order: Order,
+  goals: [(u8, u8); 12],
+) {
+  var kitchen = set_up(order)
+  expect kitchen.pots.size <= 4 and kitchen.pots.all(pot => 0.0 <= pot.radius <= 1000.0)
+  kitchen.grab(0, kitchen.plates[0].center + xy(0.0, 10.9))
+  for (x, y) in goals {
+    kitchen.lead_to(0, xy(F64(x), F64(y) / 3.0))
+    if edit kitchen.top.towel is some(towel) { towel.whip() }
+    for _ in 0..40 {
+      _ = kitchen.step()
+      expect kitchen.plates.sum(plate => plate.motion.energy()) < most_energy / 10.0
+    }
   }
 }

@@ -1,6 +1,6 @@
 // The kitchen that's on screen, and the clock that runs it.
 import ../rules/dish { Dish }
-import ../rules/kitchen { tick }
+import ../rules/kitchen { most_plates, tick }
 import ../rules/layouts
 import ../rules/orders { Order, judge }
 import ../rules/shot { Shot }
@@ -12,7 +12,6 @@ import ./sound
 const slow_rate = 0.25
 const pour_radius = 4.5
 const sponge_radius = 7.0
-const plates_on_the_shelf = 12
 
 pub var order = Order.on_a_break
 pub var world = layouts.set_up(:on_a_break)
@@ -94,7 +93,7 @@ pub fn pour(liquid: Liquid, from: Vector, to: Vector) {
 pub fn sponge(from: Vector, to: Vector) { @world.top.spills.sponge(from, to, sponge_radius) }
 
 pub live can_serve =
-  @is_free_play and @world.plates.size < plates_on_the_shelf and @world.free_spot() is not none
+  @is_free_play and @world.plates.size < most_plates and @world.free_spot() is not none
 
 // The dishes take turns.
 pub fn serve() {
