@@ -2,7 +2,7 @@
 import ./collision { Pot }
 import ./counter { room, worktop }
 import ./grip { Perch, Surroundings, jolt, size_of }
-import ./loose { Loose, is_floor }
+import ./loose { Loose, is_floor, is_no_faster }
 import ./plate { Plate }
 import ./surface { gravity }
 import ./top { Top }
@@ -109,6 +109,12 @@ pub spec fn Morsel.keeps_stall_rule(self, before: Morsel, plates: [Plate], secon
 
 spec fn stall_speed_after(seconds: F64) -> F64 { max(seconds - 1.5, 0.0) * 0.25 }
 
+// What's on the floor stays there, and never speeds up.
+pub spec fn Morsel.keeps_to_the_floor(self, before: Morsel) -> Bool {
+  :on_floor(from) = before.place else return true
+  @place is :on_floor(to) and is_no_faster(to.velocity, from.velocity)
+}
+
 // Where it is, as seen from above the counter.
 pub fn Morsel.spot(self, plates: [Plate]) -> Vector {
   match @place {
@@ -130,6 +136,7 @@ pub fn Morsel.advance(
   claim if (old self).is_held_by(plates) { identical(@place, old @place) }
   claim if (old self).is_shaken_by(plates) { not @is_holding() }
   claim @keeps_stall_rule(old self, plates, seconds)
+  claim @keeps_to_the_floor(old self)
 
   // It doesn't go on slipping once it's slow enough, if its grip can hold it there.
   claim if old @place is :on_plate(index, from)

@@ -1,6 +1,7 @@
 import ./motion { Motion }
+import ./spills { Liquid }
 import ./towel { Towel }
-import ./vector { xy }
+import ./vector { polar, xy }
 
 const tick = 1.0 / 240.0
 
@@ -61,4 +62,66 @@ test "a pea never stalls on a moving plate, and its wait starts over when that s
     creep(edit pea, plate_speed, 240 * seconds)
     expect not pea.is_at_rest()
   }
+}
+
+fn loose_pea(spot: Vector, velocity: Vector) -> Morsel {
+  Morsel { food: :pea, place: :on_counter(Loose { spot, velocity }) }
+}
+
+fn speed_of(morsel: Morsel) -> F64 {
+  match morsel.place {
+    :on_counter(loose) | :on_floor(loose) => loose.velocity.length()
+    :on_plate(_, _) => panic("it should be loose")
+  }
+}
+
+// A pea feels 0.7 of a surface's friction, and all of its plowing. At 100 cm/s, that's
+// 0.7 × 981 × friction + 100 × plowing.
+test "a loose pea is slowed by what's under it, right up to a puddle's edge" {
+  for (liquid, braking) in [(Liquid.water, 253.734), (:oil, 126.867), (:sauce, 206.01)] {
+    var top = Top {}
+    top.spills.pour(liquid, xy(60.0, 40.0), xy(60.0, 40.0), 10.0)
+    for (x, expected) in [(49.5, 82.404), (50.5, braking), (69.5, braking), (70.5, 82.404)] {
+      var pea = loose_pea(xy(x, 40.0), xy(100.0, 0.0))
+      pea.advance(Vector {}, [], [], top, tick)
+      expect ((100.0 - speed_of(pea)) / tick).is_near(expected, 0.001)
+    }
+  }
+}
+
+test "a loose pea bounces off a plate, a pot and the back edge with 0.4 of its speed" {
+  plates = [Plate { center: xy(60.0, 40.0) }]
+  pots = [Pot { center: xy(120.0, 40.0), radius: 13.0 }]
+  for (spot, way) in [
+    (xy(48.0, 40.0), xy(1.0, 0.0)), (xy(106.0, 40.0), xy(1.0, 0.0)), (xy(20.0, 0.2), xy(0.0, -1.0)),
+  ] {
+    var pea = loose_pea(spot, way * 100.0)
+    pea.advance(Vector {}, plates, pots, Top {}, tick)
+    :on_counter(loose) = pea.place else panic("it should be on the counter")
+    expect loose.velocity.distance_to(way * -39.86) < 0.01
+  }
+}
+
+type Degrees = Int where 0 <= it < 360
+type Speed = Int where 0 <= it <= 600
+
+test "among still things, a loose pea only slows, and stops within five seconds" (
+  liquid: Liquid,
+  start: Degrees,
+  heading: Degrees,
+  speed: Speed,
+) {
+  var top = Top { towel: Towel(xy(165.0, 60.0)) }
+  top.spills.pour(liquid, xy(60.0, 30.0), xy(60.0, 30.0), 55.0)
+  plates = [Plate { center: xy(60.0, 11.0) }, Plate { center: xy(82.0, 14.0) }]
+  pots = [Pot { center: xy(70.0, 36.0), radius: 13.0 }]
+  spot = xy(70.0, 42.0) + polar(40.0, F64(start).to_radians())
+  var pea = loose_pea(spot, polar(F64(speed), F64(heading).to_radians()))
+  for _ in 0..240 * 5 {
+    before = speed_of(pea)
+    pea.advance(Vector {}, plates, pots, top, tick)
+    expect speed_of(pea) <= before + 1e-9
+  }
+
+  expect pea.is_at_rest()
 }

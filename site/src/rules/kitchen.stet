@@ -1,5 +1,6 @@
 // The whole scene, and one step of its time.
 import ./collision { Pot, has_gained_nothing, hit_back_edge, hit_plate, hit_pot }
+import ./counter { worktop }
 import ./dish { Dish }
 import ./friction { has_slowed }
 import ./food { Morsel, crowding }
@@ -97,6 +98,10 @@ pub fn Kitchen.step(edit self) -> List<Noise> {
   // No pea is made, lost or turned into something else.
   claim @morsels.size == old @morsels.size
   claim every i, morsel in @morsels { morsel.food == old @morsels[i].food }
+
+  // A plate that's whole is on the counter, and no food comes back from the floor.
+  claim every plate in @plates { plate.is_broken or worktop.has(plate.center) }
+  claim every i, morsel in old @morsels { @morsels[i].keeps_to_the_floor(morsel) }
 
   // Food stays just where it was on its plate, unless this step's jolt was more than its grip.
   claim every i, morsel in old @morsels {

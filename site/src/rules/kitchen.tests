@@ -1,4 +1,3 @@
-import ./counter { worktop }
 import ./food { Food }
 import ./orders { Score, judge }
 import ./towel { Towel }

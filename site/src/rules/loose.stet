@@ -37,7 +37,7 @@ pub fn Loose.cross_floor(edit self, seconds: F64) {
 
 pub fn is_floor(spot: Vector) -> Bool { room.has(spot) and not worktop.has(spot) }
 
-spec fn is_no_faster(after: Vector, before: Vector) -> Bool {
+pub spec fn is_no_faster(after: Vector, before: Vector) -> Bool {
   not (after.x.abs() > before.x.abs()) and not (after.y.abs() > before.y.abs())
 }
 

@@ -17,6 +17,9 @@ pub data Tally { on_plates: Int, on_counter: Int, on_floor: Int }
 pub fn pea_tally(morsels: [Morsel]) -> Tally {
   claim result.on_plates + result.on_counter + result.on_floor
     == morsels.count(morsel => morsel.food == :pea)
+  claim result.on_plates == morsels.count(one => one.food == :pea and one.place is :on_plate(_, _))
+  claim result.on_counter == morsels.count(one => one.food == :pea and one.place is :on_counter(_))
+  claim result.on_floor == morsels.count(one => one.food == :pea and one.place is :on_floor(_))
 
   var tally = Tally { on_plates: 0, on_counter: 0, on_floor: 0 }
   for morsel in morsels {
