@@ -78,6 +78,15 @@ test "a whipped towel leaves the plate nearly where it was, and mops as it goes"
   expect [40.0, 70.0].map(y => kitchen.top.ground_at(xy(105.0, y)).surface) == [:steel, :oil]
 }
 
+test "a plate that slides over the towel doesn't smear what's under it" {
+  var kitchen = on_towel()
+  kitchen.top.spills.pour(:sauce, xy(60.0, 40.0), xy(60.0, 40.0), 12.0)
+  before = copy kitchen.top.spills
+  kitchen.skim(0, eastward(120.0))
+  _ = settle(edit kitchen)
+  expect kitchen.plates[0].center.x > 63.0 and kitchen.top.spills == before
+}
+
 test "a towel that's drawn slowly takes the plate along" {
   var kitchen = on_towel()
   for step in 0..=480 {

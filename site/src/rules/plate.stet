@@ -75,9 +75,10 @@ pub fn Plate.feel_forces(edit self, top: Top, seconds: F64) {
     has_slowed(@motion, old @motion)
   }
 
-  // That's the friction of the ground that's under it now.
-  claim if old @hand is :off and not (old @motion.is_still() and top.is_still()) {
-    identical(@motion, rub(old @motion, top.contacts_at(@center), seconds))
+  // In the hand or not, it feels the friction of the ground that's under it now.
+  spec handled = (old self).motion_after_hand(seconds)
+  claim if not (handled.is_still() and top.is_still()) {
+    identical(@motion, rub(handled, top.contacts_at(@center), seconds))
   }
 
   @feel_hand(seconds)
@@ -85,7 +86,15 @@ pub fn Plate.feel_forces(edit self, top: Top, seconds: F64) {
   @motion = rub(@motion, top.contacts_at(@center), seconds)
 }
 
+spec fn Plate.motion_after_hand(self, seconds: F64) -> Motion {
+  var handled = self
+  handled.feel_hand(seconds)
+  handled.motion
+}
+
 fn Plate.feel_hand(edit self, seconds: F64) {
+  claim if old @hand is :off { identical(self, old self) }
+
   match @hand {
     :off => {}
     :shoving(acceleration, seconds_left) => {
