@@ -81,6 +81,39 @@ test "one drag of the towel is one move, and a click on it is none" {
   expect tab.texts(css(".slip .rating")) == ["★★★"]
 }
 
+test "a whip is one move though its key is pressed twice, and none once the ticket is served" {
+  tab = open_ticket("Old trick")
+  tab.press("t")
+  wait(50ms)
+  tab.press("t")
+  wait(3s)
+  expect tab.is_visible("✓ 1 move, par 1") and spot_of(tab, ".towel") == xy(53.0, 44.0)
+  tab.press("t")
+  wait(1s)
+  expect tab.is_visible("✓ 1 move, par 1") and spot_of(tab, ".towel") == xy(53.0, 44.0)
+}
+
+test "a drag that's still going on can't move the towel once the ticket is served" {
+  tab = open_ticket("Old trick")
+  press(tab, 140.0, 58.0)
+  point(tab, 46.0, 58.0)
+  wait(3s)
+  served_at = spot_of(tab, ".towel")
+  point(tab, 20.0, 58.0)
+  wait(500ms)
+  expect tab.is_visible("Service!") and spot_of(tab, ".towel") == served_at
+}
+
+test "two tabs that are played at once both keep their stars" {
+  (first, second) = (open_ticket("Dry run"), open_ticket("Wet side"))
+  skim(first, -8, 64, 6)
+  skim(second, -9, 70, 0)
+  wait(6s)
+  expect ratings(first)[..3] == ["★★★", "★★★", "☆☆☆"] and ratings(second) == ratings(first)
+  first.reload()
+  expect ratings(first) == ratings(second)
+}
+
 test "saved stars that make no sense are ignored" {
   tab = open_tab("/")
   tab.store(:local, "progress", `{"stars":{"dry_run":9}}`)

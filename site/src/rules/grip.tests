@@ -74,3 +74,17 @@ test "what takes hold again was already all but still" (
     if perch.slip is none { expect before.length() <= 0.75 }
   }
 }
+
+// It starts at (53, 40) with the plate's own velocity there, which is 3 cm times the spin.
+test "what has no grip goes straight over the counter, however its plate turns under it" (
+  spin: Small,
+) {
+  var plate = plate_with(motion: Motion { spin: F64(spin) / 20.0 })
+  var perch = Perch { spot: xy(3.0, 0.0) }
+  for _ in 0..96 {
+    plate.angle += plate.motion.spin * tick
+    perch.ride(plate, 0.0, bare, tick)
+  }
+
+  expect plate.to_counter(perch.spot).distance_to(xy(53.0, 40.0 + 1.2 * plate.motion.spin)) < 0.2
+}

@@ -24,7 +24,12 @@ pub fn Towel.area(self) -> Area {
   }
 }
 
-pub fn Towel.is_still(self) -> Bool { @velocity.is_zero() and @center == @goal }
+pub fn Towel.is_still(self) -> Bool {
+  // A towel that's about to be pulled away isn't still, so a ticket waits for it.
+  claim result == (@velocity == Vector {} and @center.x == @goal.x and @center.y == @goal.y)
+
+  @velocity.is_zero() and @center == @goal
+}
 
 // Its middle stays on the counter, so that there's always something to take hold of.
 pub fn Towel.pull_to(edit self, goal: Vector) {
