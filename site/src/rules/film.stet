@@ -121,10 +121,6 @@ proof fn blends(nw: F64, ne: F64, sw: F64, se: F64, east: F64, south: F64) {
 
   spec depth = between(between(nw, ne, east), between(sw, se, east), south)
   claim fits_blend(depth > wet_depth, nw, ne, sw, se, east, south)
-
-  (west, north) = (1.0 - east, 1.0 - south)
-  blend = north * west * nw + north * east * ne + south * west * sw + south * east * se
-  prove (blend - depth).abs() <= 1e-13 * (1.0 + nw + ne + sw + se)
 }
 
 spec fn Film.stored(self, column: Int, row: Int) -> F64 {

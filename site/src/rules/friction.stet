@@ -99,6 +99,7 @@ fn plow(motion: Motion, contacts: [Contact], seconds: F64) -> Motion {
   var push = Vector {}
   spec var strongest = 0.0
   for i, contact in contacts {
+    // The push so far opposes the slide, by at least as much as its strongest wave does.
     invariant if is_proved { opposes(push, motion.velocity, strongest, F64(i)) }
 
     proof if is_proved { adds_wave(push, strongest, i, contact, motion) }

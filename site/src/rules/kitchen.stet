@@ -135,7 +135,7 @@ pub fn Kitchen.step(edit self) -> List<Noise> {
   // Left to themselves on a still counter, the plates gain no energy from friction, hits and falls
   // together. The allowance for rounding is under a millionth of a joule.
   claim if is_coasting(old @plates, old @top) and are_ordinary(@pots) {
-    total_energy(@plates) <= total_energy(old @plates) + 15_000
+    has_at_most(@plates, total_energy(old @plates) + 15_000)
   }
 
   @top.advance(tick)
@@ -152,6 +152,12 @@ spec fn counted_energy(plate: Plate) -> Int { counted(plate.motion.energy()) }
 
 spec fn total_energy(plates: [Plate]) -> Int { plates.sum(plate => counted_energy(plate)) }
 
+// The second part rules out an energy that isn't a number, which would count as nothing.
+spec fn has_at_most(plates: [Plate], total: Int) -> Bool {
+  total_energy(plates) <= total
+    and every plate in plates { plate.motion.energy() <= 2.0 * most_energy }
+}
+
 // No hand is on any plate, and the towel is still.
 spec fn is_coasting(plates: [Plate], top: Top) -> Bool {
   top.is_still()
@@ -166,6 +172,7 @@ spec fn are_ordinary(pots: [Pot]) -> Bool {
 
 fn drop_plates(edit plates: [Plate]) -> List<Noise> {
   claim total_energy(plates) <= total_energy(old plates)
+  claim every plate in plates { plate.is_broken or worktop.has(plate.center) }
 
   var noises = List<Noise>()
   for edit plate in plates {
@@ -195,7 +202,7 @@ fn move_sauce(edit sauce: [Dab], plates: [Plate], edit top: Top) {
 
 fn move_plates(edit plates: [Plate], edit top: Top, pots: [Pot]) -> List<Noise> {
   spec is_proved = is_coasting(old plates, old top) and are_ordinary(pots)
-  claim if is_proved { total_energy(plates) <= total_energy(old plates) + 15_000 }
+  claim if is_proved { has_at_most(plates, total_energy(old plates) + 15_000) }
 
   before = plates.map(plate => plate.motion)
   for edit plate in plates {
@@ -228,7 +235,7 @@ fn collide(edit plates: [Plate], pots: [Pot]) -> F64 {
     and are_ordinary(pots)
     and has_at_most(old plates, start)
     and start <= 10_000_000_000_000
-  claim if is_proved { total_energy(plates) <= start + 15_000 }
+  claim if is_proved { has_at_most(plates, start + 15_000) }
 
   var hardest = 0.0
   for i in 0..plates.size {
@@ -245,6 +252,7 @@ fn collide(edit plates: [Plate], pots: [Pot]) -> F64 {
     }
 
     for k, pot in pots {
+      // Each hit may round up by 60 millionths, and a plate has fewer than 20 hits.
       invariant if is_proved { has_at_most(plates, start + 1200 * i + 60 * (12 + k)) }
 
       spec before = plates

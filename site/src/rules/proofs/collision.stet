@@ -29,8 +29,6 @@ proof fn scrape_opposes(scrape: F64, across: F64) {
   require across.abs() <= 9e4, scrape.abs() <= 3e4
   require 0.0 <= scrape <= across / sideways_give or across / sideways_give <= scrape <= 0.0
   claim scrape * across >= 3.3 * scrape * scrape - 1e-9
-
-  cases scrape > 0.0
 }
 
 proof fn parts_are_lossy(closing: Vector, toward: Vector, push: F64, scrape: F64) {
@@ -86,8 +84,6 @@ proof fn takes_the_loss(motion: Motion, impulse: Vector, offset: Vector) {
     offset.has_parts_within(11.1),
     is_lossy(impulse, motion.at(offset), offset)
   claim (motion + kick(impulse, offset)).energy() <= motion.energy() + 2e-5
-
-  kick_adds_energy(motion, impulse, offset)
 }
 
 proof fn pair_loses_energy(first: Motion, second: Motion, toward: Vector) {

@@ -57,7 +57,6 @@ proof fn bears_fair_load(contact: Contact, lean: Vector) {
   claim is_fair_drag(drag(contact, 1.0 / 24.0, lean), contact.ground.surface)
 
   surface_has_ranges(contact.ground.surface)
-  prove lean.has_parts_within(1.0)
   (apart, together) = (lean * 8.0 - contact.offset * 0.9, lean * 8.0 + contact.offset * 0.9)
   prove apart.dot(apart) >= 0.0 and together.dot(together) >= 0.0
   prove lean.dot(contact.offset).abs() <= 7.201

@@ -1,17 +1,10 @@
 // Adding up the plates' energy, as one or two of them change.
 part of kitchen
 
-spec fn has_at_most(plates: [Plate], total: Int) -> Bool {
-  total_energy(plates) <= total
-    and every plate in plates { plate.motion.energy() <= 2.0 * most_energy }
-}
-
 proof fn counts_closely(plate: Plate) {
   require plate.motion.energy() <= 2.0 * most_energy
   claim 0.0 <= plate.motion.energy()
   claim (F64(counted_energy(plate)) - plate.motion.energy() * 1e6).abs() <= 1.1
-
-  energy_limits_motion(plate.motion)
 }
 
 proof fn counts_no_more(after: Plate, before: Plate) {
@@ -36,7 +29,6 @@ proof fn counts_one(after: [Plate], before: [Plate], i: Int, total: Int) {
 
   counts_closely(before[i])
   prove counted_energy(before[i]) <= total
-  prove before[i].motion.energy() <= 1.2e7
   counts_closely(after[i])
   counts_nearly(after[i].motion.energy(), 0.0, before[i].motion.energy(), 0.0)
   prove counted_energy(after[i]) <= counted_energy(before[i]) + 60
@@ -85,9 +77,6 @@ proof fn shares_count(first: Plate, second: Plate, old_first: Plate, old_second:
 proof fn is_no_more(after: F64, before: F64) {
   require 0.0 <= before <= most_energy, after <= before - 0.001 * before.sqrt()
   claim after <= before
-
-  prove 0.001 * before.sqrt() >= 0.0
-  prove before - 0.001 * before.sqrt() <= before
 }
 
 proof fn counts_nearly(first: F64, second: F64, old_first: F64, old_second: F64) {

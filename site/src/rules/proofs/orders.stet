@@ -27,7 +27,6 @@ proof fn is_near_lamp(center: Vector, lamp: Vector) {
   claim center.x.abs() <= 300.0 and center.y.abs() <= 300.0
   claim center.distance_to(lamp) <= 7.0001
 
-  prove center.distance_to(lamp) <= 8.0
   prove (lamp.x - center.x).abs() <= 9.0 and (lamp.y - center.y).abs() <= 9.0
 }
 
@@ -68,9 +67,6 @@ proof fn is_no_farther(from: F64, near: F64, far: F64) {
   require from.abs() <= 400.0, far.abs() <= 400.0, from <= near <= far or far <= near <= from
   claim near.abs() <= 400.0
   claim (near - from) * (near - from) <= (far - from) * (far - from) + 1e-6
-
-  cases from <= near <= far
-  prove (far - near) * (far + near - 2.0 * from) >= -1e-8
 }
 
 proof fn fills_if_well_placed(candidate: Plate, lamp: Vector, kitchen: Kitchen) {

@@ -58,24 +58,11 @@ proof fn weighs(impulse: F64, slip: F64, pace: F64) {
     0.001 <= slip <= 8000.0,
     slip <= 2.2 * pace
   claim 7e-5 / pace <= impulse / slip <= 140.0
-
-  weight = impulse / slip
-  prove weight * slip >= 1.58e-4
-  prove weight * slip <= weight * (2.2 * pace)
-  prove weight * pace >= 7.1e-5
 }
 
 proof fn slips_within_pace(contact: Contact, motion: Motion, pace: F64) {
   require is_on_foot(contact.offset), contact.ground.velocity.is_zero(), is_within(motion, pace)
   claim 0.0 <= contact.slip(motion).length() <= 2.2 * pace
-
-  (slip, turn) = (contact.slip(motion), contact.offset.quarter_turn() * motion.spin)
-  apart = motion.velocity * 1.1 - turn / 1.1
-  prove apart.dot(apart) >= 0.0
-  prove turn.dot(turn) <= 64.001 * motion.spin * motion.spin + 1e-20
-  prove slip.dot(slip) <= 2.22 * motion.velocity.dot(motion.velocity) + 1.84 * turn.dot(turn) + 1e-6
-  prove slip.dot(slip) <= 4.6 * motion.energy() + 2e-6
-  prove slip.dot(slip) <= 4.7 * pace * pace
 }
 
 // Twice the energy that the plate and its weights would have, if they moved like this as one.
@@ -127,19 +114,6 @@ spec fn Balance.has_weights(self, count: Int, motion: Motion, least: F64) -> Boo
 proof fn starts_bare(motion: Motion, pace: F64) {
   require is_within(motion, pace)
   claim Balance.of(motion).has_weights(0, motion, least_weight(pace))
-
-  prove every trial: Motion {
-    if is_trial(trial) {
-      Balance.of(motion).outweighs(0.0, foot_sums[0], least_weight(pace), trial)
-    }
-  } by {
-    bare_outweighs(motion, foot_sums[0], least_weight(pace), trial)
-  }
-}
-
-proof fn bare_outweighs(motion: Motion, sum: Vector, least: F64, trial: Motion) {
-  require is_trial(trial), sum.is_zero(), 0.0 <= least <= 0.01
-  claim Balance.of(motion).outweighs(0.0, sum, least, trial)
 }
 
 spec fn Balance.plus(self, contact: Contact, weight: F64) -> Balance {
@@ -161,10 +135,8 @@ proof fn adds_weight(
   require balance.has_weights(i, motion, least)
   claim balance.plus(contact, weight).has_weights(i + 1, motion, least)
 
-  unfold balance.has_weights(i, motion, least)
   foot_is_round(i)
   (count, next) = (F64(i), F64(i + 1))
-  prove follows(next, count)
   keeps_ranges(balance, count, next, contact, weight, motion)
   prove every trial: Motion {
     if is_trial(trial) {
@@ -250,7 +222,6 @@ proof fn still_outweighs(
   require balance.outweighs(count, foot_sums[i], least, trial)
   claim balance.plus(contact, weight).outweighs(next, foot_sums[i + 1], least, trial)
 
-  unfold balance.outweighs(count, foot_sums[i], least, trial)
   foot_is_round(i)
   adds_slip(balance, count, contact, weight, motion, trial)
   spreads(count, next, foot_sums[i], foot_sums[i + 1], contact.offset, trial)
@@ -324,9 +295,6 @@ proof fn adds_up(
   require after >= before + weight * slip - 2e-10 * energy - 1e-22
   require spread_after <= spread_before + slip + 1e-9 * energy + 1e-22
   claim after >= 2.0 * energy + least * spread_after - (next + 1.0) * (1e-9 * energy + 1e-20)
-
-  prove least * slip <= weight * slip
-  prove least * spread_after <= least * spread_before + least * slip + 2e-11 * energy + 1e-23
 }
 
 proof fn loses_energy(balance: Balance, motion: Motion, pace: F64) {
@@ -387,10 +355,6 @@ proof fn resists_turning(balance: Balance, motion: Motion, least: F64) {
   require balance.doubled_energy(pivot) >= (2.0 + 46.0 * least) * pivot.energy() - 1e-18
 
   claim 51.0 <= balance.resistance() <= 1e6
-
-  prove pivot.energy() >= 25.9
-  prove balance.doubled_energy(pivot) >= 51.5
-  prove (balance.doubled_energy(pivot) - balance.resistance()).abs() <= 0.01
 }
 
 spec fn is_scaled(motion: Motion, slide: F64, spin: F64) -> Bool {
@@ -575,8 +539,6 @@ proof fn product_is_at_most_halfway(near: F64, before: F64, after: F64, pace: F6
   claim (near * after).abs() <= 13.0 * pace * pace
 
   prove (before - after) * (before - after) >= 0.0
-  prove near.abs() <= 1.6 * pace
-  prove near * after <= before * after + 9e-10 * pace * pace
 }
 
 proof fn turn_is_at_most_halfway(turn: F64, before: F64, after: F64, pace: F64) {
@@ -588,8 +550,6 @@ proof fn turn_is_at_most_halfway(turn: F64, before: F64, after: F64, pace: F64) 
   claim (turn * after).abs() <= 13.0 * pace * pace
 
   prove (before - after) * (before - after) >= 0.0
-  prove turn.abs() <= 11.0 * pace
-  prove turn * after <= 52.0 * before * after + 4e-9 * pace * pace
 }
 
 proof fn halves_add_up(
@@ -677,10 +637,7 @@ proof fn falls(before: F64, after: F64, doubled: F64, pace: F64) {
   claim after <= pace * pace - 0.002 * pace and after <= pace * pace
 
   least = least_weight(pace)
-  prove 2e-8 <= least <= 0.00701
   prove (1.0 + 45.0 * least) * after <= (1.0 + 3e-8) * pace * pace
-  goal = pace * pace - 0.002 * pace
-  prove (1.0 + 45.0 * least) * goal >= (1.0 + 3e-8) * pace * pace + 1e-4 * pace
 }
 
 proof fn both_steps_slow(motion: Motion, plowed: Motion, rubbed: Motion) {
@@ -708,12 +665,7 @@ proof fn outruns_rounding(before: F64, plowed: F64, after: F64, pace: F64) {
 
   if plowed.sqrt() > 0.01 {
     (root, goal) = (before.sqrt(), before - 0.001 * before.sqrt())
-    prove pace * pace <= root * root + 1.1e-6
-    prove 0.01 <= pace <= 3400.0
-    prove root * root <= 1.01e7 and root >= 0.0099
     prove pace >= 0.75 * root or pace * pace <= 0.6 * before
-    prove pace * pace <= before + 1.1e-6
     prove 0.001 * root <= 0.11 * before
-    prove after <= goal
   }
 }
