@@ -21,27 +21,35 @@ A plate that's still moving can't be skimmed again. One whose center passes an o
 ## The rules that it keeps
 
 **Friction at each point comes from whatever is on the counter there.**
-- Proved: each of the foot's 24 points is given the towel if that's under it, and otherwise whatever the spills have at that spot.
-- Only tested: looking up the spills, where sauce lies on oil and oil on water, and the forces that follow. Those are compared with textbook distances and with a plain sum of each point's drag. A test also checks that the outlines match what a plate feels, at the points of the spills' grid. The picture then rounds those outlines a little.
+- Proved: each of the foot's 24 points is given the towel and its velocity if that's under it. Otherwise it's given the topmost liquid that's wet there, where sauce lies on oil and oil on water, or else steel. A spot is wet as the depths at the four nearest points of the spills' grid say, though rounding may decide a puddle's very edge.
+- Proved: a plate's friction is worked out from those points, whether or not it's in the hand. The most that each can drag is its own surface's friction, under a tenth to twice its share of the weight.
+- Only tested: that a spill is where it was poured, the surfaces' numbers, and the size and direction of the forces. Those are compared with textbook distances, and with a plain model that shares no code. So is the friction on loose food. A test also checks that the outlines match what a plate feels, at the points of the grid. The picture then rounds those outlines a little.
 
 **On a still surface, friction never adds energy.**
-- For a plate, this is checked on every call: if the solver's answer had more energy, the plate would keep the motion that it had. It's proved that, with that check, friction can't raise a plate's energy while the towel is still. That the solver takes energy away without the check is only tested, on generated patchworks of surfaces.
-- Proved, with no such check: friction never speeds up loose food on still ground or on the floor.
-- Only tested: collisions add no energy to the plates either.
+- Proved, rounding and all: while the towel is still, friction stops a plate that's left to itself, or takes a set least amount of its energy. That least is far below the real loss, so how fast a plate slows, and that it isn't stopped short, are only tested.
+- Proved: over a whole step with the towel still and no hand on any plate, friction, hits and falls together add no energy to the plates. Rounding is allowed under a millionth of a joule a step.
+- Those two proofs cover up to the energy of one plate at 44 m/s, and the second up to twelve plates and four pots. That play stays within the limits is only tested. Beyond that energy, friction is checked on every call, and a plate that would gain keeps the motion that it had. Within it, the check is proved to hide nothing.
+- Proved: in no step does food on the floor speed up, and the counter's friction never speeds up loose food on still ground. That a bounce off something still doesn't either is only tested.
 
 **Food slips only when the plate's jolt exceeds its grip.**
-- Proved: in every step, solid food that's sitting on a whole plate stays exactly where it is on it, unless the jolt at that spot is more than its grip. Not even another pea can dislodge it. The same is proved for one step of a dab of sauce. It's also proved that the grip lets go whenever the jolt is greater, and a plate's jolt is proved to be worked out from that step's real change in the plate's motion.
-- Only tested: the formula for the jolt, against a spot's measured acceleration, and how food moves once it's slipping. Food that has begun to slip goes on until it comes to rest. A custard's lean isn't a slip, since its base stays put.
+- Proved: in every step, solid food or sauce that's sitting on a whole plate stays exactly where it is on it, unless the jolt at that spot is more than its grip. Not even another pea can dislodge it. Whenever the jolt is greater, it lets go. The jolt is worked out from that step's real change in the plate's motion, and equals a formula that the claims write out separately. A plate that glides evenly, with no spin, has none.
+- Proved: what's slipping takes hold again only in a step when its grip can bear the jolt, and it has stopped dead or stalled. Only solid food stalls, as the next rule says. Solid food that has stopped or stalled does take hold, if its grip can also bear the push of the rim and its neighbors.
+- Only tested: that the formula is a spot's real acceleration, which is measured from the plate's path in whole skims, the grips' numbers, the gauges, and how food moves once it's slipping. A custard's lean isn't a slip, since its base stays put.
 
 **Once the plates and the towel have stopped, everything is at rest within five seconds.** Then every gauge says "holding", and the ticket is served or the dots come back. A plate that's in the hand hasn't stopped.
-- Food in a heap can creep too slowly to see. So once it has slipped for 1.5 seconds on a still plate, it stalls at a speed that starts from nothing and grows by 2.5 mm/s each second, if its grip can hold it there. Anything faster rolls on, and a ticket waits for it.
+- Food in a heap can creep too slowly to see. So once it has slipped for 1.5 seconds on a still plate, it stalls at a speed that starts from nothing and grows by 2.5 mm/s each second, if its grip can hold it there. Anything faster rolls on, and a ticket waits for it. That much is proved, for any wait of up to an hour.
 - Only tested: the five seconds, and that nothing on a plate is stopped at 5 mm/s or more. The tests draw moves on every ticket and in free play, and thousands of heaps of peas.
 
 **Every pea remains on a plate, the counter or the floor.**
-- Proved: no step makes or loses a pea, and nor does adding a plate lose one. Each is inside the rim of a whole plate, within the counter's edges, or on the floor inside the room. The three counts add up to the number of peas. Starting over lays out a new kitchen.
+- Proved: no step makes or loses a pea, and nor does adding a plate lose one. Each is inside the rim of a whole plate, within the counter's edges, or on the floor inside the room. After a step, each whole plate's center is on the counter. Each of the three counts is right, and they add up to the number of peas. Starting over lays out a new kitchen.
 - Only tested: that the page shows those counts and draws each pea.
 
-It's also proved that smearing neither makes nor loses liquid, and that no ticket is served with a plate that's broken or moving. Tests show that each ticket can be done for three stars, and that the forecast is exactly what then happens. The sounds have been tested only by which notes are asked for.
+**A ticket is served when each ring holds a plate and everything has stopped.**
+- Proved: it's lost just when a plate has broken. Otherwise it's served just when the plates, the towel, the food and the sauce have all stopped, and each ring holds a plate with no part outside it or over the towel. Rounding may decide the last hundredth of a millimeter. Every ticket has a ring, and no two overlap.
+- Proved: that earns one star, a second just when no food or sauce has left its plate, and a third just when the moves are within par.
+- Only tested: how the page counts moves, that nothing can be moved after a verdict, and that the best stars are kept. So is each ticket's par: it can be done for three stars, and one more move costs a star.
+
+It's also proved that smearing neither makes nor loses liquid. Tests show that the forecast is exactly what then happens. The sounds have been tested only by which notes are asked for. No proof covers what the page draws, or how its controls call the rules.
 
 ## Where it departs from a real kitchen
 
@@ -52,6 +60,7 @@ Plain sliding friction turns a plate that's half in a puddle, but barely bends i
 | In site/src | |
 |-|-|
 | rules/ | The physics and the tickets, with no vars or views. Start at friction.stet, grip.stet and kitchen.stet |
+| rules/proofs/ | The lemmas behind the claims. solver.stet begins with the argument for why friction slows a plate |
 | state/ | The clock, the pointer, the keys, sound and saved stars |
 | picture/ | The SVG drawings |
 | panels/ | The stage and the controls around it |
