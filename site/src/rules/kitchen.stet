@@ -172,6 +172,10 @@ spec fn are_ordinary(pots: [Pot]) -> Bool {
 
 fn drop_plates(edit plates: [Plate]) -> List<Noise> {
   claim total_energy(plates) <= total_energy(old plates)
+  claim every i, plate in plates {
+    plate.motion.energy() == 0.0 or identical(plate, old plates[i])
+  }
+
   claim every plate in plates { plate.is_broken or worktop.has(plate.center) }
 
   var noises = List<Noise>()
