@@ -39,6 +39,15 @@ test "a wet streak along one side bends a plate away, and gets smeared" {
   expect any y in 34..46 { kitchen.top.ground_at(xy(122.0, F64(y))).surface == :water }
 }
 
+// The foot reaches 8 cm from the center, so 11 of its points are past the front edge.
+test "a plate that overhangs an oiled edge glides straight along it" {
+  var kitchen = with_plates([xy(20.0, 84.0)])
+  kitchen.top.spills.pour(:oil, xy(0.0, 80.0), xy(200.0, 80.0), 9.0)
+  kitchen.skim(0, eastward(70.0))
+  expect settle(edit kitchen).is_empty()
+  expect kitchen.plates[0].center.distance_to(xy(125.6, 84.0)) < 0.1
+}
+
 test "one plate knocks another on, with a clink" {
   var kitchen = with_plates([xy(30.0, 40.0), xy(90.0, 40.0)])
   kitchen.skim(0, eastward(180.0))
