@@ -215,6 +215,8 @@ fn rolled(
   top: Top,
   seconds: F64,
 ) -> Place {
+  proved require worktop.has(loose.spot)
+
   loose.cross_counter(top.ground_at(loose.spot), food.drag, seconds)
   loose.dodge(food.radius, plates, pots)
   landed(loose)

@@ -1,4 +1,5 @@
 // The top of the counter, and all that lies flat on it.
+import ./counter { worktop }
 import ./friction { Contact, foot }
 import ./spills { Spills }
 import ./surface { Ground }
@@ -20,6 +21,9 @@ pub fn Top.has_towel_at(self, spot: Vector) -> Bool {
 }
 
 pub fn Top.ground_at(self, spot: Vector) -> Ground {
+  // Past the edge there's nothing to stand on, and least of all steel.
+  proved require worktop.has(spot)
+
   claim (result.surface == :towel) == @has_towel_at(spot)
   claim @has_towel_at(spot) or result.surface == @spills.surface_at(spot)
   claim if @is_still() or not @has_towel_at(spot) { result.velocity.is_zero() }
