@@ -21,7 +21,7 @@ A plate that's still moving can't be skimmed again. One whose center passes an o
 ## The rules that it keeps
 
 **Friction at each point comes from whatever is on the counter there.**
-- Proved: each of the foot's 24 points is given the towel and its velocity if that's under it. Otherwise it's given the topmost liquid that's wet there, where sauce lies on oil and oil on water, or else steel. A spot is wet as the depths at the four nearest points of the spills' grid say, though rounding may decide a puddle's very edge.
+- Proved: each of the foot's 24 points is given the towel and its velocity if that's under it. Otherwise it's given the topmost liquid that's wet there, where sauce lies on oil and oil on water, or else steel. A point that overhangs the counter is given what's on the edge nearest to it. A spot is wet as the depths at the four nearest points of the spills' grid say, though rounding may decide a puddle's very edge.
 - Proved: a plate's friction is worked out from those points, whether or not it's in the hand. At up to 64 m/s, the most that each can drag is its own surface's friction, under a tenth to twice its share of the weight.
 - Only tested: that a spill is where it was poured, the surfaces' numbers, and the size and direction of the forces. Those are compared with textbook distances, and with a plain model that shares no code. So is the friction on loose food. A test also checks that the outlines match what a plate feels, at the points of the grid. The picture then rounds those outlines a little.
 
@@ -53,7 +53,7 @@ It's also proved that smearing neither makes nor loses liquid. Tests show that t
 
 ## Where it departs from a real kitchen
 
-Plain sliding friction turns a plate that's half in a puddle, but barely bends its path. So two more effects act at each point of the foot, and both only take energy away. A puddle pushes back on the edge that plows into it, and a skimming plate puts more weight on its trailing edge, so that it curls like a curling stone. Friction is also lower than life, and food is too light to affect a plate.
+Plain sliding friction turns a plate that's half in a puddle, but barely bends its path. So two more effects act at each point of the foot, and both only take energy away. A puddle pushes back on the edge that plows into it, and a skimming plate puts more weight on its trailing edge, so that it curls like a curling stone. A point of the foot that overhangs keeps its share of the weight, and drags as if it stood on the edge beside it. Friction is also lower than life, and food is too light to affect a plate.
 
 ## The code
 

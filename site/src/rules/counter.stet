@@ -15,7 +15,22 @@ pub fn Area.has(self, spot: Vector) -> Bool {
 }
 
 pub fn Area.nearest(self, spot: Vector) -> Vector {
+  claim if @has(spot) { identical(result, spot) }
+
+  // It's in the area, and on the way from the spot to any other place that is.
+  claim every other: Vector {
+    if @has(other) {
+      @has(result)
+        and is_between(result.x, spot.x, other.x)
+        and is_between(result.y, spot.y, other.y)
+    }
+  }
+
   xy(within(spot.x, @left, @right), within(spot.y, @top, @bottom))
+}
+
+spec fn is_between(value: F64, from: F64, to: F64) -> Bool {
+  not (value < from and value < to) and not (value > from and value > to)
 }
 
 // Unlike `clamp`, this gives a number in the range even for a NaN.

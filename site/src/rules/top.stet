@@ -38,14 +38,18 @@ pub fn Top.ground_at(self, spot: Vector) -> Ground {
   }
 }
 
-// What each point of the foot stands on, for a plate whose center is here.
+// What each point of the foot stands on, for a plate whose center is here. The weight of a point
+// that overhangs rests on the edge beside it.
 pub fn Top.contacts_at(self, center: Vector) -> List<Contact> {
   claim result.size == foot.size
   claim every i, contact in result {
-    identical(contact, Contact { offset: foot[i], ground: @ground_at(center + foot[i]) })
+    identical(contact, Contact {
+      offset: foot[i],
+      ground: @ground_at(worktop.nearest(center + foot[i])),
+    })
   }
 
-  foot.map(offset => Contact { offset, ground: @ground_at(center + offset) })
+  foot.map(offset => Contact { offset, ground: @ground_at(worktop.nearest(center + offset)) })
 }
 
 // A towel that's on the move mops up whatever it passes over.
