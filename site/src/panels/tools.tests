@@ -1,5 +1,5 @@
 import test_tabs { BrowserTab, css, open_tab, wait }
-import ../helpers { point, press, spot_of }
+import ../helpers { point, press, skim, spot_of }
 import ../rules/vector { xy }
 
 with test_tabs
@@ -83,4 +83,16 @@ test "plates are added clear of each other, until the shelf is empty" {
   expect tab.count(css(".plate")) == 12 and tab.count(css(".morsel.pea")) == 48
   wait(200ms)
   expect spot_of(tab, ":nth-child(1 of .plate)") == xy(28.0, 42.0)
+}
+
+// This skim hits the back edge, and leaves peas just where the next plate would otherwise go.
+test "a plate isn't added on top of spilled peas" {
+  tab = open_tab("/")
+  skim(tab, -99, 76, -15)
+  wait(5s)
+  tab.click("Add plate")
+  added = spot_of(tab, ":nth-child(4 of .plate)")
+  peas = List.filled_by(24, i => spot_of(tab, ":nth-child({i + 1} of .pea)"))
+  expect tab.texts(css("li > b")) == ["16", "8", "0"]
+  expect peas.count(pea => pea.distance_to(added) < 11.0) == 12
 }
