@@ -11,7 +11,7 @@ Skim spinning dinner plates across a steel counter, where wet and oily streaks b
 
 - **Pull a plate back and let go.** Set its spin with the slider, or with the wheel during a pull. The dots show where it will go. Escape calls a pull off.
 - **Drag the towel** slowly to tow what's on it, or fast to whip it out. It mops up as it goes.
-- **On a break** is free play. You can also fling plates by hand, spill water, oil and sauce, sponge them up, and bring out as many as twelve plates.
+- **On a break** is free play. You can also fling plates by hand, spill water, oil and sauce, sponge them up, and bring out as many as twelve plates, while there's a clear spot for one.
 - **The other eight tickets** are challenges: stop a plate wholly inside each lamp's ring, and off the towel. There's a second star for spilling nothing, and a third for keeping to par. A skim or a pull of the towel is a move, and a broken plate ends the try. After the first ticket, the dots show only part of the path. The browser keeps your stars.
 - **The panels** show the friction at each point of the chosen plate's foot, each food's jolt against its grip, and where the peas are. Slow motion makes them easier to follow.
 - **Keys** aim, skim and whip too, and `?` lists them. Flinging, spilling, sponging and slow towing need a pointer. On a phone, the counter stands upright.
@@ -41,8 +41,8 @@ A plate that's still moving can't be skimmed again. One whose center passes an o
 - Only tested: the five seconds, and that nothing on a plate is stopped at 5 mm/s or more. The tests draw moves on every ticket and in free play, and thousands of heaps of peas.
 
 **Every pea remains on a plate, the counter or the floor.**
-- Proved: no step makes or loses a pea, and nor does adding a plate lose one. Each is inside the rim of a whole plate, within the counter's edges, or on the floor inside the room. After a step, each whole plate's center is on the counter. Each of the three counts is right, and they add up to the number of peas. Starting over lays out a new kitchen.
-- Only tested: that the page shows those counts and draws each pea.
+- Proved: no step makes or loses a pea, and nor does adding a plate lose one. A spot that's found for a new plate is clear of plates, pots and spilled food. Each pea is inside the rim of a whole plate, within the counter's edges, or on the floor inside the room. After a step, each whole plate's center is on the counter. Each of the three counts is right, and they add up to the number of peas. Starting over lays out a new kitchen.
+- Only tested: that the page shows those counts and draws each pea, and that a spot is found when there's room.
 
 **A ticket is served when each ring holds a plate and everything has stopped.**
 - Proved: it's lost just when a plate has broken. Otherwise it's served just when the plates, the towel, the food and the sauce have all stopped, and each ring holds a plate with no part outside it or over the towel. Rounding may decide the last hundredth of a millimeter. Every ticket has a ring, and no two overlap.

@@ -123,6 +123,12 @@ pub fn Morsel.spot(self, plates: [Plate]) -> Vector {
   }
 }
 
+// Whether it would be under a plate that was set down here.
+pub fn Morsel.is_in_the_way_at(self, center: Vector) -> Bool {
+  :on_counter(loose) = @place else return false
+  not (loose.spot.distance_to(center) > plate.radius + @food.radius)
+}
+
 // `crowding` is the push from its neighbors, which only counts once it's slipping.
 pub fn Morsel.advance(
   edit self,

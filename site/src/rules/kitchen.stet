@@ -94,6 +94,7 @@ fn Kitchen.has_room_at(self, spot: Vector) -> Bool {
   reach = plate.radius + 2.0
   @plates.all(other => other.is_broken or other.center.distance_to(spot) > reach + plate.radius)
     and @pots.all(pot => pot.center.distance_to(spot) > reach + pot.radius)
+    and not @morsels.any(morsel => morsel.is_in_the_way_at(spot))
 }
 
 pub fn Kitchen.are_plates_at_rest(self) -> Bool {
