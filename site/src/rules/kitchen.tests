@@ -1,5 +1,7 @@
 import ./food { Food }
+import ./layouts
 import ./orders { Score, judge }
+import ./shot { Shot }
 import ./towel { Towel }
 import ./vector { polar, xy }
 
@@ -162,6 +164,17 @@ test "sauce that's spun off a plate becomes a spill" {
   expect any i in 0..60 {
     kitchen.top.ground_at(xy(100.0, 40.0) + polar(11.0, F64(i) / 10.0)).surface == :sauce
   }
+}
+
+// The sauce is still creeping over the rim as the plate goes over the front edge.
+test "sauce on a plate that has broken doesn't drip back onto the counter" {
+  var kitchen = layouts.set_up(:on_a_break)
+  kitchen.skim(1, Shot { aim: 9, strength: 46, spin: 25 }.motion())
+  while not kitchen.plates[1].is_broken and not kitchen.is_at_rest() { _ = kitchen.step() }
+  expect kitchen.plates[1].is_broken and kitchen.sauce.any(dab => not dab.is_at_rest())
+  spilled = kitchen.top.spills.sauce.depths.sum()
+  _ = settle(edit kitchen)
+  expect kitchen.top.spills.sauce.depths.sum() == spilled
 }
 
 type Degrees = Int where 0 <= it < 360
