@@ -211,6 +211,10 @@ fn move_food(edit morsels: [Morsel], plates: [Plate], pots: [Pot], top: Top) {
 }
 
 fn move_sauce(edit sauce: [Dab], plates: [Plate], edit top: Top) {
+  // Nothing gets back onto the counter from the floor.
+  spec are_all_broken = every dab in old sauce { plates[dab.plate].is_broken }
+  claim if are_all_broken { identical(top, old top) }
+
   for edit dab in sauce {
     if dab.creep(plates[dab.plate], tick) is some(drip) {
       top.spills.pour(:sauce, drip, drip, dab.radius + 0.5)

@@ -48,6 +48,9 @@ pub fn Dab.creep(edit self, under: Plate, seconds: F64) -> Vector? {
   claim if (old self).is_shaken_by(under) { @perch.slip is not none }
   claim @keeps_stall_rule(old self, under, seconds)
 
+  // Sauce reaches the counter just once, and only from a plate that's still on it.
+  claim (result is not none) == (@has_dripped and not old @has_dripped and not under.is_broken)
+
   if @has_dripped or @perch.holds(under, sauce_grip) { return none }
 
   @perch.ride(under, sauce_grip, Surroundings { drag: thickness }, seconds)
