@@ -49,7 +49,7 @@ A plate that's still moving can't be skimmed again. One whose center passes an o
 - Proved: that earns one star, a second just when no food or sauce has left its plate, and a third just when the moves are within par.
 - Only tested: how the page counts moves, that nothing can be moved after a verdict, and that the best stars are kept. So is each ticket's par: it can be done for three stars, and one more move costs a star.
 
-It's also proved that smearing neither makes nor loses liquid. Tests show that the forecast is exactly what then happens. The sounds have been tested only by which notes are asked for. No proof covers what the page draws, or how its controls call the rules.
+It's also proved that smearing neither makes nor loses liquid, and that sauce drips onto the counter only from a whole plate. Tests show that the forecast is exactly what then happens. The sounds have been tested only by which notes are asked for. No proof covers what the page draws, or how its controls call the rules.
 
 ## Where it departs from a real kitchen
 

@@ -41,7 +41,8 @@ pub spec fn Dab.keeps_stall_rule(self, before: Dab, under: Plate, seconds: F64) 
   }
 }
 
-// Returns where it dripped on the counter, if it has just gone over the rim.
+// Returns where it dripped on the counter, if it has just gone over the rim. What runs off a broken
+// plate is on the floor already.
 pub fn Dab.creep(edit self, under: Plate, seconds: F64) -> Vector? {
   claim @plate == old @plate
   claim if (old self).is_held_by(under) { identical(self, old self) and result is none }
@@ -61,5 +62,5 @@ pub fn Dab.creep(edit self, under: Plate, seconds: F64) -> Vector? {
 
   if @perch.spot.length() <= plate.radius { return none }
   @has_dripped = true
-  under.to_counter(@perch.spot)
+  if under.is_broken { none } else { under.to_counter(@perch.spot) }
 }
