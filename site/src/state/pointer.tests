@@ -1,6 +1,6 @@
-import test_tabs { css, wait }
+import test_tabs { BrowserTab, css, open_tab, wait }
 import ../helpers { open_ticket, pass, point, press, spot_of }
-import ../rules/vector { xy }
+import ../rules/vector { Vector, xy }
 
 with test_tabs
 
@@ -13,4 +13,48 @@ test "the towel doesn't follow a mouse whose release was lost" {
   wait(500ms)
   expect spot_of(tab, ".stage .towel") == xy(140.0, 44.0)
   expect tab.texts(css(".moves")) == ["0 moves, par 1"]
+}
+
+// One drag of each kind on a break, with the tool for it and where it starts. Each goes 14 cm left.
+const drags: List<(Tool, Vector)> = [
+  (:skim, xy(28.0, 42.0)),
+  (:skim, xy(185.0, 30.0)),
+  (:carry, xy(28.0, 42.0)),
+  (:sponge, xy(100.0, 34.0)),
+  (:water, xy(40.0, 12.0)),
+  (:oil, xy(40.0, 12.0)),
+  (:sauce, xy(40.0, 12.0)),
+]
+
+// All that a drag can change.
+fn scene(tab: BrowserTab) -> List<Text?> {
+  [".plate.peas", ".towel"].map(name => tab.attribute(css(name), "transform"))
+    + [".water", ".oil", ".sauce"].map(name => tab.attribute(css("{name} .liquid"), "d"))
+    + [some(tab.value("Strength"))]
+}
+
+fn goes_on_after(tab: BrowserTab, tool: Tool, from: Vector, interrupt: fn()) -> Bool {
+  tab.click("Start over")
+  tab.click(tool.label)
+  press(tab, from.x, from.y)
+  interrupt()
+  before = scene(tab)
+  point(tab, from.x - 14.0, from.y)
+  wait(100ms)
+  has_changed = scene(tab) != before
+  tab.press("escape")
+  tab.pointer_up()
+  has_changed
+}
+
+test "no drag goes on once its pointer has been lost or canceled" {
+  set_time_limit(2m)
+  tab = open_tab("/")
+  expect Tool.all.all(tool => drags.any(drag => drag.0 == tool))
+  for (tool, from) in drags {
+    expect goes_on_after(tab, tool, from, () => {})
+    for event in ["pointercancel", "lostpointercapture"] {
+      expect not goes_on_after(tab, tool, from, () => tab.fire_event(pass(), event))
+    }
+  }
 }
