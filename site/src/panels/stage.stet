@@ -53,6 +53,7 @@ pub view Stage() {
       on.pointerup={pointer.up(event.id)}
       on.wheel={turn_wheel(event)}
       on.pointercancel={pointer.cancel()}
+      on.lostpointercapture={pointer.lose(event.id)}
     >
       <g transform="rotate({if screen.is_upright { -90 } else { 0 }})">
         <Scene kitchen={play.world} lamps={play.order.lamps()}/>

@@ -39,8 +39,8 @@ pub fn choose(choice: Tool) {
 }
 
 pub fn down(id: Int, spot: Vector) {
-  // A pointer can only press twice if its release was lost, as it is to a context menu.
-  if @press?.id == id { cancel() }
+  // A pointer can only press twice if its release was lost.
+  lose(id)
   if @press is not none or not play.is_open { return }
   begun = begin(spot) else return
   @press = Press { id, gesture: begun }
@@ -103,6 +103,11 @@ pub fn up(id: Int) {
   if @press?.id != id { return }
   if @gesture is some(:pulling(index, _, _, true)) { play.skim(index, aim.next) }
   release()
+}
+
+// This pointer's release will never come, as when a context menu has taken it.
+pub fn lose(id: Int) {
+  if @press?.id == id { cancel() }
 }
 
 pub fn cancel() {
