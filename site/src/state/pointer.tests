@@ -15,6 +15,19 @@ test "the towel doesn't follow a mouse whose release was lost" {
   expect tab.texts(css(".moves")) == ["0 moves, par 1"]
 }
 
+// A tablet cancels a touch once it has decided that it's a palm.
+test "a pull isn't called off when some other touch is canceled" {
+  tab = open_tab("/")
+  press(tab, 28.0, 42.0)
+  point(tab, 10.0, 42.0)
+  tab.finger_down(pass(), 100.0, 60.0)
+  tab.cancel_touch()
+  expect tab.value("Strength") == "50"
+  tab.pointer_up()
+  wait(300ms)
+  expect spot_of(tab, ".plate.peas").x > 40.0
+}
+
 // One drag of each kind on a break, with the tool for it and where it starts. Each goes 14 cm left.
 const drags: List<(Tool, Vector)> = [
   (:skim, xy(28.0, 42.0)),
