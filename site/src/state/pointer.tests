@@ -71,3 +71,16 @@ test "no drag goes on once its pointer has been lost or canceled" {
     }
   }
 }
+
+test "no drag is ended by another pointer, whether that's lifted or canceled" {
+  set_time_limit(2m)
+  tab = open_tab("/")
+  for (tool, from) in drags {
+    for is_canceled in [false, true] {
+      expect goes_on_after(tab, tool, from, () => {
+        tab.finger_down(pass(), 36.0, 69.0)
+        if is_canceled { tab.cancel_touch() } else { tab.finger_up() }
+      })
+    }
+  }
+}
