@@ -52,7 +52,7 @@ pub view Stage() {
       on.pointermove={pointer.move(event.id, spot_of(event))}
       on.pointerup={pointer.up(event.id)}
       on.wheel={turn_wheel(event)}
-      on.pointercancel={pointer.cancel()}
+      on.pointercancel={pointer.lose(event.id)}
       on.lostpointercapture={pointer.lose(event.id)}
     >
       <g transform="rotate({if screen.is_upright { -90 } else { 0 }})">
