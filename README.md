@@ -7,9 +7,15 @@ Skim spinning dinner plates across a steel counter, where wet and oily streaks b
     stet prove          # proves the claims
     stet release        # writes the site to site/dist
 
+## Questions for the owner
+
+- **Should a keyboard be able to fling, spill, sponge and tow?** Today those need a pointer. Every ticket can be won without one, but much of free play can't be reached.
+- **What should a foot feel where it overhangs the counter?** The spec doesn't say. Today it drags on whatever is on the edge beside it. It could instead feel nothing, with the rest of the foot bearing its weight.
+- **Should one long drag of the towel be one move?** Today it is, however often it stops or turns back. Each fresh start could count instead.
+
 ## Using it
 
-- **Pull a plate back and let go.** Set its spin with the slider, or with the wheel during a pull. The dots show where it will go. Escape calls a pull off.
+- **Pull a plate back and let go.** Set its spin with the slider, or with the wheel during a pull. The dots show where it will go. Escape calls a pull off, and so does losing the pointer, as to a context menu.
 - **Drag the towel** slowly to tow what's on it, or fast to whip it out. It mops up as it goes.
 - **On a break** is free play. You can also fling plates by hand, spill water, oil and sauce, sponge them up, and bring out as many as twelve plates, while there's a clear spot for one.
 - **The other eight tickets** are challenges: stop a plate wholly inside each lamp's ring, and off the towel. There's a second star for spilling nothing, and a third for keeping to par. A skim or a pull of the towel is a move, and a broken plate ends the try. After the first ticket, the dots show only part of the path. The browser keeps your stars.
@@ -21,7 +27,8 @@ A plate that's still moving can't be skimmed again. One whose center passes an o
 ## The rules that it keeps
 
 **Friction at each point comes from whatever is on the counter there.**
-- Proved: each of the foot's 24 points is given the towel and its velocity if that's under it. Otherwise it's given the topmost liquid that's wet there, where sauce lies on oil and oil on water, or else steel. A point that overhangs the counter is given what's on the edge nearest to it. A spot is wet as the depths at the four nearest points of the spills' grid say, though rounding may decide a puddle's very edge.
+- Proved: each of the foot's 24 points is given the towel and its velocity if that's under it. Otherwise it's given the topmost liquid that's wet there, where sauce lies on oil and oil on water, or else steel. A spot is wet as the depths at the four nearest points of the spills' grid say, though rounding may decide a puddle's very edge.
+- Proved: a point that overhangs the counter is given what's on the edge nearest to it. Nothing is ever given a surface from beyond the edge.
 - Proved: a plate's friction is worked out from those points, whether or not it's in the hand. At up to 64 m/s, the most that each can drag is its own surface's friction, under a tenth to twice its share of the weight.
 - Only tested: that a spill is where it was poured, the surfaces' numbers, and the size and direction of the forces. Those are compared with textbook distances, and with a plain model that shares no code. So is the friction on loose food. A test also checks that the outlines match what a plate feels, at the points of the grid. The picture then rounds those outlines a little.
 
@@ -41,8 +48,9 @@ A plate that's still moving can't be skimmed again. One whose center passes an o
 - Only tested: the five seconds, and that nothing on a plate is stopped at 5 mm/s or more. The tests draw moves on every ticket and in free play, and thousands of heaps of peas.
 
 **Every pea remains on a plate, the counter or the floor.**
-- Proved: no step makes or loses a pea, and nor does adding a plate lose one. A spot that's found for a new plate is clear of plates, pots and spilled food. Each pea is inside the rim of a whole plate, within the counter's edges, or on the floor inside the room. After a step, each whole plate's center is on the counter. Each of the three counts is right, and they add up to the number of peas. Starting over lays out a new kitchen.
-- Only tested: that the page shows those counts and draws each pea, and that a spot is found when there's room.
+- Proved: no step makes or loses a pea, and nor does adding a plate lose one. Each is inside the rim of a whole plate, within the counter's edges, or on the floor inside the room. After a step, each whole plate's center is on the counter. Each of the three counts is right, and they add up to the number of peas. Starting over lays out a new kitchen.
+- Proved: the spot that's found for a new plate is clear of plates, pots and spilled food.
+- Only tested: that the page shows those counts and draws each pea, and that it does find such a spot and put the plate there.
 
 **A ticket is served when each ring holds a plate and everything has stopped.**
 - Proved: it's lost just when a plate has broken. Otherwise it's served just when the plates, the towel, the food and the sauce have all stopped, and each ring holds a plate with no part outside it or over the towel. Rounding may decide the last hundredth of a millimeter. Every ticket has a ring, and no two overlap.
