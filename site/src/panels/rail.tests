@@ -81,6 +81,79 @@ test "one drag of the towel is one move, and a click on it is none" {
   expect tab.texts(css(".slip .rating")) == ["★★★"]
 }
 
+fn moves(tab: BrowserTab) -> Text { tab.texts(css(".moves"))[0] }
+
+// The tow needs small steps, or the plate slips at each jerk.
+test "fetching a plate with the towel, towing it and snatching the towel away is three moves" {
+  set_time_limit(5m)
+  tab = open_ticket("Soft landing")
+  tab.set_frame_rate(30)
+  press(tab, 168.0, 56.0)
+  point(tab, 26.0, 22.0)
+  wait(2s)
+  for step in 1..=210 {
+    point(tab, 26.0 + 142.0 * F64(step) / 210.0, 22.0 + 36.0 * F64(step) / 210.0)
+    wait(7s / 210)
+  }
+
+  wait(2s)
+  point(tab, 60.0, 56.0)
+  tab.pointer_up()
+  wait(3s)
+  expect tab.texts(css(".slip li")) == ["✓ Under the lamp", "✓ Nothing spilled", "✗ 3 moves, par 2"]
+  expect tab.texts(css(".slip .rating")) == ["★★☆"]
+}
+
+test "a drag of the towel that starts again is another move, in slow motion too" {
+  set_time_limit(2m)
+  for is_slow in [false, true] {
+    tab = open_ticket("Soft landing")
+    if is_slow { tab.click("Slow motion") }
+    press(tab, 168.0, 56.0)
+    for (hold, x, count) in [
+      (0ms, 128.0, "1 move"),
+      (200ms, 108.0, "1 move"),
+      (1s, 106.0, "1 move"),
+      (1s, 104.0, "2 moves"),
+    ] {
+      wait(hold)
+      point(tab, x, 56.0)
+      expect moves(tab) == "{count}, par 2"
+    }
+
+    wait(1s)
+    tab.pointer_up()
+    expect moves(tab) == "2 moves, par 2"
+    tab.close()
+  }
+}
+
+test "a drag of the towel that turns back is another move" {
+  tab = open_ticket("Soft landing")
+  press(tab, 168.0, 56.0)
+  for (x, count) in [
+    (108.0, "1 move"),
+    (123.0, "1 move"),
+    (133.0, "2 moves"),
+    (168.0, "2 moves"),
+    (143.0, "3 moves"),
+  ] {
+    point(tab, x, 56.0)
+    expect moves(tab) == "{count}, par 2"
+  }
+}
+
+test "a snatch of the towel with a little recoil is one move" {
+  tab = open_ticket("Old trick")
+  press(tab, 140.0, 58.0)
+  point(tab, 10.0, 58.0)
+  wait(200ms)
+  point(tab, 20.0, 58.0)
+  tab.pointer_up()
+  wait(3s)
+  expect tab.is_visible("✓ 1 move, par 1") and tab.texts(css(".slip .rating")) == ["★★★"]
+}
+
 test "a whip is one move though its key is pressed twice, and none once the ticket is served" {
   tab = open_ticket("Old trick")
   tab.press("t")
@@ -93,7 +166,7 @@ test "a whip is one move though its key is pressed twice, and none once the tick
   expect tab.is_visible("✓ 1 move, par 1") and spot_of(tab, ".towel") == xy(53.0, 44.0)
 }
 
-test "a drag that's still going on can't move the towel once the ticket is served" {
+test "a drag that's still going on can't move the towel or cost a move once the ticket is served" {
   tab = open_ticket("Old trick")
   press(tab, 140.0, 58.0)
   point(tab, 46.0, 58.0)
@@ -102,6 +175,8 @@ test "a drag that's still going on can't move the towel once the ticket is serve
   point(tab, 20.0, 58.0)
   wait(500ms)
   expect tab.is_visible("Service!") and spot_of(tab, ".towel") == served_at
+  point(tab, 90.0, 58.0)
+  expect tab.is_visible("✓ 1 move, par 1") and moves(tab) == "1 move, par 1"
 }
 
 test "two tabs that are played at once both keep their stars" {
