@@ -48,8 +48,10 @@ pub view Stage() {
       viewBox={@view_box}
       role="img"
       aria-label="The pass"
-      on.pointerdown={if event.button == 0 { pointer.down(event.id, spot_of(event)) }}
-      on.pointermove={pointer.move(event.id, spot_of(event))}
+      on.pointerdown={
+        if event.button == 0 { pointer.down(event.id, spot_of(event), event.time_stamp) }
+      }
+      on.pointermove={pointer.move(event.id, spot_of(event), event.time_stamp)}
       on.pointerup={pointer.up(event.id)}
       on.wheel={turn_wheel(event)}
       on.pointercancel={pointer.lose(event.id)}

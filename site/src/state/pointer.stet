@@ -1,4 +1,5 @@
 // What a press, a drag and a release on the counter do.
+import ../rules/drag { Drag }
 import ../rules/shot { Shot }
 import ../rules/spills { Liquid }
 import ../rules/vector { Vector }
@@ -14,14 +15,11 @@ pub table Tool | label: Str | liquid: Liquid? | hint: Str {
   sauce        | "Sauce"    | :sauce          | "Drag to spill sauce. It's tacky, and drags a plate to a stop."
 }
 
-// A press on the towel isn't a move until it has gone this far.
-const towel_slack = 0.8
-
 pub type Gesture =
   // `before` is the shot to go back to if the pull is called off.
   | pulling(index: Int, from: Vector, before: Shot, is_taut: Bool)
   | carrying(index: Int)
-  | towing(from: Vector, to_center: Vector, has_moved: Bool)
+  | towing(drag: Drag, to_center: Vector)
   | pouring(liquid: Liquid, last: Vector)
   | wiping(last: Vector)
 
@@ -38,16 +36,17 @@ pub fn choose(choice: Tool) {
   @tool = choice
 }
 
-pub fn down(id: Int, spot: Vector) {
+// `time` is when the event happened, in milliseconds.
+pub fn down(id: Int, spot: Vector, time: F64) {
   // A pointer can only press twice if its release was lost.
   lose(id)
   if @press is not none or not play.is_open { return }
-  begun = begin(spot) else return
+  begun = begin(spot, time) else return
   @press = Press { id, gesture: begun }
-  move(id, spot)
+  move(id, spot, time)
 }
 
-fn begin(spot: Vector) -> Gesture? {
+fn begin(spot: Vector, time: F64) -> Gesture? {
   if @tool.liquid is some(liquid) { return :pouring(liquid, spot) }
   if @tool == :sponge { return :wiping(spot) }
 
@@ -59,16 +58,16 @@ fn begin(spot: Vector) -> Gesture? {
   }
 
   towel = try play.world.top.towel
-  if towel.area().has(spot) { :towing(spot, towel.center - spot, false) } else { none }
+  if towel.area().has(spot) { :towing(Drag(spot, time), towel.center - spot) } else { none }
 }
 
-pub fn move(id: Int, spot: Vector) {
+pub fn move(id: Int, spot: Vector, time: F64) {
   if @press is some(held) and held.id == id {
-    @press = Press { id, gesture: go_on(held.gesture, spot) }
+    @press = Press { id, gesture: go_on(held.gesture, spot, time) }
   }
 }
 
-fn go_on(current: Gesture, spot: Vector) -> Gesture {
+fn go_on(current: Gesture, spot: Vector, time: F64) -> Gesture {
   match current {
     :pulling(index, from, before, _) => {
       pulled = aim.next.pulled(spot - from)
@@ -79,14 +78,11 @@ fn go_on(current: Gesture, spot: Vector) -> Gesture {
       play.lead_to(index, spot)
       current
     }
-    :towing(from, to_center, has_moved) => {
-      if not has_moved {
-        if spot.distance_to(from) < towel_slack { return current }
-        play.count_move()
-      }
-
-      play.tow_to(spot + to_center)
-      :towing(from, to_center, true)
+    :towing(so_far, to_center) => {
+      var drag = so_far
+      if drag.go_to(spot, time) { play.count_move() }
+      if drag.has_moved { play.tow_to(spot + to_center) }
+      :towing(drag, to_center)
     }
     :pouring(liquid, last) => {
       play.pour(liquid, last, spot)
