@@ -11,7 +11,6 @@ Skim spinning dinner plates across a steel counter, where wet and oily streaks b
 
 - **Should a keyboard be able to fling, spill, sponge and tow?** Today those need a pointer. Every ticket can be won without one, but much of free play can't be reached.
 - **What should a foot feel where it overhangs the counter?** The spec doesn't say. Today it drags on whatever is on the edge beside it. It could instead feel nothing, with the rest of the foot bearing its weight.
-- **Should one long drag of the towel be one move?** Today it is, however often it stops or turns back. Each fresh start could count instead.
 
 ## Using it
 
@@ -51,6 +50,12 @@ A plate that's still moving can't be skimmed again. One whose center passes an o
 - Proved: no step makes or loses a pea, and nor does adding a plate lose one. Each is inside the rim of a whole plate, within the counter's edges, or on the floor inside the room. After a step, each whole plate's center is on the counter. Each of the three counts is right, and they add up to the number of peas. Starting over lays out a new kitchen.
 - Proved: the spot that's found for a new plate is clear of plates, pots and spilled food.
 - Only tested: that the page shows those counts and draws each pea, and that it does find such a spot and put the plate there.
+
+**One straight, unbroken drag of the towel is one move, and starting again or turning back is another.** The first move is counted once the pointer is 0.8 cm from where it was pressed, and begins at the press. Holding the towel before that is free, and so are a pause alone and letting go. Distances are on the counter, and time is real time, in slow motion too.
+- It starts again when it has been still for half a second, and then gets more than 3 cm from the spot where it paused. The new move begins at that spot, which further pauses within the 3 cm don't shift. Still means that the browser reports no change of place at all, so the slowest crawl isn't a pause unless half a second passes between its steps.
+- It turns back when it's more than 20 cm nearer to where this move began than it was at its farthest. The new move begins at that farthest spot.
+- A movement that does both counts once, as starting again. That holds even if it turns back just before it has gone the 3 cm, so long as it doesn't pause in between.
+- Only tested: those counts, which are compared with a plain model all along random drags.
 
 **A ticket is served when each ring holds a plate and everything has stopped.**
 - Proved: it's lost just when a plate has broken. Otherwise it's served just when the plates, the towel, the food and the sauce have all stopped, and each ring holds a plate with no part outside it or over the towel. Rounding may decide the last hundredth of a millimeter. Every ticket has a ring, and no two overlap.

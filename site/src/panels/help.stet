@@ -24,7 +24,7 @@ pub view Help() {
         </p>
         <p>
           <b>"The tickets are challenges."</b>
-          " Stop a plate wholly inside each lamp's ring, and off the towel. There's a second star for spilling nothing, and a third for keeping to par. Each skim and each pull of the towel is a move."
+          " Stop a plate wholly inside each lamp's ring, and off the towel. There's a second star for spilling nothing, and a third for keeping to par. Each skim and each pull of the towel is a move. While you hold the towel, starting again after a pause or turning back is a new move."
         </p>
       </div>
       <shortcuts.Sheet commands={keys.commands}/>

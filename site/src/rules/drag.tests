@@ -77,3 +77,47 @@ test "all along any drag, the count of moves is the model's" (seed: u32) {
     for end in 1..=path.size { expect count_moves(path[..end]) == model_moves(path[..end]) }
   }
 }
+
+// The moves in a drag along a line from 0. Each leg is a wait in milliseconds, and then a place.
+fn moves_along(legs: [(Int, F64)]) -> Int {
+  var path: List<Sighting> = [Sighting { spot: xy(0.0, 0.0), time: 0.0 }], time = 0.0
+  for (wait, x) in legs {
+    time += F64(wait)
+    path.push(Sighting { spot: xy(x, 0.0), time })
+  }
+
+  count_moves(path)
+}
+
+test "holding the towel before the first move isn't a pause" {
+  expect moves_along([(2000, 0.7)]) == 0
+  expect moves_along([(2000, 0.7), (2000, 0.8), (16, 60.0)]) == 1
+}
+
+test "starting again takes half a second's pause, and then more than 3 cm from where that was" {
+  expect moves_along([(0, 40.0), (499, 90.0)]) == 1
+  expect moves_along([(0, 40.0), (500, 43.0), (500, 37.0), (500, 40.0)]) == 1
+  expect moves_along([(0, 40.0), (500, 43.0), (500, 43.1)]) == 2
+  expect moves_along([(0, 40.0), (300, 40.0), (300, 43.1)]) == 2
+}
+
+test "turning back takes more than 20 cm, and the new move begins at the farthest spot" {
+  expect moves_along([(0, 60.0), (0, 40.0), (0, 60.0), (0, 40.0)]) == 1
+  expect moves_along([(0, 60.0), (0, 39.9)]) == 2
+  expect moves_along([(0, 60.0), (0, 35.0), (0, 56.0)]) == 3
+}
+
+// From the pause at 41, 55 is no nearer than 30 was. From the farthest spot, it would be 25 nearer.
+test "a movement that does both counts once, as starting again, however often it's reported" {
+  for legs in [[(500, 30.0)].list(), [(500, 39.5), (16, 38.5), (16, 37.5), (16, 30.0)].list()] {
+    expect moves_along([(0, 60.0), (0, 41.0)].list() + legs) == 2
+    expect moves_along([(0, 60.0), (0, 41.0)].list() + legs + [(16, 55.0)].list()) == 2
+  }
+
+  expect moves_along([(0, 60.0), (0, 41.0), (500, 39.5)]) == 2
+  expect moves_along([(0, 60.0), (0, 41.0), (500, 39.5), (500, 30.0)]) == 3
+}
+
+test "a crawl that takes an hour is one move" {
+  expect moves_along(List.filled_by(9000, i => (400, F64(i) * 0.02))) == 1
+}
