@@ -55,7 +55,8 @@ A plate that's still moving can't be skimmed again. One whose center passes an o
 - It starts again when it has been still for half a second, and then gets more than 3 cm from the spot where it paused. The new move begins at that spot, which further pauses within the 3 cm don't shift. Still means that the browser reports no change of place at all, so the slowest crawl isn't a pause unless half a second passes between its steps.
 - It turns back when it's more than 20 cm nearer to where this move began than it was at its farthest. The new move begins at that farthest spot.
 - A movement that does both counts once, as starting again. That holds even if it turns back just before it has gone the 3 cm, so long as it doesn't pause in between.
-- Only tested: those counts, which are compared with a plain model all along random drags.
+- Proved: a drag of any length or speed that gets 0.8 cm from its press is exactly one move, if it always moves on within half a second and never comes more than 20 cm back toward the press. A pointer that stays where it is costs nothing.
+- Only tested: the moves for starting again and turning back, which are compared with a plain model all along random drags, and that the page passes on the pointer's spots and times.
 
 **A ticket is served when each ring holds a plate and everything has stopped.**
 - Proved: it's lost just when a plate has broken. Otherwise it's served just when the plates, the towel, the food and the sauce have all stopped, and each ring holds a plate with no part outside it or over the towel. Rounding may decide the last hundredth of a millimeter. Every ticket has a ring, and no two overlap.

@@ -1,6 +1,8 @@
 // How many moves one drag of the towel is. Times are in milliseconds of real time.
 import ./vector { Vector }
 
+part proofs/drag
+
 // A press on the towel isn't a move until it has gone this far.
 const slack = 0.8
 
@@ -31,6 +33,10 @@ pub fn Drag.new(spot: Vector, time: F64) -> Drag {
 
 // Follows the pointer to its next spot, and returns whether that costs a move.
 pub fn Drag.go_to(edit self, spot: Vector, time: F64) -> Bool {
+  // A pause alone costs nothing, and the towel never sets off for free.
+  claim if spot == old @spot { not result and identical(self, old self) }
+  claim @has_moved == (old @has_moved or result)
+
   // A browser also reports a pointer that has only pressed harder, and that's still a pause.
   if spot == @spot { return false }
   if @has_moved and time - @arrived_at >= shortest_pause {

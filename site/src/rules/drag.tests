@@ -1,9 +1,6 @@
 import random
 import ./vector { polar, xy }
 
-// Where the browser says that the pointer is, and when. A drag's first report is its press.
-data Sighting { spot: Vector, time: F64 }
-
 fn count_moves(path: [Sighting]) -> Int {
   var drag = Drag(path[0].spot, path[0].time), moves = 0
   for seen in path {
