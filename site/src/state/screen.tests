@@ -1,5 +1,8 @@
-import test_tabs { BoundingBox, BrowserTab, css, wait }
-import ../helpers { open_ticket, pass, point, press, skim }
+import test_tabs { BoundingBox, BrowserTab, becomes_true, css, open_blank_tab, open_tab, wait }
+import ../helpers { open_ticket, pass, point, press, skim, spot_of }
+import ../rules/orders { Order }
+import ../rules/vector { Vector, xy }
+import ./pointer { Tool }
 
 with test_tabs
 
@@ -36,6 +39,7 @@ fn expect_fit(tab: BrowserTab, width: Int, height: Int) {
 }
 
 test "a phone held sideways shows the counter, the count of moves, Spin and Start over" {
+  set_time_limit(2m)
   for title in ["Full house", "Wet side"] {
     tab = open_ticket(title)
     for (width, height) in [(844, 390), (667, 375), (932, 430)] {
@@ -47,6 +51,7 @@ test "a phone held sideways shows the counter, the count of moves, Spin and Star
 }
 
 test "the smallest phone held sideways shows the whole of a three-star slip" {
+  set_time_limit(2m)
   tab = open_ticket("Dry run")
   tab.resize(667, 375)
   skim(tab, -8, 64, 6)
@@ -63,5 +68,109 @@ test "a pull gives the same shot on a phone held sideways as on a desk" {
     press(tab, 30.0, 50.0)
     point(tab, 10.0, 55.0)
     expect tab.texts(css(".reading"))[..2] == ["14° left", "57%"]
+  }
+}
+
+// A touch screen gets larger controls.
+fn open_phone() -> BrowserTab {
+  tab = open_blank_tab(browser: "phone")
+  tab.add_touch_screen()
+  tab.visit("/")
+  tab.resize(667, 375)
+  tab
+}
+
+// The corners of the range of sideways windows, both sides of the one breakpoint within it, and one
+// more window that's drawn at random.
+fn expect_fit_sideways(tab: BrowserTab) {
+  scroll_to_top(tab)
+  for (width, height) in [
+    (667, 375),
+    (667, 430),
+    (860, 375),
+    (861, 375),
+    (932, 375),
+    (932, 430),
+    (667 + Random.below(266), 375 + Random.below(56)),
+  ] {
+    tab.resize(width, height)
+    expect_fit(tab, width, height)
+  }
+}
+
+test "every ticket, tool and slip fits any sideways window, with a touch screen or without" {
+  set_time_limit(5m)
+  for tab in [open_phone(), open_tab("/")] {
+    for tool in Tool.all {
+      tab.click(tool.label)
+      expect_fit_sideways(tab)
+    }
+
+    for order in Order.all[1..] {
+      tab.click(css(".title", text: order.title))
+      expect_fit_sideways(tab)
+    }
+
+    for (aim, strength, spin, heading) in [
+      (180, 60, 0, "Eighty-six that"), (-35, 82, 2, "Service!"),
+    ] {
+      tab.click(css(".title", text: "Dry run"))
+      skim(tab, aim, strength, spin)
+      expect becomes_true(8s, () => tab.is_visible(heading))
+      expect_fit_sideways(tab)
+      tab.click("Try again")
+    }
+  }
+}
+
+// A line of text is as tall as its letters make it.
+test "text is no smaller on a phone held sideways than on an upright one" {
+  set_time_limit(2m)
+  tab = open_phone()
+  tab.click(css(".title", text: "Old trick"))
+  tab.press("t")
+  wait(3s)
+  texts = css(".title, .rating, .moves, .dial > span, h2, li, dd, .gauge > span, button.small")
+  tab.resize(390, 800)
+  upright = tab.bounding_boxes(texts)
+  tab.resize(667, 375)
+  for i, box in tab.bounding_boxes(texts) { expect box.height >= upright[i].height - 0.1 }
+}
+
+test "on a phone held sideways, a finger beside the counter scrolls down to the last panel" {
+  tab = open_phone()
+  expect not is_inside(tab.bounding_box(css("[aria-label=Food]")), 667, 375)
+  tab.finger_down(css(".hint"), 100.0, 10.0)
+  tab.finger_move(css(".hint"), 100.0, -260.0)
+  tab.finger_up()
+  expect is_inside(tab.bounding_box(css("[aria-label=Food]")), 667, 375)
+}
+
+// Which plate a click chooses, starting from the peas. `point_at` goes by where things are drawn.
+fn chosen_by_click(tab: BrowserTab, spot: Vector) -> Vector {
+  for at in [xy(28.0, 42.0), spot] {
+    if tab.bounding_box(pass()).width < tab.bounding_box(pass()).height {
+      press(tab, at.y, -at.x)
+    } else {
+      press(tab, at.x, at.y)
+    }
+
+    tab.pointer_up()
+  }
+
+  spot_of(tab, ".sight")
+}
+
+// A plate's radius is 11 cm.
+test "at every size of window, a press lands on the spot that's drawn under it" {
+  set_time_limit(5m)
+  tab = open_tab("/")
+  custard = xy(160.0, 21.0)
+  for (width, height) in [(667, 375), (667, 430), (932, 375), (932, 430), (390, 800), (1280, 800)] {
+    tab.resize(width, height)
+    for way in [xy(1.0, 0.0), xy(-1.0, 0.0), xy(0.0, 1.0), xy(0.0, -1.0)] {
+      expect chosen_by_click(tab, custard + way * 10.5) == custard
+      expect chosen_by_click(tab, custard + way * 11.5) == xy(28.0, 42.0)
+    }
   }
 }
