@@ -19,7 +19,8 @@ Skim spinning dinner plates across a steel counter, where wet and oily streaks b
 - **On a break** is free play. You can also fling plates by hand, spill water, oil and sauce, sponge them up, and bring out as many as twelve plates, while there's a clear spot for one.
 - **The other eight tickets** are challenges: stop a plate wholly inside each lamp's ring, and off the towel. There's a second star for spilling nothing, and a third for keeping to par. A skim or a pull of the towel is a move, and a broken plate ends the try. After the first ticket, the dots show only part of the path. The browser keeps your stars.
 - **The panels** show the friction at each point of the chosen plate's foot, each food's jolt against its grip, and where the peas are. Slow motion makes them easier to follow.
-- **Keys** aim, skim and whip too, and `?` lists them. Flinging, spilling, sponging and slow towing need a pointer. On a phone, the counter stands upright.
+- **Keys** aim, skim and whip too, and `?` lists them. Flinging, spilling, sponging and slow towing need a pointer.
+- **On a phone,** the counter stands upright, or has the sliders and tools beside it if the phone is held sideways.
 
 A plate that's still moving can't be skimmed again. One whose center passes an open edge falls and breaks.
 
@@ -62,6 +63,9 @@ A plate that's still moving can't be skimmed again. One whose center passes an o
 - Proved: it's lost just when a plate has broken. Otherwise it's served just when the plates, the towel, the food and the sauce have all stopped, and each ring holds a plate with no part outside it or over the towel. Rounding may decide the last hundredth of a millimeter. Every ticket has a ring, and no two overlap.
 - Proved: that earns one star, a second just when no food or sauce has left its plate, and a third just when the moves are within par.
 - Only tested: how the page counts moves, that nothing can be moved after a verdict, and that the best stars are kept. So is each ticket's par: it can be done for three stars, and one more move costs a star.
+
+**A press lands on the spot that's drawn under it, and a phone held sideways shows all that play needs.** In any window from 667 by 375 to 932 by 430, that's the whole counter and its floor, the line of help with its count of moves, the Spin slider, Start over and any slip, without scrolling. The steel is at least 400 pixels long, only the slip covers it, and text is no smaller than on an upright phone. A finger beside the counter scrolls to the other controls, and the page never scrolls sideways.
+- Only tested: all of that, in Chromium, at the corners of the range and at some sizes within it. The sideways layout is used in any window that's 560 to 1000 pixels wide and at most 500 high.
 
 It's also proved that smearing neither makes nor loses liquid, and that sauce drips onto the counter only from a whole plate. Tests show that the forecast is exactly what then happens. The sounds have been tested only by which notes are asked for. No proof covers what the page draws, or how its controls call the rules.
 

@@ -46,3 +46,16 @@ h1 { margin: 0; max-width: 6.6em; color: #f7e8d4; font-size: 22px; font-style: i
   main { gap: 6px; padding-inline: 10px; }
   .deck { grid-template-columns: 1fr; }
 }
+
+/* On a phone held sideways, the throw and the tools stand beside the counter, and the readings go
+   below. The panels' own sheets use the same query. */
+@media (560px <= width <= 1000px) and (height <= 500px) {
+  main { grid-template-columns: calc(50% - 3px) minmax(0, 1fr) max(172px, 22%); gap: 6px; padding-inline: 8px; }
+  main > header { grid-column: 1 / -1; flex-wrap: nowrap; gap: 8px; }
+  main > header [role="tablist"] { order: 0; min-width: 0; }
+  h1 { flex: none; max-width: 6.6em; }
+  [role="tabpanel"] { grid-area: 2 / 1 / span 2 / span 2; align-self: start; position: sticky; top: 0; }
+  .deck { display: contents; }
+  .panel:is([aria-label="Throw"], [aria-label="Tools"]) { padding: 6px; }
+  .panel[aria-label="Food"] { grid-column: span 2; }
+}

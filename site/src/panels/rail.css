@@ -68,3 +68,10 @@ small { color: #4d4036; font-size: 11px; line-height: 15px; }
 @media (prefers-reduced-motion: reduce) { .slip { animation: none; } }
 
 @media (orientation: portrait) { .slip-place { place-items: end center; padding: 0 0 70px; } }
+
+/* On a phone held sideways, the slip is short enough to leave the line of help clear. */
+@media (560px <= width <= 1000px) and (height <= 500px) {
+  .slip-place { align-items: start; padding: 10px 0 0 4%; }
+  .slip { grid-template-columns: auto auto; align-items: center; gap: 6px 12px; padding: 8px 16px 12px; }
+  .slip > :not(h2, .rating), .slip > h2:has(+ p) { grid-column: span 2; }
+}

@@ -11,3 +11,9 @@ svg :global(:is(.plate, .morsel, .towel)) { cursor: grab; }
 @media (max-width: 860px) { .hint { min-height: 3em; font-size: 13px; } }
 
 .upright svg { width: min(100%, (100dvh - 205px) * 101 / 226); margin: auto; }
+
+/* On a phone held sideways, room is kept for the header and two lines of help. */
+@media (560px <= width <= 1000px) and (height <= 500px) {
+  svg { width: min(100%, (100dvh - 122px) * 226 / 101); margin: auto; }
+  .hint { font-size: 13px; }
+}
