@@ -96,3 +96,16 @@ test "a plate isn't added on top of spilled peas" {
   expect tab.texts(css("li > b")) == ["16", "8", "0"]
   expect peas.count(pea => pea.distance_to(added) < 11.0) == 12
 }
+
+test "an added plate doesn't take over the aim after starting over" {
+  tab = open_tab("/")
+  tab.click("Add plate")
+  for (clicked, kept) in [(xy(16.0, 15.0), xy(28.0, 42.0)), (xy(36.0, 69.0), xy(36.0, 69.0))] {
+    press(tab, clicked.x, clicked.y)
+    tab.pointer_up()
+    expect spot_of(tab, ".sight") == clicked
+    tab.click("Start over")
+    tab.click("Add plate")
+    expect spot_of(tab, ".sight") == kept
+  }
+}
