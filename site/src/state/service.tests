@@ -1,0 +1,49 @@
+import test_tabs { BrowserTab, css, open_tab, wait }
+import ../helpers { skim, spot_of }
+import ../rules/vector { xy }
+
+with test_tabs
+
+// Where the peas, the ravioli and the custard are laid out on a break.
+const fresh = [xy(28.0, 42.0), xy(36.0, 69.0), xy(160.0, 21.0)]
+
+fn expect_adding_keeps_the_aim(tab: BrowserTab) {
+  for _ in 0..2 {
+    (aimed_at, plates) = (spot_of(tab, ".sight"), tab.count(css(".plate")))
+    tab.click("Add plate")
+    expect tab.count(css(".plate")) == plates + 1 and spot_of(tab, ".sight") == aimed_at
+  }
+}
+
+test "whichever plate is chosen, adding one keeps the aim, and so does starting over if it can" {
+  set_time_limit(2m)
+  for choice in 0..5 {
+    for is_broken in [false, true] {
+      tab = open_tab("/")
+      tab.click("Sound")
+      expect_adding_keeps_the_aim(tab)
+      for _ in 0..choice { tab.press("n") }
+      if is_broken {
+        skim(tab, if choice == 2 { 0 } else { 180 }, 100, 0)
+        wait(2s)
+        expect tab.count(css(".shards")) == 1
+      }
+
+      expect_adding_keeps_the_aim(tab)
+      tab.click("Start over")
+      expect spot_of(tab, ".sight") == (fresh.get(choice) else fresh[0])
+      expect_adding_keeps_the_aim(tab)
+    }
+  }
+}
+
+test "starting over keeps a choice that the keys made by going round past a broken plate" {
+  tab = open_tab("/")
+  tab.click("Sound")
+  skim(tab, 180, 100, 0)
+  wait(2s)
+  for _ in 0..2 { tab.press("n") }
+  expect tab.count(css(".shards.peas")) == 1 and spot_of(tab, ".sight") == fresh[1]
+  tab.click("Start over")
+  expect spot_of(tab, ".sight") == fresh[1]
+}
