@@ -22,7 +22,7 @@ Skim spinning dinner plates across a steel counter, where wet and oily streaks b
 - **Keys** aim, skim and whip too, and `?` lists them. Flinging, spilling, sponging and slow towing need a pointer.
 - **On a phone,** the counter stands upright, or has the sliders and tools beside it if the phone is held sideways.
 
-A plate that's still moving can't be skimmed again. One whose center passes an open edge falls and breaks.
+Adding a plate leaves the chosen plate chosen. Start over keeps the plate that you last chose if it's in the fresh layout, and otherwise aims the first. A plate that's still moving can't be skimmed again. One whose center passes an open edge falls and breaks.
 
 ## The rules that it keeps
 

@@ -9,11 +9,13 @@ const plain_shot = Shot { aim: 0, strength: 45, spin: 0 }
 var picked = 0
 pub var next = showy_shot
 
+live first_whole = play.world.plates.find_where(plate => not plate.is_broken)
+
 // When the plate that was picked breaks, the first whole one takes its place.
 pub live chosen = if play.world.plates.get(@picked) is some(plate) and not plate.is_broken {
   some(@picked)
 } else {
-  play.world.plates.find_where(plate => not plate.is_broken)
+  @first_whole
 }
 
 pub live foreseen = if play.is_at_rest and @chosen is some(index) {
@@ -25,6 +27,11 @@ pub live foreseen = if play.is_at_rest and @chosen is some(index) {
 pub fn reset(order: Order) {
   @picked = 0
   @next = if order == :on_a_break { showy_shot } else { plain_shot }
+}
+
+// Otherwise a plate that was added later would take the missing one's place, and the aim with it.
+pub fn forget_missing_plate() {
+  if @picked >= play.world.plates.size { @picked = 0 }
 }
 
 pub fn pick(index: Int) { @picked = index }
@@ -44,7 +51,7 @@ pub fn nudge(degrees: Int = 0, strength: Int = 0, spin: Int = 0) {
 pub fn pick_next() {
   current = @chosen else return
   later = play.world.plates[current + 1..].find_where(plate => not plate.is_broken)
-  @picked = if later is some(skipped) { current + 1 + skipped } else { 0 }
+  @picked = if later is some(skipped) { current + 1 + skipped } else { @first_whole else current }
 }
 
 pub fn skim() {

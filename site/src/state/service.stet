@@ -8,6 +8,7 @@ import ./pointer
 pub fn start_over() {
   pointer.cancel()
   play.set_up(play.order)
+  aim.forget_missing_plate()
 }
 
 pub fn start(order: Order) {

@@ -17,14 +17,14 @@ fn expect_adding_keeps_the_aim(tab: BrowserTab) {
 
 test "whichever plate is chosen, adding one keeps the aim, and so does starting over if it can" {
   set_time_limit(2m)
-  for choice in 0..5 {
+  for choice, way_off in [180, 180, 0, 180, 45] {
     for is_broken in [false, true] {
       tab = open_tab("/")
       tab.click("Sound")
       expect_adding_keeps_the_aim(tab)
       for _ in 0..choice { tab.press("n") }
       if is_broken {
-        skim(tab, if choice == 2 { 0 } else { 180 }, 100, 0)
+        skim(tab, way_off, 100, 0)
         wait(2s)
         expect tab.count(css(".shards")) == 1
       }
