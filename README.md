@@ -7,17 +7,12 @@ Skim spinning dinner plates across a steel counter, where wet and oily streaks b
     stet prove          # proves the claims
     stet release        # writes the site to site/dist
 
-## Questions for the owner
-
-- **Should a keyboard be able to fling, spill, sponge and tow?** Today those need a pointer. Every ticket can be won without one, but much of free play can't be reached.
-- **What should a foot feel where it overhangs the counter?** The spec doesn't say. Today it drags on whatever is on the edge beside it. It could instead feel nothing, with the rest of the foot bearing its weight.
-
 ## Using it
 
 - **Pull a plate back and let go.** Set its spin with the slider, or with the wheel during a pull. The dots show where it will go. Escape calls a pull off, and so does losing the pointer, as to a context menu.
 - **Drag the towel** slowly to tow what's on it, or fast to whip it out. It mops up as it goes.
 - **On a break** is free play. You can also fling plates by hand, spill water, oil and sauce, sponge them up, and bring out as many as twelve plates, while there's a clear spot for one.
-- **The other eight tickets** are challenges: stop a plate wholly inside each lamp's ring, and off the towel. There's a second star for spilling nothing, and a third for keeping to par. A skim or a pull of the towel is a move, and a broken plate ends the try. After the first ticket, the dots show only part of the path. The browser keeps your stars.
+- **The other eight tickets** are challenges: stop a plate wholly inside each lamp's ring, and off the towel. There's a second star for spilling nothing, and a third for keeping to par. A skim or a pull of the towel is a move, and so is starting again or turning back within a pull. A broken plate ends the try. After the first ticket, the dots show only part of the path. The browser keeps your stars.
 - **The panels** show the friction at each point of the chosen plate's foot, each food's jolt against its grip, and where the peas are. Slow motion makes them easier to follow.
 - **Keys** aim, skim and whip too, and `?` lists them. Flinging, spilling, sponging and slow towing need a pointer.
 - **On a phone,** the counter stands upright, or has the sliders and tools beside it if the phone is held sideways.
@@ -71,7 +66,7 @@ It's also proved that smearing neither makes nor loses liquid, and that sauce dr
 
 ## Where it departs from a real kitchen
 
-Plain sliding friction turns a plate that's half in a puddle, but barely bends its path. So two more effects act at each point of the foot, and both only take energy away. A puddle pushes back on the edge that plows into it, and a skimming plate puts more weight on its trailing edge, so that it curls like a curling stone. A point of the foot that overhangs keeps its share of the weight, and drags as if it stood on the edge beside it. Friction is also lower than life, and food is too light to affect a plate.
+Plain sliding friction turns a plate that's half in a puddle, but barely bends its path. So two more effects act at each point of the foot, and both only take energy away. A puddle pushes back on the edge that plows into it, and a skimming plate puts more weight on its trailing edge, so that it curls like a curling stone. A point of the foot that overhangs keeps its share of the weight, and drags as if it stood on the edge beside it. Loose food may come to rest a little way under a plate's rim. Friction is also lower than life, and food is too light to affect a plate.
 
 ## The code
 

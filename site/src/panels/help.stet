@@ -26,6 +26,10 @@ pub view Help() {
           <b>"The tickets are challenges."</b>
           " Stop a plate wholly inside each lamp's ring, and off the towel. There's a second star for spilling nothing, and a third for keeping to par. Each skim and each pull of the towel is a move. While you hold the towel, starting again after a pause or turning back is a new move."
         </p>
+        <p>
+          <b>"The keys aim, skim and whip."</b>
+          " Flinging, spilling, sponging and slow towing need a pointer."
+        </p>
       </div>
       <shortcuts.Sheet commands={keys.commands}/>
     </div>

@@ -69,6 +69,7 @@ test "help opens by its button or its key, and the keys are quiet behind it" {
   tab.click("Help")
   expect tab.has_text(role(:dialog), "Whip the towel")
   expect tab.has_text(role(:dialog), "starting again after a pause or turning back is a new move")
+  expect tab.has_text(role(:dialog), "Flinging, spilling, sponging and slow towing need a pointer.")
   tab.press("w")
   tab.click("Close")
   expect tab.count(role(:dialog)) == 0 and tab.value("Strength") == "66"
