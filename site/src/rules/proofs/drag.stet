@@ -51,12 +51,7 @@ pub proof fn an_unbroken_drag_is_one_move(path: [Sighting]) {
     an_unbroken_drag_is_one_move(path[..last])
     before = followed(path[..last]).0
     prove before.farthest.distance_to(before.start) - reach(path, last) <= 20.0
-    prove path[last].spot != before.spot
-    prove not before.has_moved or path[last].time - before.arrived_at < 500.0
-    prove has_set_off == (before.has_moved or reach(path, last) >= 0.8)
     carries_on(before, path[last])
-    prove identical(drag, moved_on(before, path[last]).0)
-    prove followed(path).1 == followed(path[..last]).1 + moved_on(before, path[last]).1
   }
 }
 
