@@ -13,11 +13,31 @@ Skim spinning dinner plates across a steel counter, where wet and oily streaks b
 - **Drag the towel** slowly to tow what's on it, or fast to whip it out. It mops up as it goes.
 - **On a break** is free play. You can also fling plates by hand, spill water, oil and sauce, sponge them up, and bring out as many as twelve plates, while there's a clear spot for one.
 - **The other eight tickets** are challenges: stop a plate wholly inside each lamp's ring, and off the towel. There's a second star for spilling nothing, and a third for keeping to par. A skim or a pull of the towel is a move, and so is starting again or turning back within a pull. A broken plate ends the try. After the first ticket, the dots show only part of the path. The browser keeps your stars.
+- **My special,** at the end of the rail, is a ticket that you write, cook to set its par, and share by a link. It has a section below.
 - **The panels** show the friction at each point of the chosen plate's foot, each food's jolt against its grip, and where the peas are. Slow motion makes them easier to follow.
-- **Keys** aim, skim and whip too, and `?` lists them. Flinging, spilling, sponging and slow towing need a pointer.
+- **Keys** aim, skim and whip too, and `?` lists them. Flinging, spilling, sponging and slow towing need a pointer, and so does writing.
 - **On a phone,** the counter stands upright, or has the sliders and tools beside it if the phone is held sideways.
 
 Adding a plate leaves the chosen plate chosen. Start over keeps the plate that you last chose if it's in the fresh layout, and otherwise aims the first. A plate that's still moving can't be skimmed again. One whose center passes an open edge falls and breaks.
+
+## Writing a ticket, and sending it
+
+**Writing.** Choose a tool, and press the counter. The change is made where you let go, and Escape calls it off. A layout has up to twelve plates, four lamps, four pots, one towel and 24 straight streaks, at whole centimeters. Nothing slides, spills or gets mopped meanwhile.
+- Each plate, pot, ring and towel lies wholly on the steel, and may touch its edge. A streak's ends are on the steel, and if they're the same it's a round puddle.
+- Plates and pots don't touch each other, nor do rings, and a pot touches no ring and no towel. Anything else may overlap.
+- A change that breaks a rule or a limit is refused, and the line under the counter says why.
+- Remove takes one thing: a plate, pot, towel, lamp or streak, in that order, and the newest streak first. Move picks in the same order, but leaves streaks alone. A plate that's moved keeps its age.
+- Undo takes back changes to the layout, up to a thousand, and never the title. Clear is one change. Whatever leaves the layout as it was, such as a drag that ends where it began, isn't a change.
+- The title is one line of 1 to 24 characters, counted as a reader would, so a flag or a family emoji is one. To fit in a link it's also limited to 960 bytes, which is more than any 24 emoji take.
+- The browser keeps the layout, title, par and stars, and its tabs share them. A save in another tab empties Undo in this one, and ends a try here if it changed the layout.
+
+**Cooking.** Cook it plays the layout as Wet side is played, aiming the oldest plate first. It's refused if there's no lamp, if there are fewer plates than lamps, or if it would be served without a move. Edit goes back to the layout as written, and so does choosing it on the rail. Par is the fewest moves of any try that was served with nothing spilled, including the one just served. With no par, the third star isn't earned. Any change to the layout wipes the par and the stars, and Undo brings them back.
+
+**Sharing.** Once there's a par, Copy link copies a link and shows it. The whole ticket is after the link's `#`, so no server sees it.
+- Opening it starts that ticket, as one more on the rail, until another link takes its place. It can't be edited, its par is fixed, and it leaves your own special and stars alone.
+- The browser keeps the best stars for each linked ticket. One with another title, par or layout is another ticket.
+- A link that's cut short, unreadable, or holds a ticket that couldn't have been written and cooked opens On a break, and says so.
+- **A link's par is taken on trust,** if it's 1 or more. Nothing checks that the ticket can be served in that many moves, or at all.
 
 ## The rules that it keeps
 
