@@ -1,6 +1,6 @@
 import ./food { Food }
 import ./layouts
-import ./orders { Score, judge }
+import ./orders { Order, Score, judge }
 import ./shot { Shot }
 import ./towel { Towel }
 import ./vector { polar, xy }
@@ -144,9 +144,10 @@ test "a ticket waits for a pea that's rolling over the rim of a still plate, whi
   jolting = Plate { ..kitchen.plates[0], lurch: eastward(-200.0 / tick) }
   kitchen.morsels[9].advance(Vector {}, [jolting], [], Top {}, tick)
   expect kitchen.are_plates_at_rest() and tally(kitchen, :pea) == (12, 0, 0)
-  expect judge(:dry_run, kitchen, 1) == :waiting
+  dry_run = Order.dry_run.goal()
+  expect judge(dry_run, kitchen, 1) == :waiting
   _ = settle(edit kitchen)
-  expect judge(:dry_run, kitchen, 1) == :served(Score { is_clean: false, is_quick: true })
+  expect judge(dry_run, kitchen, 1) == :served(Score { is_clean: false, is_quick: true })
 }
 
 test "a plate that breaks leaves all of its food on the floor" {

@@ -54,6 +54,15 @@ pub fn Order.shows_landing(self) -> Bool { self is :on_a_break | :dry_run }
 
 pub fn Order.next(self) -> Order? { Order.all.get(Int(self) + 1) }
 
+// What a try is judged by. A break has no lamps, and a ticket that's just been written has no par.
+pub data Goal { lamps: List<Vector>, par: Int? }
+
+pub fn Order.goal(self) -> Goal {
+  claim identical(result.lamps, @lamps()) and result.par == @par
+
+  Goal { lamps: @lamps(), par: @par }
+}
+
 pub type Stars = Int where 0 <= it <= 3
 
 pub data Score { is_clean: Bool, is_quick: Bool }
@@ -71,7 +80,7 @@ pub fn Score.stars(self) -> Stars {
 
 pub type Verdict = waiting | smashed | served(Score)
 
-pub fn judge(order: Order, kitchen: Kitchen, moves: Int) -> Verdict {
+pub fn judge(goal: Goal, kitchen: Kitchen, moves: Int) -> Verdict {
   // An order never goes out with a plate that's broken or still moving.
   claim if result is :served(_) {
     every plate in kitchen.plates { not plate.is_broken and plate.motion.is_still() }
@@ -79,23 +88,26 @@ pub fn judge(order: Order, kitchen: Kitchen, moves: Int) -> Verdict {
 
   // A ticket is lost just when a plate has broken. Otherwise it's served just when everything has
   // stopped and every ring is filled. A break is never judged.
-  spec is_ticket = order != :on_a_break
+  spec is_ticket = goal.lamps.size > 0
   spec is_lost = any plate in kitchen.plates { plate.is_broken }
-  spec is_done = has_stopped(kitchen) and every lamp in order.lamps() { is_filled(lamp, kitchen) }
+  spec is_done = has_stopped(kitchen) and every lamp in goal.lamps { is_filled(lamp, kitchen) }
   claim (result is :smashed) == (is_ticket and is_lost)
   claim (result is :served(_)) == (is_ticket and is_done and not is_lost)
 
+  // Where there's no par, a clean try sets it, and so keeps to it. No other try does.
   claim if result is :served(score) {
-    score.is_clean == not has_spilled(kitchen) and score.is_quick == (moves <= order.par)
+    score.is_clean == not has_spilled(kitchen)
+      and score.is_quick == (if goal.par is some(par) { moves <= par } else { score.is_clean })
   }
 
-  if order == :on_a_break { return :waiting }
+  if goal.lamps.is_empty() { return :waiting }
   if kitchen.plates.any(plate => plate.is_broken) { return :smashed }
-  if not kitchen.is_at_rest() or not order.lamps().all(lamp => is_filled(lamp, kitchen)) {
+  if not kitchen.is_at_rest() or not goal.lamps.all(lamp => is_filled(lamp, kitchen)) {
     return :waiting
   }
 
-  :served(Score { is_clean: is_clean(kitchen), is_quick: moves <= order.par })
+  is_quick = if goal.par is some(par) { moves <= par } else { is_clean(kitchen) }
+  :served(Score { is_clean: is_clean(kitchen), is_quick })
 }
 
 spec fn has_stopped(kitchen: Kitchen) -> Bool {

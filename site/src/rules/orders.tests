@@ -20,9 +20,10 @@ fn played(order: Order, moves: [Move]) -> Verdict {
     while not kitchen.is_at_rest() { _ = kitchen.step() }
   }
 
-  judge(order, kitchen, moves.size)
+  judge(order.goal(), kitchen, moves.size)
 }
 
+const dry_run = Order.dry_run.goal()
 const perfect = Verdict.served(Score { is_clean: true, is_quick: true })
 
 table solution(order: Order) -> List<Move> {
@@ -45,7 +46,7 @@ test "each ticket begins at rest and unserved, with room for a plate of its own 
   for order in Order.all {
     var kitchen = set_up(order)
     _ = kitchen.step()
-    expect kitchen == set_up(order) and judge(order, kitchen, 0) == :waiting
+    expect kitchen == set_up(order) and judge(order.goal(), kitchen, 0) == :waiting
     expect order == :on_a_break or order.lamps().size == kitchen.plates.size
     for i, lamp in order.lamps() {
       expect worktop.inset(lamp_radius).has(lamp)
@@ -72,9 +73,9 @@ fn after_skim(order: Order, aim: Int, strength: Int, spin: Int) -> Kitchen {
 const spilled = Verdict.served(Score { is_clean: false, is_quick: true })
 
 test "a skim that leaves the peas in a tight heap is served" {
-  expect judge(:dry_run, after_skim(:dry_run, -32, 78, 14), 1) == perfect
-  expect judge(:dry_run, after_skim(:dry_run, -35, 82, 2), 1) == spilled
-  expect judge(:dry_run, after_skim(:dry_run, -33, 80, 14), 1) == spilled
+  expect judge(dry_run, after_skim(:dry_run, -32, 78, 14), 1) == perfect
+  expect judge(dry_run, after_skim(:dry_run, -35, 82, 2), 1) == spilled
+  expect judge(dry_run, after_skim(:dry_run, -33, 80, 14), 1) == spilled
 }
 
 test "a star is lost for spilled peas, or for sauce that has dripped" {
@@ -83,7 +84,7 @@ test "a star is lost for spilled peas, or for sauce that has dripped" {
     kitchen.serve(dish, xy(150.0, 38.0))
     kitchen.skim(0, Motion { spin })
     while not kitchen.is_at_rest() { _ = kitchen.step() }
-    expect judge(:dry_run, kitchen, 1) == spilled
+    expect judge(dry_run, kitchen, 1) == spilled
   }
 }
 
@@ -101,9 +102,9 @@ test "a plate has to be wholly inside the ring, and at rest" {
   for (x, verdict) in [(157.0, perfect), (157.1, Verdict.waiting)] {
     var kitchen = Kitchen()
     kitchen.serve(:peas, xy(x, 38.0))
-    expect judge(:dry_run, kitchen, 1) == verdict
+    expect judge(dry_run, kitchen, 1) == verdict
     kitchen.skim(0, Motion { spin: 5.0 })
-    expect judge(:dry_run, kitchen, 1) == :waiting
+    expect judge(dry_run, kitchen, 1) == :waiting
   }
 }
 
@@ -112,11 +113,18 @@ test "a plate isn't served with its rim over a corner of the towel, though its f
   for (gap, verdict) in [(6.3, Verdict.waiting), (6.4, perfect)] {
     var kitchen = Kitchen(top: Top { towel: Towel(xy(150.0 - 9.0 - 29.0, 38.0 + gap + 18.0)) })
     kitchen.serve(:peas, xy(150.0, 38.0))
-    expect judge(:dry_run, kitchen, 1) == verdict
+    expect judge(dry_run, kitchen, 1) == verdict
   }
 }
 
 test "a broken plate ends a ticket, but not a break" {
   expect played(:dry_run, [throw(180, 60)]) == :smashed
   expect played(:on_a_break, [throw(180, 60)]) == :waiting
+}
+
+test "with no par, a clean try earns three stars however long it took, and a spill only one" {
+  goal = Goal { ..dry_run, par: none }
+  expect judge(goal, after_skim(:dry_run, -8, 64, 6), 9) == perfect
+  expect judge(goal, after_skim(:dry_run, -37, 84, 0), 1)
+    == :served(Score { is_clean: false, is_quick: false })
 }

@@ -20,7 +20,7 @@ pub var is_slow = false
 
 pub live is_at_rest = @world.is_at_rest()
 pub live is_free_play = @order == :on_a_break
-pub live verdict = judge(@order, @world, @moves)
+pub live verdict = judge(@order.goal(), @world, @moves)
 
 // Once a ticket has its verdict, nothing more can be moved.
 pub live is_open = @verdict is :waiting
