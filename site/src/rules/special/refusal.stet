@@ -1,0 +1,22 @@
+// Why something that the writer asked for wasn't done.
+import ./thing { Kind }
+
+pub type Refusal = too_many(Kind) | off_the_steel(Kind) | touching(Kind, Kind)
+
+pub fn Refusal.sentence(self) -> Text {
+  match self {
+    :too_many(kind) =>
+      "A ticket can't have more than {kind.most.with_noun(kind.noun, "{kind.noun}s")}."
+    :off_the_steel(:streak) => "Both ends of a streak have to be on the steel."
+    :off_the_steel(kind) => "A {body(kind)} has to lie wholly on the steel."
+    :touching(one, other) if one == other => "A {body(one)} can't touch another."
+    :touching(one, other) => "A {body(one)} can't touch a {body(other)}."
+  }
+}
+
+fn body(kind: Kind) -> Str {
+  if kind == :lamp { "lamp's ring" } else { kind.noun }
+}
+
+expect Refusal.too_many(:towel).sentence() == "A ticket can't have more than 1 towel."
+expect Refusal.touching(:pot, :lamp).sentence() == "A pot can't touch a lamp's ring."
