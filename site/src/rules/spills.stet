@@ -11,6 +11,9 @@ pub table Liquid | surface: Surface {
   sauce          | :sauce
 }
 
+// A streak that a player pours or draws is twice this wide.
+pub const pour_radius = 4.5
+
 pub data Spills { water: Film = Film(), oil: Film = Film(), sauce: Film = Film() }
 
 pub fn Spills.film(self, liquid: Liquid) -> edit Film {

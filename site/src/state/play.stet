@@ -4,13 +4,12 @@ import ../rules/kitchen { most_plates, tick }
 import ../rules/layouts
 import ../rules/orders { Order, judge }
 import ../rules/shot { Shot }
-import ../rules/spills { Liquid }
+import ../rules/spills { Liquid, pour_radius }
 import ../rules/vector { Vector }
 import ./progress
 import ./sound
 
 const slow_rate = 0.25
-const pour_radius = 4.5
 const sponge_radius = 7.0
 
 pub var order = Order.on_a_break

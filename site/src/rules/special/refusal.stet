@@ -1,7 +1,7 @@
 // Why something that the writer asked for wasn't done.
 import ./thing { Kind }
 
-pub type Refusal = too_many(Kind) | off_the_steel(Kind) | touching(Kind, Kind)
+pub type Refusal = too_many(Kind) | off_the_steel(Kind) | touching(Kind, Kind) | nothing_to_move | nothing_to_remove
 
 pub fn Refusal.sentence(self) -> Text {
   match self {
@@ -11,6 +11,8 @@ pub fn Refusal.sentence(self) -> Text {
     :off_the_steel(kind) => "A {body(kind)} has to lie wholly on the steel."
     :touching(one, other) if one == other => "A {body(one)} can't touch another."
     :touching(one, other) => "A {body(one)} can't touch a {body(other)}."
+    :nothing_to_move => "There's no plate, pot, towel or lamp there to move."
+    :nothing_to_remove => "There's nothing there to remove."
   }
 }
 
