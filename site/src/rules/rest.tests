@@ -7,6 +7,8 @@ import ./layouts { set_up }
 import ./motion { most_energy }
 import ./orders { Order }
 import ./shot { Shot }
+import ./special/cooking
+import ./special/samples { any_layout }
 import ./spills { Liquid }
 import ./vector { Vector, polar, xy }
 
@@ -79,7 +81,16 @@ test "after any moves on any ticket, all is at rest within five seconds of the p
   seed: u32,
 ) {
   set_time_limit(2m)
-  var kitchen = set_up(order), rng = random.new(seed)
+  expect_rest_after(moves, set_up(order), seed)
+}
+
+test "so it is on any written ticket, however crowded" (moves: [Move; 4], seed: u32) {
+  set_time_limit(5m)
+  expect_rest_after(moves, cooking.set_up(any_layout(seed)), seed)
+}
+
+fn expect_rest_after(moves: [Move], take kitchen: Kitchen, seed: u32) {
+  var rng = random.new(seed)
   for move in moves {
     make(move, edit kitchen, edit rng)
 

@@ -1,7 +1,7 @@
 // Why something that the writer asked for wasn't done.
 import ./thing { Kind }
 
-pub type Refusal = too_many(Kind) | off_the_steel(Kind) | touching(Kind, Kind) | nothing_to_move | nothing_to_remove
+pub type Refusal = too_many(Kind) | off_the_steel(Kind) | touching(Kind, Kind) | nothing_to_move | nothing_to_remove | no_lamp | too_few_plates | already_served
 
 pub fn Refusal.sentence(self) -> Text {
   match self {
@@ -13,6 +13,9 @@ pub fn Refusal.sentence(self) -> Text {
     :touching(one, other) => "A {body(one)} can't touch a {body(other)}."
     :nothing_to_move => "There's no plate, pot, towel or lamp there to move."
     :nothing_to_remove => "There's nothing there to remove."
+    :no_lamp => "It can't be cooked without a lamp."
+    :too_few_plates => "It can't be cooked with fewer plates than lamps."
+    :already_served => "It can't be cooked, since it would be served without a move."
   }
 }
 

@@ -1,6 +1,8 @@
 // Things and layouts for the tests.
+import random
 import ../dish { Dish }
 import ../spills { Liquid }
+import ./layout { Layout }
 import ./thing { Spot, Thing }
 
 pub fn plate(x: Int, y: Int, dish: Dish = :peas) -> Thing { :plate(dish, Spot { x, y }) }
@@ -21,4 +23,23 @@ pub fn fullest() -> List<Thing> {
     + [lamp(140, 18), lamp(18, 18), lamp(55, 18), lamp(18, 67)]
     + [pot(189, 11), pot(189, 34), pot(189, 74), pot(166, 74), towel(120, 56)]
     + List.filled_by(24, i => streak(Liquid.all[i % 3], (0, 39 + 2 * i), (200, 85 - 2 * i)))
+}
+
+// What's left of some random tries at adding things. It may be nearly bare, or packed.
+pub fn any_layout(seed: u32) -> Layout {
+  var rng = random.new(seed), layout = Layout.of([plate(rng.between(11, 189), rng.between(11, 74))])
+  for _ in 0..rng.below(300) {
+    (x, y) = (rng.between(0, 200), rng.between(0, 85))
+    thing = match rng.below(16) {
+      0 => streak(Liquid.all[rng.below(3)], (x, y), (rng.between(0, 200), rng.between(0, 85)))
+      1 => towel(x, y)
+      2..=3 => lamp(x, y)
+      4..=7 => pot(x, y)
+      else => plate(x, y, Dish.all[rng.below(3)])
+    }
+
+    layout = Layout.of(layout.things + [thing]) catch _ { continue }
+  }
+
+  layout
 }

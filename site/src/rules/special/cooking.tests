@@ -1,0 +1,55 @@
+import ../orders { Score }
+import ../shot { Shot }
+import ../vector { xy }
+import ./samples { any_layout, fullest, lamp, plate, pot, streak, towel }
+
+fn after_skim(things: [Thing], aim: Int, strength: Int) -> Kitchen {
+  var kitchen = set_up(Layout.of(things.list()))
+  kitchen.skim(0, Shot { aim, strength, spin: 0 }.motion())
+  while not kitchen.is_at_rest() { _ = kitchen.step() }
+  kitchen
+}
+
+test "a written streak bends a plate's path" {
+  dry = [plate(30, 45, :custard), pot(100, 15), lamp(146, 34)]
+  wet = dry[..] + [streak(:water, (55, 52), (120, 52))]
+  expect after_skim(wet, 0, 60).plates[0].center.distance_to(xy(145.7, 34.4)) < 0.07
+  expect after_skim(dry, 0, 60).plates[0].center.distance_to(xy(128.9, 45.0)) < 0.07
+}
+
+test "the fullest layout has all its things, and can be served cleanly" {
+  kitchen = after_skim(fullest(), 0, 36)
+  expect kitchen.plates.size == 12
+    and kitchen.pots.map(one => one.radius) == [11.0, 11.0, 11.0, 11.0]
+  expect kitchen.top.towel?.center == xy(120.0, 56.0)
+  expect judge(Goal { lamps: lamps(fullest()), par: 1 }, kitchen, 1)
+    == :served(Score { is_clean: true, is_quick: true })
+}
+
+test "cooking needs a lamp, a plate for each lamp, and something left to do" {
+  cases: List<(List<Thing>, Refusal?)> = [
+    ([], :no_lamp),
+    ([plate(150, 38)], :no_lamp),
+    ([plate(150, 38), lamp(150, 38), lamp(40, 40)], :too_few_plates),
+    ([plate(150, 38), lamp(150, 38)], :already_served),
+    ([plate(157, 38), lamp(150, 38), plate(30, 30)], :already_served),
+    ([plate(157, 39), lamp(150, 38)], none),
+    ([plate(150, 38), lamp(150, 38), plate(90, 40), lamp(40, 40)], none),
+    ([plate(150, 38), lamp(150, 38), towel(110, 38)], none),
+    ([plate(150, 38), lamp(150, 38), towel(109, 38)], :already_served),
+  ]
+
+  for (things, expected) in cases { expect objection(Layout.of(things.list())) == expected }
+}
+
+test "any layout begins at rest, with its plates in the order that they were written" (seed: u32) {
+  layout = any_layout(seed)
+  begun = set_up(layout)
+  var kitchen = copy begun
+  _ = kitchen.step()
+  expect kitchen == begun and kitchen.is_at_rest()
+  for i, thing in layout.things.filter(thing => thing is :plate(_, _)) {
+    :plate(dish, spot) = thing else panic("it's a plate")
+    expect kitchen.dishes[i] == dish and kitchen.plates[i].center == xy(F64(spot.x), F64(spot.y))
+  }
+}
