@@ -107,6 +107,18 @@ pub fn Kitchen.is_at_rest(self) -> Bool {
     and @sauce.all(dab => dab.is_at_rest())
 }
 
+// Takes a frame's worth of steps, and none once all is at rest. A plate that has stopped in a jam
+// still shifts a little at each step, so where it ended up would depend on the frame rate.
+pub fn Kitchen.run(edit self, steps: Int) -> List<Noise> {
+  var noises = List<Noise>()
+  for _ in 0..steps {
+    if @is_at_rest() { break }
+    noises.append(@step())
+  }
+
+  noises
+}
+
 // Moves everything on by one tick, and returns what was heard.
 pub fn Kitchen.step(edit self) -> List<Noise> {
   // No pea is made, lost or turned into something else.

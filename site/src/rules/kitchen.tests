@@ -216,3 +216,15 @@ test "plates that are served at free spots touch nothing, until the counter is f
   _ = kitchen.step()
   expect kitchen.plates == served and served.size > 12
 }
+
+test "a plate that jams between a pot and the back edge ends just the same at any frame rate" {
+  ends = [1, 4, 7, 12].map(steps_a_frame => {
+    var kitchen = Kitchen(pots: [Pot { center: xy(60.0, 32.0), radius: 11.0 }])
+    kitchen.serve(:custard, xy(30.0, 11.0))
+    kitchen.skim(0, Shot { aim: 0, strength: 36, spin: 0 }.motion())
+    while not kitchen.is_at_rest() { _ = kitchen.run(steps_a_frame) }
+    kitchen.plates[0]
+  })
+
+  expect ends.all(end => end == ends[0])
+}

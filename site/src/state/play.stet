@@ -43,10 +43,13 @@ task run_clock {
     // A hidden tab gets no frames, so a long gap counts as a short one.
     owed += min(now - last_frame, 50.0) / 1000.0 * (if @is_slow { slow_rate } else { 1.0 })
     last_frame = now
+    var steps = 0
     while owed >= tick {
       owed -= tick
-      for noise in @world.step() { sound.hear(noise) }
+      steps += 1
     }
+
+    for noise in @world.run(steps) { sound.hear(noise) }
   }
 }
 
