@@ -1,9 +1,11 @@
 // The menu: what goes on each kind of plate, and where.
+import json { Json }
 import math { tau }
 import ./food { Food }
 import ./vector { Vector, polar, xy }
 
 pub type Dish = peas | custard | ravioli
+pub Dish is Json
 
 pub fn Dish.solids(self) -> List<(Food, Vector)> {
   match self {

@@ -1,4 +1,5 @@
 // Everything that's been spilled on the counter.
+import json { Json }
 import ./counter { Area }
 import ./film { Film, square }
 import ./surface { Surface }
@@ -10,6 +11,8 @@ pub table Liquid | surface: Surface {
   oil            | :oil
   sauce          | :sauce
 }
+
+pub Liquid is Json
 
 // A streak that a player pours or draws is twice this wide.
 pub const pour_radius = 4.5

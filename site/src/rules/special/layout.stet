@@ -1,14 +1,16 @@
 // The counter as a writer has laid it out, and the rules that every layout keeps.
+import json { Json }
 import ./refusal { Refusal }
 import ./thing { Kind, Spot, Thing }
 
 // The oldest thing comes first.
 pub type Layout { pub readonly things: List<Thing> }
   claim keeps_the_rules(@things)
+pub Layout is Json
 
 pub fn Layout.bare() -> Layout { Layout { things: [] } }
 
-// Every other layout is made here.
+// Every other layout is made here, or else is read from JSON, whose reader tests the same claim.
 pub fn Layout.of(take things: List<Thing>) -> Layout fails Refusal {
   claim succeeds == keeps_the_rules(things)
   claim if succeeds { result.things == things }

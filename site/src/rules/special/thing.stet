@@ -1,4 +1,5 @@
 // What a writer puts on the counter. It's all at whole centimeters, so no rounding decides a rule.
+import json { Json }
 import ../dish { Dish }
 import ../spills { Liquid }
 import ../vector { Vector, xy }
@@ -6,7 +7,7 @@ import ../vector { Vector, xy }
 // A pointer can stray far off the steel, and whatever it drops there is refused.
 pub type Centimeters = Int where -1000 <= it <= 1000
 
-pub data Spot { x: Centimeters, y: Centimeters }
+pub data Spot is Json { x: Centimeters, y: Centimeters }
 
 pub fn Spot.nearest(place: Vector) -> Spot {
   Spot {
@@ -33,6 +34,7 @@ pub type Thing =
   | towel(Spot)
   | lamp(Spot)
   | streak(Liquid, Spot, Spot)
+pub Thing is Json
 
 pub fn Thing.kind(self) -> Kind {
   match self {
