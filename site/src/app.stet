@@ -3,11 +3,13 @@ import widgets/tabs
 import ./panels/food { FoodPanel }
 import ./panels/foot { FootPanel }
 import ./panels/help { Help }
+import ./panels/pens { PenPanel }
 import ./panels/rail { Rail }
 import ./panels/stage { Stage }
 import ./panels/throw { ThrowPanel }
 import ./panels/tools { ToolPanel }
 import ./state/keys
+import ./state/play
 import ./state/sound
 import ./state/speaker { Speaker, WebAudio }
 
@@ -34,10 +36,14 @@ view Page() {
     </header>
     <tabs.Panel id="tickets"><Stage/></tabs.Panel>
     <div class="deck">
-      <ThrowPanel/>
-      <ToolPanel/>
-      <FootPanel/>
-      <FoodPanel/>
+      if play.is_writing {
+        <PenPanel/>
+      } else {
+        <ThrowPanel/>
+        <ToolPanel/>
+        <FootPanel/>
+        <FoodPanel/>
+      }
     </div>
     if keys.shows_help { <Help/> }
   </main>

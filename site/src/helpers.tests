@@ -31,3 +31,31 @@ pub fn open_ticket(title: Str) -> BrowserTab {
   tab.click(css(".title", text: title))
   tab
 }
+
+pub fn open_special() -> BrowserTab { open_ticket("My special") }
+
+// Presses the counter with one of the writing tools.
+pub fn put(tab: BrowserTab, pen: Str, x: Int, y: Int) { draw(tab, pen, (x, y), (x, y)) }
+
+pub fn draw(tab: BrowserTab, pen: Str, from: (Int, Int), to: (Int, Int)) {
+  tab.click(pen)
+  press(tab, F64(from.0), F64(from.1))
+  if to != from { point(tab, F64(to.0), F64(to.1)) }
+  tab.pointer_up()
+}
+
+// Where each of these is drawn, the oldest first.
+pub fn spots_of(tab: BrowserTab, selector: Str) -> List<Vector> {
+  List.filled_by(tab.count(css(selector)), i => spot_of(tab, ":nth-child({i + 1} of {selector})"))
+}
+
+pub fn outline(tab: BrowserTab, liquid: Str) -> Text {
+  tab.attribute(css(".{liquid} .liquid"), "d") else panic("it isn't drawn")
+}
+
+// The sentence in the line of help that says what went wrong, or "" if there's none.
+pub fn notice(tab: BrowserTab) -> Text { tab.texts(css(".notice")).join("") }
+
+pub fn moves(tab: BrowserTab) -> Text { tab.texts(css(".moves"))[0] }
+
+pub fn ratings(tab: BrowserTab) -> List<Text> { tab.texts(css("[role=tab] .rating")) }

@@ -40,6 +40,8 @@
 .rail :global([role="tab"]:hover) { background: #d9d0bd; }
 .rail :global([role="tab"][aria-selected="true"]) { height: 54px; background: var(--paper); }
 .title { font: 700 11px/1.3 ui-monospace, Menlo, Consolas, monospace; letter-spacing: -0.03em; white-space: nowrap; }
+.byline { display: flex; gap: 3px; align-items: center; }
+.byline :global(svg) { width: 11px; height: 11px; }
 small { color: #4d4036; font-size: 11px; line-height: 15px; }
 .rating { color: #5d5044; font-size: 13px; line-height: 15px; letter-spacing: 0.08em; }
 .rating b { color: #b53f00; }

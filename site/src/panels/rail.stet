@@ -1,25 +1,38 @@
 // The rail of tickets, and the slip that comes back when one is over.
+import icons { Icon }
 import widgets/tabs
 import ../rules/orders { Order, Score, Stars }
+import ../rules/ticket { Ticket, on_a_break }
 import ../state/play
 import ../state/progress
 import ../state/service
+import ../state/special
 
 pub view Rail() {
+  live tickets = Order.all.map(order => Ticket.printed(order)) + [:writing]
+
   <tabs.Tabs
     id="tickets"
     class="rail"
     aria-label="Tickets"
-    items={Order.all}
-    selected={play.order}
+    items={@tickets}
+    selected={play.current}
     on.select={service.start(value)}
   >
-    view label(order) {
-      <span class="title">{order.title}</span>
-      if order == :on_a_break {
-        <small>"free play"</small>
-      } else {
-        <Rating stars={progress.best(order)}/>
+    view label(ticket) {
+      match ticket {
+        :printed(order) => {
+          <span class="title">{order.title}</span>
+          if order == :on_a_break {
+            <small>"free play"</small>
+          } else {
+            <Rating stars={progress.best(order)}/>
+          }
+        }
+        :writing => {
+          <bdi class="title written">{special.title}</bdi>
+          <span class="byline"><Icon name={icons.pencil}/><Rating stars={special.stars}/></span>
+        }
       }
     }
   </tabs.Tabs>
@@ -30,6 +43,12 @@ view Rating(stars: Stars) {
     <b>{"★".repeat(stars)}</b>{"☆".repeat(3 - stars)}
   </span>
 }
+
+pub fn par_words() -> Text {
+  if play.goal.par is some(par) { "par {par}" } else { "no par yet" }
+}
+
+pub fn moves_and_par() -> Text { "{play.moves.with_noun("move", "moves")}, {par_words()}" }
 
 pub view Slip() {
   <div class="slip-place" role="status">
@@ -54,18 +73,16 @@ view Served(score: Score) {
       <li>
         if score.is_clean { "✓ Nothing spilled" } else { "✗ Food was spilled" }
       </li>
-      <li>
-        "{if score.is_quick { "✓" } else { "✗" }} {play.moves.with_noun("move", "moves")}, par {play.order.par}"
-      </li>
+      <li>"{if score.is_quick { "✓" } else { "✗" }} {moves_and_par()}"</li>
     </ul>
     <div class="row">
       <button on.click={service.start_over()}>"Try again"</button>
       <button
         class="primary"
         autofocus
-        on.click={service.start(play.order.next() else :on_a_break)}
+        on.click={service.start(play.current.next() else on_a_break)}
       >
-        if play.order.next() is none { "Take a break" } else { "Next ticket" }
+        if play.current.next() is none { "Take a break" } else { "Next ticket" }
       </button>
     </div>
   </div>

@@ -1,10 +1,8 @@
-import test_tabs { BrowserTab, css, open_tab, wait }
-import ../helpers { open_ticket, point, press, skim, spot_of }
+import test_tabs { css, open_tab, wait }
+import ../helpers { moves, open_ticket, point, press, ratings, skim, spot_of }
 import ../rules/vector { xy }
 
 with test_tabs
-
-fn ratings(tab: BrowserTab) -> List<Text> { tab.texts(css("[role=tab] .rating")) }
 
 test "a plate that stops under the lamp is served, and its stars are kept" {
   tab = open_ticket("Dry run")
@@ -80,8 +78,6 @@ test "one drag of the towel is one move, and a click on it is none" {
   wait(3s)
   expect tab.texts(css(".slip .rating")) == ["★★★"]
 }
-
-fn moves(tab: BrowserTab) -> Text { tab.texts(css(".moves"))[0] }
 
 // The tow needs small steps, or the plate slips at each jerk.
 test "fetching a plate with the towel, towing it and snatching the towel away is three moves" {
@@ -193,5 +189,5 @@ test "saved stars that make no sense are ignored" {
   tab = open_tab("/")
   tab.store(:local, "progress", `{"stars":{"dry_run":9}}`)
   tab.reload()
-  expect ratings(tab) == List.filled(8, "☆☆☆")
+  expect ratings(tab) == List.filled(9, "☆☆☆")
 }

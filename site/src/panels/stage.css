@@ -5,6 +5,7 @@ svg :global(:is(.plate, .morsel, .towel)) { cursor: grab; }
 .painting svg, .painting svg :global(*) { cursor: crosshair; }
 
 .hint { margin: 7px 0 0; color: #f4e9dc; text-align: center; }
+.notice { color: #ff9d8a; }
 .moves { margin-left: 6px; color: #ffb870; white-space: nowrap; }
 
 /* Room is kept for two lines, so that the panels don't jump when the hint changes. */

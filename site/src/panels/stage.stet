@@ -2,14 +2,18 @@
 import ../picture/fixtures { back_edge }
 import ../picture/guide { Lamp, Sight, Trail }
 import ../picture/scene { Scene }
+import ../picture/sketch { Sketch }
 import ../rules/counter { room }
 import ../rules/orders { is_filled }
 import ../rules/vector { Vector, xy }
 import ../state/aim
+import ../state/notice
 import ../state/play
 import ../state/pointer
 import ../state/screen
-import ./rail { Slip }
+import ../state/special
+import ../state/writing
+import ./rail { Slip, moves_and_par, par_words }
 
 const width = room.right - room.left
 const height = room.bottom + back_edge
@@ -41,7 +45,9 @@ pub view Stage() {
   <div
     class="stage"
     class.upright={screen.is_upright}
-    class.painting={pointer.tool is not :skim | :carry}
+    class.painting={
+      if play.is_writing { writing.pen != :move } else { pointer.tool is not :skim | :carry }
+    }
     class.dragging={pointer.gesture is not none}
   >
     <svg
@@ -58,28 +64,46 @@ pub view Stage() {
       on.lostpointercapture={pointer.lose(event.id)}
     >
       <g transform="rotate({if screen.is_upright { -90 } else { 0 }})">
-        <Scene kitchen={play.world} lamps={play.order.lamps()}/>
-        for i, lamp in play.order.lamps() key i {
-          <Lamp center={lamp} is_filled={is_filled(lamp, play.world)}/>
+        if play.is_writing {
+          <Sketch layout={special.layout} pending={pointer.pending}/>
+        } else {
+          <Scene kitchen={play.world} lamps={play.goal.lamps}/>
+          for i, lamp in play.goal.lamps key i {
+            <Lamp center={lamp} is_filled={is_filled(lamp, play.world)}/>
+          }
+          if play.is_open { <Aiming/> }
         }
-        if play.is_open { <Aiming/> }
       </g>
     </svg>
-    <p class="hint">
-      if play.is_free_play {
-        {pointer.tool.hint}
-      } else {
-        "{play.order.brief} "
-        <b class="moves">"{play.moves.with_noun("move", "moves")}, par {play.order.par}"</b>
-      }
-    </p>
+    <Hint/>
     <Slip/>
   </div>
 }
 
+view Hint() {
+  <p class="hint">
+    <span class="notice" role="alert">{notice.sentence else ""}</span>
+    if notice.sentence is none {
+      if play.is_writing {
+        {writing.pen.hint}
+      } else if play.is_free_play {
+        {pointer.tool.hint}
+      } else {
+        {play.current.brief()}
+      }
+    }
+    if not play.is_free_play {
+      " "
+      <b class="moves">
+        {if play.is_writing { par_words() } else { moves_and_par() }}
+      </b>
+    }
+  </p>
+}
+
 view Aiming() {
   if aim.foreseen is some(forecast) {
-    <Trail forecast={forecast} shows_landing={play.order.shows_landing()}/>
+    <Trail forecast={forecast} shows_landing={play.current.shows_landing()}/>
   }
   if aim.chosen is some(index) and play.world.plates.get(index) is some(plate) {
     if plate.is_at_rest() {

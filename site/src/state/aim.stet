@@ -1,6 +1,6 @@
 // Which plate is next, and how it will be skimmed.
-import ../rules/orders { Order }
 import ../rules/shot { Degrees, Percent, Shot, Spin, forecast }
+import ../rules/ticket { Ticket, on_a_break }
 import ./play
 
 const showy_shot = Shot { aim: 0, strength: 66, spin: 10 }
@@ -24,9 +24,9 @@ pub live foreseen = if play.is_at_rest and @chosen is some(index) {
   none
 }
 
-pub fn reset(order: Order) {
+pub fn reset(ticket: Ticket) {
   @picked = 0
-  @next = if order == :on_a_break { showy_shot } else { plain_shot }
+  @next = if ticket == on_a_break { showy_shot } else { plain_shot }
 }
 
 // Otherwise a plate that was added later would take the missing one's place, and the aim with it.

@@ -1,25 +1,33 @@
 // The kitchen that's on screen, and the clock that runs it.
 import ../rules/dish { Dish }
 import ../rules/kitchen { most_plates, tick }
-import ../rules/layouts
-import ../rules/orders { Order, judge }
+import ../rules/orders { Goal, judge }
 import ../rules/shot { Shot }
 import ../rules/spills { Liquid, pour_radius }
+import ../rules/ticket { Ticket, on_a_break }
 import ../rules/vector { Vector }
 import ./progress
 import ./sound
+import ./special
 
 const slow_rate = 0.25
 const sponge_radius = 7.0
 
-pub var order = Order.on_a_break
-pub var world = layouts.set_up(:on_a_break)
+pub var current = on_a_break
+pub var world = on_a_break.set_up()
 pub var moves = 0
 pub var is_slow = false
 
 pub live is_at_rest = @world.is_at_rest()
-pub live is_free_play = @order == :on_a_break
-pub live verdict = judge(@order.goal(), @world, @moves)
+pub live is_free_play = @current == on_a_break
+pub live is_writing = @current is :writing
+
+pub live goal = match @current {
+  :printed(order) => order.goal()
+  :writing => Goal { lamps: [], par: special.par }
+}
+
+pub live verdict = judge(@goal, @world, @moves)
 
 // Once a ticket has its verdict, nothing more can be moved.
 pub live is_open = @verdict is :waiting
@@ -28,7 +36,7 @@ task send_out {
   restart on @verdict
 
   if @verdict is :served(score) {
-    progress.record(@order, score.stars())
+    if @current is :printed(order) { progress.record(order, score.stars()) }
     sound.ring_bell()
   }
 }
@@ -55,9 +63,9 @@ task run_clock {
 
 pub fn toggle_slow_motion() { @is_slow = not @is_slow }
 
-pub fn set_up(ticket: Order) {
-  @order = ticket
-  @world = layouts.set_up(ticket)
+pub fn set_up(ticket: Ticket) {
+  @current = ticket
+  @world = ticket.set_up()
   @moves = 0
 }
 

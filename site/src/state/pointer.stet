@@ -4,7 +4,10 @@ import ../rules/shot { Shot }
 import ../rules/spills { Liquid }
 import ../rules/vector { Vector }
 import ./aim
+import ./notice
 import ./play
+import ./special
+import ./writing { Pen }
 
 pub table Tool | label: Str | liquid: Liquid? | hint: Str {
   skim         | "Skim"     | none            | "Pull a plate back and let go. Or drag the towel: slowly to tow, fast to whip."
@@ -22,6 +25,7 @@ pub type Gesture =
   | towing(drag: Drag, to_center: Vector)
   | pouring(liquid: Liquid, last: Vector)
   | wiping(last: Vector)
+  | writing(from: Vector, to: Vector)
 
 // Only the pointer that began a gesture can go on with it, so a second finger does no harm.
 data Press { id: Int, gesture: Gesture }
@@ -31,9 +35,23 @@ pub var tool = Tool.skim
 
 pub live gesture = @press?.gesture
 
+// The change that letting go would make to the layout.
+pub live pending = if @gesture is some(:writing(from, to)) {
+  some(writing.pen.change(from, to))
+} else {
+  none
+}
+
 pub fn choose(choice: Tool) {
   cancel()
+  notice.clear()
   @tool = choice
+}
+
+pub fn choose_pen(pen: Pen) {
+  cancel()
+  notice.clear()
+  writing.choose(pen)
 }
 
 // `time` is when the event happened, in milliseconds.
@@ -47,6 +65,7 @@ pub fn down(id: Int, spot: Vector, time: F64) {
 }
 
 fn begin(spot: Vector, time: F64) -> Gesture? {
+  if play.is_writing { return :writing(spot, spot) }
   if @tool.liquid is some(liquid) { return :pouring(liquid, spot) }
   if @tool == :sponge { return :wiping(spot) }
 
@@ -92,12 +111,14 @@ fn go_on(current: Gesture, spot: Vector, time: F64) -> Gesture {
       play.sponge(last, spot)
       :wiping(spot)
     }
+    :writing(from, _) => :writing(from, spot)
   }
 }
 
 pub fn up(id: Int) {
   if @press?.id != id { return }
   if @gesture is some(:pulling(index, _, _, true)) { play.skim(index, aim.next) }
+  if @pending is some(change) { special.make(change) }
   release()
 }
 

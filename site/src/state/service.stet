@@ -1,5 +1,5 @@
 // Starting a ticket, which involves all the rest of the state.
-import ../rules/orders { Order }
+import ../rules/ticket { Ticket }
 import ./aim
 import ./play
 import ./pointer
@@ -7,12 +7,12 @@ import ./pointer
 // The shot is kept when a ticket is tried again, so that it can be adjusted.
 pub fn start_over() {
   pointer.cancel()
-  play.set_up(play.order)
+  play.set_up(play.current)
   aim.forget_missing_plate()
 }
 
-pub fn start(order: Order) {
+pub fn start(ticket: Ticket) {
   pointer.choose(:skim)
-  aim.reset(order)
-  play.set_up(order)
+  aim.reset(ticket)
+  play.set_up(ticket)
 }

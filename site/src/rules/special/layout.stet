@@ -6,6 +6,7 @@ import ./thing { Kind, Spot, Thing }
 // The oldest thing comes first.
 pub type Layout { pub readonly things: List<Thing> }
   claim keeps_the_rules(@things)
+
 pub Layout is Json
 
 pub fn Layout.bare() -> Layout { Layout { things: [] } }

@@ -1,7 +1,15 @@
 // Why something that the writer asked for wasn't done.
 import ./thing { Kind }
 
-pub type Refusal = too_many(Kind) | off_the_steel(Kind) | touching(Kind, Kind) | nothing_to_move | nothing_to_remove | no_lamp | too_few_plates | already_served
+pub type Refusal =
+  | too_many(Kind)
+  | off_the_steel(Kind)
+  | touching(Kind, Kind)
+  | nothing_to_move
+  | nothing_to_remove
+  | no_lamp
+  | too_few_plates
+  | already_served
 
 pub fn Refusal.sentence(self) -> Text {
   match self {

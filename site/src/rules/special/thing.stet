@@ -34,6 +34,7 @@ pub type Thing =
   | towel(Spot)
   | lamp(Spot)
   | streak(Liquid, Spot, Spot)
+
 pub Thing is Json
 
 pub fn Thing.kind(self) -> Kind {

@@ -1,0 +1,28 @@
+// Whatever can be on the counter: a break, one of the eight tickets, or one that a player wrote.
+import ./kitchen { Kitchen }
+import ./layouts
+import ./orders { Order }
+
+pub type Ticket = printed(Order) | writing
+
+pub const on_a_break = Ticket.printed(:on_a_break)
+
+// Nothing is in play while a ticket is being written.
+pub fn Ticket.set_up(self) -> Kitchen {
+  match self {
+    :printed(order) => layouts.set_up(order)
+    :writing => Kitchen()
+  }
+}
+
+pub fn Ticket.brief(self) -> Str {
+  if self is :printed(order) { order.brief } else { "Stop a plate wholly inside each lamp's ring." }
+}
+
+pub fn Ticket.shows_landing(self) -> Bool { self is :printed(order) and order.shows_landing() }
+
+// The one that the slip offers next, unless that's a break.
+pub fn Ticket.next(self) -> Ticket? {
+  :printed(order) = self else return none
+  :printed(try order.next())
+}
