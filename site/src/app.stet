@@ -5,6 +5,7 @@ import ./panels/foot { FootPanel }
 import ./panels/help { Help }
 import ./panels/pens { PenPanel }
 import ./panels/rail { Rail }
+import ./panels/special { SpecialPanel }
 import ./panels/stage { Stage }
 import ./panels/throw { ThrowPanel }
 import ./panels/tools { ToolPanel }
@@ -38,6 +39,7 @@ view Page() {
     <div class="deck">
       if play.is_writing {
         <PenPanel/>
+        <SpecialPanel/>
       } else {
         <ThrowPanel/>
         <ToolPanel/>

@@ -1,6 +1,7 @@
 // The tools for writing a ticket.
 import icons { Icon }
 import ../state/pointer
+import ../state/special
 import ../state/writing { Pen }
 
 pub view PenPanel() {
@@ -23,5 +24,7 @@ pub view PenPanel() {
         {pen.label}
       </button>
     }
+    <button class="small" disabled={not special.can_undo} on.click={special.take_back()}>"Undo"</button>
+    <button class="small" on.click={special.make(:clear)}>"Clear"</button>
   </section>
 }

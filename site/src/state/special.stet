@@ -1,20 +1,45 @@
 // The player's own ticket, which the browser keeps between visits.
 import storage
+import extra/undo { History }
 import ../rules/special/change { Change }
-import ../rules/special/special { Special }
+import ../rules/special/special { Recipe, Special, Title }
 import ./notice
 
-live saved = storage.slot("special", Special {})
+var history = History<Recipe>.new()
+
+// Undo would erase what another tab has saved.
+live saved = storage.slot("special", Special {}, on.outside_change: @history.clear())
 
 pub live title = @saved.value.title
 pub live layout = @saved.value.recipe.layout
 pub live par = @saved.value.recipe.par
 pub live stars = @saved.value.recipe.stars
+pub live can_undo = @history.can_undo()
 
 pub fn make(change: Change) {
   notice.clear()
-  _ = @saved.change(it => it.recipe.make(change)) catch why {
+  replaced = @saved.change(it => it.recipe.make(change)) catch why {
     notice.show(why.sentence())
     return
   }
+
+  if replaced is some(before) { @history.record(before) }
+}
+
+pub fn take_back() {
+  notice.clear()
+  var recipe = copy @saved.value.recipe
+  if @history.undo(edit recipe) { @saved.change(it => it.recipe = copy recipe) }
+}
+
+// Returns false if the text can't be a title.
+pub fn rename(text: Str) -> Bool {
+  notice.clear()
+  chosen = Title.of(text) else {
+    notice.show("A title needs 1 to 24 characters.")
+    return false
+  }
+
+  @saved.change(it => it.title = copy chosen)
+  true
 }

@@ -1,0 +1,26 @@
+// What a writer does with the ticket as a whole.
+import ../state/special
+
+pub view SpecialPanel() {
+  <section class="panel" aria-label="Your ticket">
+    <TitleField/>
+  </section>
+}
+
+// What's refused stays in the field while it has the focus, since a title is often emptied on the
+// way to a new one.
+view TitleField() {
+  var refused: Text? = none
+
+  <label>
+    "Title"
+    <input
+      dir="auto"
+      autocomplete="off"
+      aria-invalid={@refused is not none}
+      value={@refused else special.title}
+      on.input={@refused = if special.rename(value) { none } else { some(value) }}
+      on.blur={@refused = none}
+    />
+  </label>
+}
