@@ -1,5 +1,5 @@
 // What the page tests share. Spots are in centimeters on the counter.
-import test_tabs { BrowserTab, css, open_tab, role }
+import test_tabs { BrowserTab, becomes_true, css, open_tab, role, wait }
 import ./rules/vector { Vector, xy }
 
 pub fn pass() -> Text { role(:img, "The pass") }
@@ -59,3 +59,20 @@ pub fn notice(tab: BrowserTab) -> Text { tab.texts(css(".notice")).join("") }
 pub fn moves(tab: BrowserTab) -> Text { tab.texts(css(".moves"))[0] }
 
 pub fn ratings(tab: BrowserTab) -> List<Text> { tab.texts(css("[role=tab] .rating")) }
+
+pub fn slip(tab: BrowserTab) -> List<Text> { tab.texts(css(".slip .rating, .slip li:last-child")) }
+
+// Takes a skim, and waits until there's a slip or the dots are back.
+pub fn play_out(tab: BrowserTab, aim: Int, strength: Int, spin: Int) {
+  skim(tab, aim, strength, spin)
+  wait(100ms)
+  expect becomes_true(10s, () => tab.count(css(".slip, .forecast")) > 0)
+}
+
+// The layout of the ticket's third case.
+pub fn write_custard_ticket(tab: BrowserTab) {
+  put(tab, "Custard", 30, 45)
+  put(tab, "Pot", 100, 15)
+  draw(tab, "Water", (55, 52), (120, 52))
+  put(tab, "Lamp", 146, 34)
+}

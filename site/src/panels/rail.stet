@@ -16,7 +16,7 @@ pub view Rail() {
     class="rail"
     aria-label="Tickets"
     items={@tickets}
-    selected={play.current}
+    selected={if play.current is :cooking(_) { :writing } else { play.current }}
     on.select={service.start(value)}
   >
     view label(ticket) {
@@ -29,7 +29,7 @@ pub view Rail() {
             <Rating stars={progress.best(order)}/>
           }
         }
-        :writing => {
+        :writing | :cooking(_) => {
           <bdi class="title written">{special.title}</bdi>
           <span class="byline"><Icon name={icons.pencil}/><Rating stars={special.stars}/></span>
         }

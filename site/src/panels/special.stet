@@ -1,8 +1,10 @@
 // What a writer does with the ticket as a whole.
+import ../state/service
 import ../state/special
 
 pub view SpecialPanel() {
   <section class="panel" aria-label="Your ticket">
+    <button class="primary small" on.click={service.cook()}>"Cook it"</button>
     <TitleField/>
   </section>
 }

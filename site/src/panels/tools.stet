@@ -6,23 +6,11 @@ import ../state/service
 
 pub view ToolPanel() {
   <section class="panel" aria-label="Tools">
-    for tool in Tool.all {
-      <button
-        class="ghost small tool {tool.name}"
-        disabled={tool != :skim and not play.is_free_play}
-        aria-pressed={pointer.tool == tool}
-        on.click={pointer.choose(tool)}
-      >
-        match tool {
-          :skim => <Icon name={icons.crosshair}/>
-          :carry => <Icon name={icons.hand}/>
-          :sponge => <Icon name={icons.eraser}/>
-          else => <Icon name={icons.droplet}/>
-        }
-        {tool.label}
-      </button>
+    if play.current is :cooking(_) {
+      <button class="small" on.click={service.start(:writing)}>"Edit"</button>
+    } else {
+      <Tools/>
     }
-    <button class="small" disabled={not play.can_serve} on.click={play.serve()}>"Add plate"</button>
     <button
       class="small"
       disabled={play.world.top.towel is none or not play.is_open}
@@ -32,4 +20,24 @@ pub view ToolPanel() {
     </button>
     <button class="small" on.click={service.start_over()}>"Start over"</button>
   </section>
+}
+
+view Tools() {
+  for tool in Tool.all {
+    <button
+      class="ghost small tool {tool.name}"
+      disabled={tool != :skim and not play.is_free_play}
+      aria-pressed={pointer.tool == tool}
+      on.click={pointer.choose(tool)}
+    >
+      match tool {
+        :skim => <Icon name={icons.crosshair}/>
+        :carry => <Icon name={icons.hand}/>
+        :sponge => <Icon name={icons.eraser}/>
+        else => <Icon name={icons.droplet}/>
+      }
+      {tool.label}
+    </button>
+  }
+  <button class="small" disabled={not play.can_serve} on.click={play.serve()}>"Add plate"</button>
 }

@@ -2,8 +2,10 @@
 import ./kitchen { Kitchen }
 import ./layouts
 import ./orders { Order }
+import ./special/cooking
+import ./special/layout { Layout }
 
-pub type Ticket = printed(Order) | writing
+pub type Ticket = printed(Order) | writing | cooking(Layout)
 
 pub const on_a_break = Ticket.printed(:on_a_break)
 
@@ -12,6 +14,7 @@ pub fn Ticket.set_up(self) -> Kitchen {
   match self {
     :printed(order) => layouts.set_up(order)
     :writing => Kitchen()
+    :cooking(layout) => cooking.set_up(layout)
   }
 }
 

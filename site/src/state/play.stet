@@ -3,6 +3,7 @@ import ../rules/dish { Dish }
 import ../rules/kitchen { most_plates, tick }
 import ../rules/orders { Goal, judge }
 import ../rules/shot { Shot }
+import ../rules/special/cooking { lamps }
 import ../rules/spills { Liquid, pour_radius }
 import ../rules/ticket { Ticket, on_a_break }
 import ../rules/vector { Vector }
@@ -25,6 +26,7 @@ pub live is_writing = @current is :writing
 pub live goal = match @current {
   :printed(order) => order.goal()
   :writing => Goal { lamps: [], par: special.par }
+  :cooking(layout) => Goal { lamps: lamps(layout.things), par: special.par }
 }
 
 pub live verdict = judge(@goal, @world, @moves)
@@ -36,7 +38,12 @@ task send_out {
   restart on @verdict
 
   if @verdict is :served(score) {
-    if @current is :printed(order) { progress.record(order, score.stars()) }
+    match @current {
+      :printed(order) => progress.record(order, score.stars())
+      :writing => {}
+      :cooking(layout) => special.record(layout, score, @moves)
+    }
+
     sound.ring_bell()
   }
 }

@@ -1,8 +1,10 @@
 // The player's own ticket, which the browser keeps between visits.
 import storage
 import extra/undo { History }
+import ../rules/orders { Score }
 import ../rules/special/change { Change }
-import ../rules/special/special { Recipe, Special, Title }
+import ../rules/special/layout { Layout }
+import ../rules/special/special { Par, Recipe, Special, Title }
 import ./notice
 
 var history = History<Recipe>.new()
@@ -42,4 +44,8 @@ pub fn rename(text: Str) -> Bool {
 
   @saved.change(it => it.title = copy chosen)
   true
+}
+
+pub fn record(cooked: Layout, score: Score, moves: Par) {
+  @saved.change(it => it.recipe.record(cooked, score, moves))
 }
