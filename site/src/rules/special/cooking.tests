@@ -1,7 +1,7 @@
 import ../orders { Score }
 import ../shot { Shot }
 import ../vector { xy }
-import ./samples { any_layout, fullest, lamp, plate, pot, streak, towel }
+import ./samples { any_layout, custard_ticket, fullest, lamp, plate, towel }
 
 fn after_skim(things: [Thing], aim: Int, strength: Int) -> Kitchen {
   var kitchen = set_up(Layout.of(things.list()))
@@ -11,8 +11,8 @@ fn after_skim(things: [Thing], aim: Int, strength: Int) -> Kitchen {
 }
 
 test "a written streak bends a plate's path" {
-  dry = [plate(30, 45, :custard), pot(100, 15), lamp(146, 34)]
-  wet = dry[..] + [streak(:water, (55, 52), (120, 52))]
+  wet = custard_ticket()
+  dry = wet.filter(thing => thing.kind() != :streak)
   expect after_skim(wet, 0, 60).plates[0].center.distance_to(xy(145.7, 34.4)) < 0.07
   expect after_skim(dry, 0, 60).plates[0].center.distance_to(xy(128.9, 45.0)) < 0.07
 }

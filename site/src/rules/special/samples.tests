@@ -1,4 +1,6 @@
 // Things and layouts for the tests.
+import codec
+import crc
 import random
 import ../dish { Dish }
 import ../spills { Liquid }
@@ -42,4 +44,26 @@ pub fn any_layout(seed: u32) -> Layout {
   }
 
   layout
+}
+
+// What follows a link's #, made by README.md's account of it, with no check of any rule.
+pub fn code_by_hand(things: [Thing], par: Int = 1, title: Str = "By hand") -> Text {
+  packed = things.flat_map(numbers).map(number => u8(number))
+  body = "{par}.{codec.base64_url(packed)}.{codec.base64_url(title)}"
+  "{body}.{crc.crc32(0, body)}"
+}
+
+fn numbers(thing: Thing) -> List<Int> {
+  match thing {
+    :plate(dish, at) => [Int(dish), at.x, at.y, at.x, at.y]
+    :pot(at) => [3, at.x, at.y, at.x, at.y]
+    :towel(at) => [4, at.x, at.y, at.x, at.y]
+    :lamp(at) => [5, at.x, at.y, at.x, at.y]
+    :streak(liquid, from, to) => [6 + Int(liquid), from.x, from.y, to.x, to.y]
+  }
+}
+
+// The layout of the ticket's third case.
+pub fn custard_ticket() -> List<Thing> {
+  [plate(30, 45, :custard), pot(100, 15), streak(:water, (55, 52), (120, 52)), lamp(146, 34)]
 }
