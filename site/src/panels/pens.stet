@@ -24,7 +24,9 @@ pub view PenPanel() {
         {pen.label}
       </button>
     }
-    <button class="small" disabled={not special.can_undo} on.click={special.take_back()}>"Undo"</button>
+    <button class="small" disabled={not special.can_undo} on.click={special.take_back()}>
+      "Undo"
+    </button>
     <button class="small" on.click={special.make(:clear)}>"Clear"</button>
   </section>
 }

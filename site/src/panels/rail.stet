@@ -2,14 +2,27 @@
 import icons { Icon }
 import widgets/tabs
 import ../rules/orders { Order, Score, Stars }
+import ../rules/special/link
 import ../rules/ticket { Ticket, on_a_break }
+import ../state/links
 import ../state/play
 import ../state/progress
 import ../state/service
 import ../state/special
 
 pub view Rail() {
-  live tickets = Order.all.map(order => Ticket.printed(order)) + [:writing]
+  live tickets = Order.all.map(order => Ticket.printed(order))
+    + [:writing]
+    + (if links.received is some(shared) { [:linked(shared)] } else { [] })
+
+  // On a narrow screen, the end of the rail is out of sight.
+  task show_linked_ticket {
+    run while play.current is :linked(_)
+    restart on play.current
+
+    await next_draw()
+    Window.scroll_into_view("linked")
+  }
 
   <tabs.Tabs
     id="tickets"
@@ -26,12 +39,19 @@ pub view Rail() {
           if order == :on_a_break {
             <small>"free play"</small>
           } else {
-            <Rating stars={progress.best(order)}/>
+            <Rating stars={progress.best(order.name)}/>
           }
         }
         :writing | :cooking(_) => {
           <bdi class="title written">{special.title}</bdi>
           <span class="byline"><Icon name={icons.pencil}/><Rating stars={special.stars}/></span>
+        }
+        :linked(shared) => {
+          <bdi id="linked" class="title written">{shared.title}</bdi>
+          <span class="byline">
+            <Icon name={icons.link}/>
+            <Rating stars={progress.best(link.write(shared))}/>
+          </span>
         }
       }
     }

@@ -1,12 +1,28 @@
 // What a writer does with the ticket as a whole.
+import ../state/links
 import ../state/service
 import ../state/special
 
 pub view SpecialPanel() {
   <section class="panel" aria-label="Your ticket">
     <button class="primary small" on.click={service.cook()}>"Cook it"</button>
+    <Sharing/>
     <TitleField/>
   </section>
+}
+
+pub view Sharing() {
+  <button class="small" disabled={links.sendable is none} on.click={links.copy_link()}>
+    "Copy link"
+  </button>
+  <div class="copied">
+    <span role="status">
+      if links.copied is some(copied) {
+        if copied.is_on_clipboard { "Copied" } else { "Copy this" }
+      }
+    </span>
+    if links.copied is some(copied) { <input readonly aria-label="Link" value={copied.address}/> }
+  </div>
 }
 
 // What's refused stays in the field while it has the focus, since a title is often emptied on the

@@ -3,11 +3,13 @@ import icons { Icon }
 import ../state/play
 import ../state/pointer { Tool }
 import ../state/service
+import ./special { Sharing }
 
 pub view ToolPanel() {
   <section class="panel" aria-label="Tools">
     if play.current is :cooking(_) {
       <button class="small" on.click={service.start(:writing)}>"Edit"</button>
+      <Sharing/>
     } else {
       <Tools/>
     }

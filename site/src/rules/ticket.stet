@@ -4,8 +4,9 @@ import ./layouts
 import ./orders { Order }
 import ./special/cooking
 import ./special/layout { Layout }
+import ./special/link { Shared }
 
-pub type Ticket = printed(Order) | writing | cooking(Layout)
+pub type Ticket = printed(Order) | writing | cooking(Layout) | linked(Shared)
 
 pub const on_a_break = Ticket.printed(:on_a_break)
 
@@ -15,6 +16,7 @@ pub fn Ticket.set_up(self) -> Kitchen {
     :printed(order) => layouts.set_up(order)
     :writing => Kitchen()
     :cooking(layout) => cooking.set_up(layout)
+    :linked(shared) => cooking.set_up(shared.layout)
   }
 }
 

@@ -4,6 +4,7 @@ import ../rules/kitchen { most_plates, tick }
 import ../rules/orders { Goal, judge }
 import ../rules/shot { Shot }
 import ../rules/special/cooking { lamps }
+import ../rules/special/link
 import ../rules/spills { Liquid, pour_radius }
 import ../rules/ticket { Ticket, on_a_break }
 import ../rules/vector { Vector }
@@ -27,6 +28,7 @@ pub live goal = match @current {
   :printed(order) => order.goal()
   :writing => Goal { lamps: [], par: special.par }
   :cooking(layout) => Goal { lamps: lamps(layout.things), par: special.par }
+  :linked(shared) => Goal { lamps: lamps(shared.layout.things), par: shared.par }
 }
 
 pub live verdict = judge(@goal, @world, @moves)
@@ -39,9 +41,10 @@ task send_out {
 
   if @verdict is :served(score) {
     match @current {
-      :printed(order) => progress.record(order, score.stars())
+      :printed(order) => progress.record(order.name, score.stars())
       :writing => {}
       :cooking(layout) => special.record(layout, score, @moves)
+      :linked(shared) => progress.record(link.write(shared), score.stars())
     }
 
     sound.ring_bell()

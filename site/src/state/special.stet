@@ -12,10 +12,11 @@ var history = History<Recipe>.new()
 // Undo would erase what another tab has saved.
 live saved = storage.slot("special", Special {}, on.outside_change: @history.clear())
 
-pub live title = @saved.value.title
-pub live layout = @saved.value.recipe.layout
-pub live par = @saved.value.recipe.par
-pub live stars = @saved.value.recipe.stars
+pub live kept = @saved.value
+pub live title = @kept.title
+pub live layout = @kept.recipe.layout
+pub live par = @kept.recipe.par
+pub live stars = @kept.recipe.stars
 pub live can_undo = @history.can_undo()
 
 pub fn make(change: Change) {
@@ -30,7 +31,7 @@ pub fn make(change: Change) {
 
 pub fn take_back() {
   notice.clear()
-  var recipe = copy @saved.value.recipe
+  var recipe = copy @kept.recipe
   if @history.undo(edit recipe) { @saved.change(it => it.recipe = copy recipe) }
 }
 

@@ -5,6 +5,7 @@ import ./thing { Kind, Spot, Thing }
 
 // The oldest thing comes first.
 pub type Layout { pub readonly things: List<Thing> }
+  // allow(slow-guard): the counts are tested first, so at most 45 things are compared in pairs.
   claim keeps_the_rules(@things)
 
 pub Layout is Json

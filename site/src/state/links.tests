@@ -1,0 +1,134 @@
+import test_tabs { BrowserTab, css, open_tab }
+import ../helpers {
+  moves, notice, open_special, outline, play_out, put, ratings, slip, spot_of, spots_of,
+  write_custard_ticket,
+}
+import ../rules/special/samples { code_by_hand, custard_ticket, fullest, lamp, plate, pot }
+import ../rules/vector { xy }
+
+with test_tabs
+
+// Returns the link from its path on, which is how a test visits it.
+fn copy_own_link(tab: BrowserTab) -> Text {
+  tab.click("Copy link")
+  address = tab.copied() else panic("nothing was copied")
+  expect tab.value("Link") == address and address.starts_with("http") and address.size <= 2000
+  (_, some(code)) = address.cut_text("/#") else panic("it has no ticket")
+  "/#{code}"
+}
+
+fn selected(tab: BrowserTab) -> Text { tab.texts(css("[aria-selected=true] .title"))[0] }
+
+fn all_kept(tab: BrowserTab) -> List<(Text, Text?)> {
+  tab.stored_keys(:local).map(key => (key, tab.stored(:local, key)))
+}
+
+// A browser whose own special has one pot, and whose Dry run has three stars.
+fn open_friend() -> BrowserTab {
+  tab = open_tab("/", browser: "friend")
+  tab.click(css(".title", text: "My special"))
+  put(tab, "Pot", 60, 60)
+  tab.click(css(".title", text: "Dry run"))
+  play_out(tab, -8, 64, 6)
+  tab
+}
+
+test "a link keeps the par that it was copied with, and the visitor's stars for it are kept apart" {
+  set_time_limit(5m)
+  tab = open_special()
+  put(tab, "Peas", 30, 50)
+  put(tab, "Lamp", 150, 38)
+  expect tab.is_disabled("Copy link")
+  tab.click("Cook it")
+  play_out(tab, -37, 84, 0)
+  expect tab.is_disabled("Copy link")
+  tab.click("Try again")
+  for _ in 0..2 { play_out(tab, -6, 48, 0) }
+  address = copy_own_link(tab)
+  tab.click("Try again")
+  play_out(tab, -8, 64, 6)
+  expect not tab.is_visible("Link") and copy_own_link(tab) != address
+
+  friend = open_friend()
+  friend.visit(address)
+  expect moves(friend) == "0 moves, par 2" and friend.count(css("[role=tab]")) == 11
+  expect not friend.is_visible("Edit") and friend.is_disabled("Sponge")
+  expect friend.count(css(".forecast")) == 1 and friend.count(css(".landing")) == 0
+  play_out(friend, -8, 64, 6)
+  expect slip(friend) == ["★★★", "✓ 1 move, par 2"] and friend.is_visible("Take a break")
+  friend.reload()
+  expect moves(friend) == "0 moves, par 2"
+  expect ratings(friend).join("") == "★★★{"☆☆☆".repeat(8)}★★★"
+  friend.click(css("[role=tab]:nth-child(10)"))
+  expect spots_of(friend, ".pot") == [xy(60.0, 60.0)] and friend.count(css(".plate")) == 0
+  friend.click(css("[role=tab]:nth-child(11)"))
+  expect spots_of(friend, ".plate") == [xy(30.0, 50.0)]
+
+  // The quicker try's link is another ticket.
+  friend.visit(copy_own_link(tab))
+  expect moves(friend) == "0 moves, par 1" and ratings(friend)[9] == "☆☆☆"
+}
+
+test "a link shows the very title, plays the same, and comes back with Undo" {
+  set_time_limit(5m)
+  title = "<b>Crème & 豆?#</b>"
+  tab = open_special()
+  write_custard_ticket(tab)
+  tab.type("Title", title)
+  tab.click("Cook it")
+  play_out(tab, 0, 60, 0)
+  address = copy_own_link(tab)
+
+  friend = open_tab(address, browser: "friend")
+  friend.set_frame_rate(24)
+  play_out(friend, 0, 60, 0)
+  expect selected(friend) == title and slip(friend) == ["★★★", "✓ 1 move, par 1"]
+  expect spot_of(friend, ".plate") == spot_of(tab, ".plate")
+  expect outline(friend, "water") == outline(tab, "water")
+
+  tab.click("Edit")
+  put(tab, "Remove", 80, 52)
+  expect tab.is_disabled("Copy link") and not tab.is_visible("Link")
+  tab.click("Undo")
+  expect tab.is_visible("Link") and copy_own_link(tab) == address
+  tab.click("Clear")
+  tab.click("Undo")
+  tab.reload()
+  tab.click(css(".title", text: title))
+  expect copy_own_link(tab) == address
+}
+
+test "a bad link opens On a break, says so, and changes nothing that's kept" {
+  set_time_limit(5m)
+  good = code_by_hand(custard_ticket(), title: "<b>Crème & 豆?#</b>")
+  tab = open_friend()
+  kept = all_kept(tab)
+  for code in [
+    good[..good.size - 1],
+    good[..good.size / 2],
+    code_by_hand(fullest() + [plate(120, 48)]),
+    code_by_hand(custard_ticket() + List.filled_by(4, i => pot(20 + 25 * i, 74))),
+    code_by_hand(custard_ticket() + [plate(100, 15)]),
+    code_by_hand(custard_ticket()[..3]),
+    code_by_hand(custard_ticket(), par: 0),
+    "%E8%B1",
+  ] {
+    tab.visit("/#{good}")
+    expect moves(tab) == "0 moves, par 1" and notice(tab) == ""
+    tab.visit("/#{code}")
+    for _ in 0..2 {
+      expect selected(tab) == "On a break" and tab.count(css("[role=tab]")) == 10
+      expect notice(tab).starts_with("The link's ticket couldn't be opened.")
+      expect all_kept(tab) == kept and kept.size == 2
+      tab.reload()
+    }
+  }
+}
+
+test "going again to the link that's in the address starts its ticket again" {
+  address = "/#{code_by_hand([plate(30, 50), lamp(150, 38)], title: "dry_run")}"
+  tab = open_tab(address)
+  tab.click(css(".title", text: "Wet side"))
+  tab.visit(address)
+  expect selected(tab) == "dry_run"
+}
