@@ -47,6 +47,14 @@ h1 { margin: 0; max-width: 6.6em; color: #f7e8d4; font-size: 22px; font-style: i
   .deck { grid-template-columns: 1fr; }
 }
 
+/* A writer goes back and forth between the tools and an upright counter, so they stand side by side. */
+@media (orientation: portrait) {
+  main.writing { grid-template-columns: minmax(0, 1fr) 98px; }
+  .writing > header, .writing .panel[aria-label="Your ticket"] { grid-column: 1 / -1; }
+  .writing .deck { display: contents; }
+  .writing .panel { padding: 6px; }
+}
+
 /* On a phone held sideways, the throw and the tools stand beside the counter, and the readings go
    below. The panels' own sheets use the same query. */
 @media (560px <= width <= 1000px) and (height <= 500px) {
@@ -56,6 +64,6 @@ h1 { margin: 0; max-width: 6.6em; color: #f7e8d4; font-size: 22px; font-style: i
   h1 { flex: none; max-width: 6.6em; }
   [role="tabpanel"] { grid-area: 2 / 1 / span 2 / span 2; align-self: start; position: sticky; top: 0; }
   .deck { display: contents; }
-  .panel:is([aria-label="Throw"], [aria-label="Tools"]) { padding: 6px; }
+  .panel:is([aria-label="Throw"], [aria-label="Tools"]), .writing .panel { padding: 6px; }
   .panel[aria-label="Food"] { grid-column: span 2; }
 }

@@ -17,7 +17,7 @@ import ./state/speaker { Speaker, WebAudio }
 with Speaker = WebAudio {}
 
 view Page() {
-  <main class="dark" on.keydown={keys.hear(event)}>
+  <main class="dark" class.writing={play.is_writing} on.keydown={keys.hear(event)}>
     <header>
       <h1>"Plates Along the Pass"</h1>
       <Rail/>

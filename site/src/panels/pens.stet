@@ -1,6 +1,7 @@
 // The tools for writing a ticket.
 import icons { Icon }
 import ../state/pointer
+import ../state/service
 import ../state/special
 import ../state/writing { Pen }
 
@@ -28,5 +29,6 @@ pub view PenPanel() {
       "Undo"
     </button>
     <button class="small" on.click={special.make(:clear)}>"Clear"</button>
+    <button class="primary small" on.click={service.cook()}>"Cook it"</button>
   </section>
 }

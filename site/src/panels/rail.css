@@ -40,11 +40,18 @@
 .rail :global([role="tab"]:hover) { background: #d9d0bd; }
 .rail :global([role="tab"][aria-selected="true"]) { height: 54px; background: var(--paper); }
 .title { font: 700 11px/1.3 ui-monospace, Menlo, Consolas, monospace; letter-spacing: -0.03em; white-space: nowrap; }
+.written { max-width: 7em; overflow: hidden; text-overflow: ellipsis; white-space: pre; }
+:global([aria-selected="true"]) > .written { max-width: 31em; }
 .byline { display: flex; gap: 3px; align-items: center; }
 .byline :global(svg) { width: 11px; height: 11px; }
 small { color: #4d4036; font-size: 11px; line-height: 15px; }
 .rating { color: #5d5044; font-size: 13px; line-height: 15px; letter-spacing: 0.08em; }
 .rating b { color: #b53f00; }
+
+/* Written titles can make the rail too long for a desk, and a mouse can't swipe it. */
+@media (pointer: fine) and (height > 500px) {
+  .rail { height: auto; min-height: 62px; scrollbar-width: thin; scrollbar-color: #9aa4ac transparent; }
+}
 
 .slip-place { position: absolute; inset: 0; display: grid; place-items: center start; padding-left: 8%; pointer-events: none; }
 

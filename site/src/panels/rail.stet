@@ -15,13 +15,22 @@ pub view Rail() {
     + [:writing]
     + (if links.received is some(shared) { [:linked(shared)] } else { [] })
 
-  // On a narrow screen, the end of the rail is out of sight.
-  task show_linked_ticket {
-    run while play.current is :linked(_)
+  // A link or a slip can start a ticket at either end of the rail, which may be out of sight.
+  task show_chosen_end {
+    run while play.is_free_play or play.current is not :printed(_)
+    restart on play.current, special.title
+
+    await next_draw()
+    Window.scroll("tickets", if play.is_free_play { 0 } else { 10_000 }, 0)
+  }
+
+  // On a phone, the writer may have scrolled down to the title, the link or Edit.
+  task return_to_top {
+    run while play.current is not :printed(_)
     restart on play.current
 
     await next_draw()
-    Window.scroll_into_view("linked")
+    Window.scroll_into_view("tickets")
   }
 
   <tabs.Tabs
@@ -47,7 +56,7 @@ pub view Rail() {
           <span class="byline"><Icon name={icons.pencil}/><Rating stars={special.stars}/></span>
         }
         :linked(shared) => {
-          <bdi id="linked" class="title written">{shared.title}</bdi>
+          <bdi class="title written">{shared.title}</bdi>
           <span class="byline">
             <Icon name={icons.link}/>
             <Rating stars={progress.best(link.write(shared))}/>

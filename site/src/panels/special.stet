@@ -1,13 +1,11 @@
-// What a writer does with the ticket as a whole.
+// The title of the player's own ticket, and its link.
 import ../state/links
-import ../state/service
 import ../state/special
 
 pub view SpecialPanel() {
   <section class="panel" aria-label="Your ticket">
-    <button class="primary small" on.click={service.cook()}>"Cook it"</button>
-    <Sharing/>
     <TitleField/>
+    <Sharing/>
   </section>
 }
 
@@ -21,7 +19,9 @@ pub view Sharing() {
         if copied.is_on_clipboard { "Copied" } else { "Copy this" }
       }
     </span>
-    if links.copied is some(copied) { <input readonly aria-label="Link" value={copied.address}/> }
+    if links.copied is some(copied) {
+      <input id="link" readonly aria-label="Link" value={copied.address}/>
+    }
   </div>
 }
 

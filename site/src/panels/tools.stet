@@ -6,7 +6,7 @@ import ../state/service
 import ./special { Sharing }
 
 pub view ToolPanel() {
-  <section class="panel" aria-label="Tools">
+  <section class="panel" class.own={play.current is :cooking(_)} aria-label="Tools">
     if play.current is :cooking(_) {
       <button class="small" on.click={service.start(:writing)}>"Edit"</button>
       <Sharing/>

@@ -25,6 +25,8 @@ pub action copy_link() {
   address = "{window.origin}{window.location.pathname}#{link.write(ticket)}"
   is_on_clipboard = await Clipboard.write(address)
   @latest = Copied { ticket, address, is_on_clipboard }
+  await next_draw()
+  Window.scroll_into_view("link")
 }
 
 task follow_address {

@@ -1,6 +1,12 @@
 import test_tabs { BoundingBox, BrowserTab, becomes_true, css, open_blank_tab, open_tab, wait }
-import ../helpers { open_ticket, pass, point, press, skim, spot_of }
+import ../helpers {
+  notice, open_ticket, pass, play_out, point, press, skim, slip, spot_of, spots_of,
+}
 import ../rules/orders { Order }
+import ../rules/special/samples {
+  code_by_hand, custard_ticket, fullest, lamp, plate, pot, streak, towel,
+}
+import ../rules/special/thing { Spot, Thing }
 import ../rules/vector { Vector, xy }
 import ./pointer { Tool }
 
@@ -173,4 +179,88 @@ test "at every size of window, a press lands on the spot that's drawn under it" 
       expect chosen_by_click(tab, custard + way * 11.5) == xy(28.0, 42.0)
     }
   }
+}
+
+fn write_by_finger(tab: BrowserTab, thing: Thing, is_upright: Bool) {
+  name = match thing {
+    :plate(dish, _) => dish.name
+    :streak(liquid, _, _) => liquid.name
+    else => thing.kind().name
+  }
+
+  tab.tap(css(".pen-{name}"))
+  start = in_picture(thing.spot(), is_upright)
+  tab.finger_down(pass(), start.x, start.y)
+  if thing is :streak(_, _, to) {
+    end = in_picture(to, is_upright)
+    tab.finger_move(pass(), end.x, end.y)
+  }
+
+  tab.finger_up()
+}
+
+fn in_picture(spot: Spot, is_upright: Bool) -> Vector {
+  if is_upright { xy(F64(spot.y), F64(-spot.x)) } else { spot.vector() }
+}
+
+test "the fullest ticket can be written on a phone either way up, and its link plays sideways" {
+  set_time_limit(10m)
+  title = "👨‍👩‍👧‍👦🇫🇷🍮".repeat(8)
+  for (width, height) in [(390, 800), (667, 375)] {
+    tab = open_phone()
+    tab.resize(width, height)
+    tab.click(css("[role=tab]:nth-child(10)"))
+    tab.click("Clear")
+    for box in tab.bounding_boxes(css(".stage > svg, .hint, [aria-label='Writing tools'] button")) {
+      expect is_inside(box, width, height)
+    }
+
+    for thing in fullest() { write_by_finger(tab, thing, width < height) }
+    for extra in [
+      plate(120, 48), lamp(100, 40), pot(90, 11), towel(50, 50), streak(:oil, (5, 5), (9, 9)),
+    ] {
+      write_by_finger(tab, extra, width < height)
+      expect notice(tab).starts_with("A ticket can't have more than {extra.kind().most} ")
+    }
+
+    tab.type("Title", title)
+    tab.click("Cook it")
+    if width > height { expect_fit(tab, width, height) }
+    play_out(tab, 0, 36, 0)
+    expect slip(tab) == ["★★★", "✓ 1 move, par 1"]
+    tab.click("Copy link")
+    (address, code) = (tab.value("Link"), code_by_hand(fullest(), title: title))
+    expect address.size <= 2000 and address.ends_with("/#{code}")
+    expect not tab.overflows_horizontally(css("html"))
+
+    tab.resize(667, 375)
+    tab.visit("/#{code}")
+    expect tab.texts(css("[aria-selected=true] .title")) == [title]
+    expect spots_of(tab, ".plate") == fullest()[..12].map(thing => thing.spot().vector())
+    expect tab.texts(css("li > b")) == ["84", "0", "0"] and tab.count(css(".morsel.pea")) == 84
+    expect_fit(tab, 667, 375)
+    play_out(tab, 0, 36, 0)
+    expect slip(tab) == ["★★★", "✓ 1 move, par 1"]
+    expect_fit_sideways(tab)
+    tab.close()
+  }
+}
+
+test "a linked ticket's title is in sight, and neither it nor a bad link's sentence is in the way" {
+  set_time_limit(5m)
+  tab = open_phone()
+  for (width, height) in [(390, 800), (1280, 800), (667, 375)] {
+    tab.resize(width, height)
+    for title in ["🍮".repeat(24), "﷽".repeat(24), "e" + "\u{301}".repeat(400)] {
+      tab.visit("/#{code_by_hand(custard_ticket(), par: Int.max_value(), title: title)}")
+      expect is_inside(tab.bounding_box(css("[aria-selected=true]")), width, height)
+      expect not tab.overflows_horizontally(css("html"))
+    }
+  }
+
+  play_out(tab, 0, 60, 0)
+  expect_fit_sideways(tab)
+  tab.visit("/#1.AA")
+  expect notice(tab) != ""
+  expect_fit_sideways(tab)
 }
