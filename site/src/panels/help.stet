@@ -27,6 +27,14 @@ pub view Help() {
           " Stop a plate wholly inside each lamp's ring, and off the towel. There's a second star for spilling nothing, and a third for keeping to par. Each skim and each pull of the towel is a move. While you hold the towel, starting again after a pause or turning back is a new move."
         </p>
         <p>
+          <b>"My special is yours to write."</b>
+          " Choose a tool and press the counter, or drag to draw a streak or to move a thing. Everything has to lie on the steel. Plates and pots can't touch each other, nor can rings, and a pot can't touch a ring or the towel. Writing needs a pointer."
+        </p>
+        <p>
+          <b>"Cook it, and send it to a friend."</b>
+          " Its par is the fewest moves in which you've served it with nothing spilled. Once it has one, Copy link gives a link that holds the whole ticket. Any change to the layout wipes the par, and Undo brings it back."
+        </p>
+        <p>
           <b>"The keys aim, skim and whip."</b>
           " Flinging, spilling, sponging and slow towing need a pointer."
         </p>
