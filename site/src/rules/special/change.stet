@@ -14,6 +14,15 @@ pub fn Change.applied_to(self, layout: Layout) -> Layout fails Refusal {
       and if succeeds { result.things == layout.things + [thing] }
   }
 
+  // Remove takes just the one thing, and is refused only where there's nothing.
+  claim if self is :remove(place) {
+    if uppermost(layout.things, place) is some(index) {
+      succeeds and result.things == layout.things.without(index)
+    } else {
+      fails
+    }
+  }
+
   Layout.of(@proposal(layout.things))
 }
 

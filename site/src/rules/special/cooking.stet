@@ -10,7 +10,14 @@ import ./layout { Layout }
 import ./refusal { Refusal }
 import ./thing { Kind, Thing }
 
-pub fn set_up(layout: Layout) -> Kitchen { laid_out(layout.things, poured(layout.things)) }
+pub fn set_up(layout: Layout) -> Kitchen {
+  // It has no more plates or pots than the proofs about energy cover.
+  claim result.plates.size == layout.things.count(thing => thing is :plate(_, _))
+    and result.plates.size <= 12
+  claim result.pots.size <= 4 and every pot in result.pots { pot.radius == 11.0 }
+
+  laid_out(layout.things, poured(layout.things))
+}
 
 // Pouring is the slow part, so it's kept apart for callers that can skip it or reuse it.
 pub fn poured(things: [Thing]) -> Spills {

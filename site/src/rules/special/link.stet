@@ -3,9 +3,11 @@
 import codec
 import crc
 import ./cooking { objection }
-import ./layout { Layout }
+import ./layout { Layout, is_short }
 import ./special { Par, Special, Title }
 import ./thing { Spot, Thing }
+
+part proofs/link
 
 pub data Shared { title: Title, layout: Layout, par: Par }
 
@@ -28,9 +30,16 @@ pub fn write(shared: Shared) -> Text {
   // That leaves 380 of a link's 2,000 characters for the site's address.
   claim result.size <= 1620
 
+  proof is_short(shared.layout)
   things = codec.base64_url(pack(shared.layout))
   body = "{shared.par}.{things}.{codec.base64_url(shared.title)}"
-  "{body}.{crc.crc32(0, body)}"
+  prove things.size <= 300
+  prove "{shared.par}".size <= 20
+  prove shared.title.size <= 960
+  prove body.size <= 1602
+  checksum = crc.crc32(0, body)
+  prove "{checksum}".size <= 10
+  "{body}.{checksum}"
 }
 
 pub fn read(code: Str) -> Shared? {
@@ -46,12 +55,18 @@ pub fn read(code: Str) -> Shared? {
 pub proof fn reads_back(shared: Shared) {
   require objection(shared.layout) is none
   claim read(write(shared)) == shared
+
+  parses_back(shared)
+}
+
+fn fields(code: Str) -> (Str, Str, Str)? {
+  (par, some(after_par)) = code.cut('.') else return none
+  (things, some(after_things)) = after_par.cut('.') else return none
+  (par, things, after_things.cut('.').0)
 }
 
 fn parse(code: Str) -> Shared? {
-  (par, some(after_par)) = code.cut('.') else return none
-  (things, some(after_things)) = after_par.cut('.') else return none
-  (title, _) = after_things.cut('.')
+  (par, things, title) = try fields(code)
   title_bytes = try codec.from_base64_exact(title, codec.base64_url_safe)
   Shared {
     title: try Title.of(try title_bytes.utf8()),
@@ -63,8 +78,12 @@ fn parse(code: Str) -> Shared? {
 // Each thing is five bytes: what it is, and then two spots. All but a streak give their center
 // twice.
 fn pack(layout: Layout) -> List<u8> {
+  claim holds(result, layout.things)
+
   var packed = List<u8>()
-  for thing in layout.things {
+  for i, thing in layout.things {
+    invariant holds(packed, layout.things[..i])
+
     (start, end) = (thing.spot(), if thing is :streak(_, _, to) { to } else { thing.spot() })
     packed.extend([tag(thing), u8(start.x), u8(start.y), u8(end.x), u8(end.y)])
   }
@@ -72,12 +91,20 @@ fn pack(layout: Layout) -> List<u8> {
   packed
 }
 
+spec fn holds(packed: [u8], things: [Thing]) -> Bool {
+  packed.size == 5 * things.size and every i, thing in things { thing_at(packed, i) == thing }
+}
+
 fn unpack(packed: [u8]) -> Layout? {
+  claim every layout: Layout {
+    if holds(packed, layout.things) { result == layout }
+  }
+
   var things = List<Thing>()
   for i in 0..packed.size / 5 {
-    start = Spot { x: packed[5 * i + 1], y: packed[5 * i + 2] }
-    end = Spot { x: packed[5 * i + 3], y: packed[5 * i + 4] }
-    things.push(try tagged(packed[5 * i], start, end))
+    invariant things.size == i and every j, thing in things { thing_at(packed, j) == thing }
+
+    things.push(try thing_at(packed, i))
   }
 
   Layout.of(things) catch _ { return none }
@@ -98,8 +125,13 @@ fn tag(thing: Thing) -> u8 {
   }
 }
 
-fn tagged(number: u8, start: Spot, end: Spot) -> Thing? {
-  match number {
+fn thing_at(packed: [u8], index: Size) -> Thing? {
+  require 5 * index + 5 <= packed.size
+
+  at = 5 * index
+  start = Spot { x: packed[at + 1], y: packed[at + 2] }
+  end = Spot { x: packed[at + 3], y: packed[at + 4] }
+  match packed[at] {
     0 => :plate(:peas, start)
     1 => :plate(:custard, start)
     2 => :plate(:ravioli, start)
