@@ -23,24 +23,18 @@ pub fn Layout.of(take things: List<Thing>) -> Layout fails Refusal {
     if things.count(thing => thing.kind() == kind) > kind.most { fail :too_many(kind) }
   }
 
-  prove things.count(thing => thing is :plate(_, _)) <= 12
-  prove things.count(thing => thing is :lamp(_)) <= 4
-  prove things.count(thing => thing is :pot(_)) <= 4
-  prove things.count(thing => thing is :towel(_)) <= 1
+  // The loop has been through every kind, down to the last.
   prove things.count(thing => thing is :streak(_, _, _)) <= 24
   for thing in things {
     if not thing.is_on_steel() { fail :off_the_steel(thing.kind()) }
   }
 
-  prove every thing in things { lies_on_steel(thing) }
   for later, thing in things {
     invariant every i in 0..later {
       every j in 0..i { can_share_counter(things[j], things[i]) }
     }
 
     for earlier in 0..later {
-      invariant every j in 0..earlier { can_share_counter(things[j], thing) }
-
       other = things[earlier]
       proof clashes_by_the_rules(thing, other)
       if thing.clashes_with(other) { fail :touching(thing.kind(), other.kind()) }

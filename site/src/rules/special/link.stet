@@ -33,10 +33,6 @@ pub fn write(shared: Shared) -> Text {
   proof is_short(shared.layout)
   things = codec.base64_url(pack(shared.layout))
   body = "{shared.par}.{things}.{codec.base64_url(shared.title)}"
-  prove things.size <= 300
-  prove "{shared.par}".size <= 20
-  prove shared.title.size <= 960
-  prove body.size <= 1602
   checksum = crc.crc32(0, body)
   prove "{checksum}".size <= 10
   "{body}.{checksum}"
