@@ -132,7 +132,15 @@ test "every ticket has pots that the proofs cover, and no fling or whip nears th
   order: Order,
   goals: [(u8, u8); 12],
 ) {
-  var kitchen = set_up(order)
+  expect_within_proofs(set_up(order), goals)
+}
+
+test "nor does one on any written ticket" (seed: u32, goals: [(u8, u8); 12]) {
+  set_time_limit(2m)
+  expect_within_proofs(cooking.set_up(any_layout(seed)), goals)
+}
+
+fn expect_within_proofs(take kitchen: Kitchen, goals: [(u8, u8)]) {
   expect kitchen.pots.size <= 4 and kitchen.pots.all(pot => 0.0 <= pot.radius <= 1000.0)
   kitchen.grab(0, kitchen.plates[0].center + xy(0.0, 10.9))
   for (x, y) in goals {
