@@ -10,8 +10,8 @@ import ./scene { Scene }
 import ./svg { line_through }
 
 pub view Sketch(layout: Layout, pending: Change?) {
-  // Pouring takes too long to do at each move of the pointer, so a new streak is only a line so
-  // far.
+  // Nothing is poured again during a drag. A new streak is only a line until it's let go, which
+  // also shows it over the towel and off the steel.
   live streaks = layout.things.filter(thing => thing is :streak(_, _, _))
   live spills = poured(@streaks)
   live things = shown(layout, pending)

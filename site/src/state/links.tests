@@ -1,6 +1,6 @@
 import test_tabs { BrowserTab, css, open_tab }
 import ../helpers {
-  moves, notice, open_special, outline, play_out, put, ratings, slip, spot_of, spots_of,
+  moves, notice, open_special, outline, play_out, press, put, ratings, slip, spot_of, spots_of,
   write_custard_ticket,
 }
 import ../rules/special/samples { code_by_hand, custard_ticket, fullest, lamp, plate, pot }
@@ -123,6 +123,9 @@ test "a bad link opens On a break, says so, and changes nothing that's kept" {
       tab.reload()
     }
   }
+
+  press(tab, 100.0, 60.0)
+  expect notice(tab) == "" and tab.has_text(css(".hint"), "Pull a plate back")
 }
 
 test "going again to the link that's in the address starts its ticket again" {
@@ -131,4 +134,14 @@ test "going again to the link that's in the address starts its ticket again" {
   tab.click(css(".title", text: "Wet side"))
   tab.visit(address)
   expect selected(tab) == "dry_run"
+}
+
+test "going back from a link to the bare address disturbs nothing" {
+  tab = open_tab("/")
+  tab.visit("/#{code_by_hand(custard_ticket())}")
+  tab.click(css(".title", text: "Wet side"))
+  tab.back()
+  expect tab.address() == "/" and notice(tab) == "" and selected(tab) == "Wet side"
+  tab.forward()
+  expect selected(tab) == "By hand"
 }

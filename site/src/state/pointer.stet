@@ -59,6 +59,7 @@ pub fn down(id: Int, spot: Vector, time: F64) {
   // A pointer can only press twice if its release was lost.
   lose(id)
   if @press is not none or not play.is_open { return }
+  notice.clear()
   begun = begin(spot, time) else return
   @press = Press { id, gesture: begun }
   move(id, spot, time)

@@ -1,5 +1,6 @@
 // The player's own ticket, which the browser keeps between visits.
 import storage
+import unicode
 import extra/undo { History }
 import ../rules/orders { Score }
 import ../rules/special/change { Change }
@@ -39,7 +40,14 @@ pub fn take_back() {
 pub fn rename(text: Str) -> Bool {
   notice.clear()
   chosen = Title.of(text) else {
-    notice.show("A title needs 1 to 24 characters.")
+    notice.show(
+      if 1 <= unicode.grapheme_count(text) <= 24 {
+        "That title wouldn't fit in a link."
+      } else {
+        "A title needs 1 to 24 characters."
+      }
+    )
+
     return false
   }
 

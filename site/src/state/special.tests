@@ -53,6 +53,9 @@ test "a title is shown as plain text and kept, and an empty or a long one is ref
   tab.press("x")
   expect notice(tab) == "A title needs 1 to 24 characters."
   tab.type("Title", "")
+  tab.paste("Title", "e" + "\u{301}".repeat(480))
+  expect notice(tab) == "That title wouldn't fit in a link."
+  tab.type("Title", "")
   expect notice(tab) == "A title needs 1 to 24 characters."
   tab.focus("Clear")
   expect tab.value("Title") == "after? dream; swift fret"
