@@ -16,13 +16,13 @@ Skim spinning dinner plates across a steel counter, where wet and oily streaks b
 - **My special,** at the end of the rail, is a ticket that you write, cook to set its par, and share by a link. It has a section below.
 - **The panels** show the friction at each point of the chosen plate's foot, each food's jolt against its grip, and where the peas are. Slow motion makes them easier to follow.
 - **Keys** aim, skim and whip too, and `?` lists them. Flinging, spilling, sponging and slow towing need a pointer, and so does writing.
-- **On a phone,** the counter stands upright, or has the sliders and tools beside it if the phone is held sideways.
+- **On a phone,** the counter stands upright, or has the sliders and tools beside it if the phone is held sideways. The writing tools are beside it either way.
 
 Adding a plate leaves the chosen plate chosen. Start over keeps the plate that you last chose if it's in the fresh layout, and otherwise aims the first. A plate that's still moving can't be skimmed again. One whose center passes an open edge falls and breaks.
 
 ## Writing a ticket, and sending it
 
-**Writing.** Choose a tool, and press the counter. The change is made where you let go, and Escape calls it off. A layout has up to twelve plates, four lamps, four pots, one towel and 24 straight streaks, at whole centimeters. Nothing slides, spills or gets mopped meanwhile.
+**Writing.** Choose a tool, and press the counter, or drag for a streak or Move. The change is made where you let go, and Escape calls it off. A layout has up to twelve plates, four lamps, four pots, one towel and 24 straight streaks, at whole centimeters. Nothing slides, spills or gets mopped meanwhile.
 - Each plate, pot, ring and towel lies wholly on the steel, and may touch its edge. A streak's ends are on the steel, and if they're the same it's a round puddle.
 - Plates and pots don't touch each other, nor do rings, and a pot touches no ring and no towel. Anything else may overlap.
 - A change that breaks a rule or a limit is refused, and the line under the counter says why.
@@ -37,6 +37,7 @@ Adding a plate leaves the chosen plate chosen. Start over keeps the plate that y
 - Opening it starts that ticket, as one more on the rail, until another link takes its place. It can't be edited, its par is fixed, and it leaves your own special and stars alone.
 - The browser keeps the best stars for each linked ticket. One with another title, par or layout is another ticket.
 - A link that's cut short, unreadable, or holds a ticket that couldn't have been written and cooked opens On a break, and says so.
+- After the `#` comes `PAR.THINGS.TITLE.CHECKSUM`. The title is UTF-8 in unpadded base64url, and so are the things' bytes, five for each from the oldest: what it is, and two spots' x and y. All but a streak give their center twice. From 0, the things are peas, custard, ravioli, pot, towel, lamp, water, oil and sauce. The checksum is the CRC-32 of all that's before its dot, in decimal. It catches damage, and not forgery.
 - **A link's par is taken on trust,** if it's 1 or more. Nothing checks that the ticket can be served in that many moves, or at all.
 
 ## The rules that it keeps
@@ -60,7 +61,7 @@ Adding a plate leaves the chosen plate chosen. Start over keeps the plate that y
 
 **Once the plates and the towel have stopped, everything is at rest within five seconds.** Then every gauge says "holding", and the ticket is served or the dots come back. A plate that's in the hand hasn't stopped.
 - Food in a heap can creep too slowly to see. So once it has slipped for 1.5 seconds on a still plate, it stalls at a speed that starts from nothing and grows by 2.5 mm/s each second, if its grip can hold it there. Anything faster rolls on, and a ticket waits for it. That much is proved, for any wait of up to an hour.
-- Only tested: the five seconds, and that nothing on a plate is stopped at 5 mm/s or more. The tests draw moves on every ticket and in free play, and thousands of heaps of peas.
+- Only tested: the five seconds, and that nothing on a plate is stopped at 5 mm/s or more. The tests draw moves on every ticket, on random written layouts and in free play, and thousands of heaps of peas.
 
 **Every pea remains on a plate, the counter or the floor.**
 - Proved: no step makes or loses a pea, and nor does adding a plate lose one. Each is inside the rim of a whole plate, within the counter's edges, or on the floor inside the room. After a step, each whole plate's center is on the counter. Each of the three counts is right, and they add up to the number of peas. Starting over lays out a new kitchen.
@@ -75,9 +76,24 @@ Adding a plate leaves the chosen plate chosen. Start over keeps the plate that y
 - Only tested: the moves for starting again and turning back, which are compared with a plain model all along random drags, and that the page passes on the pointer's spots and times.
 
 **A ticket is served when each ring holds a plate and everything has stopped.**
-- Proved: it's lost just when a plate has broken. Otherwise it's served just when the plates, the towel, the food and the sauce have all stopped, and each ring holds a plate with no part outside it or over the towel. Rounding may decide the last hundredth of a millimeter. Every ticket has a ring, and no two overlap.
-- Proved: that earns one star, a second just when no food or sauce has left its plate, and a third just when the moves are within par.
-- Only tested: how the page counts moves, that nothing can be moved after a verdict, and that the best stars are kept. So is each ticket's par: it can be done for three stars, and one more move costs a star.
+- Proved: it's lost just when a plate has broken. Otherwise it's served just when the plates, the towel, the food and the sauce have all stopped, and each ring holds a plate with no part outside it or over the towel. Rounding may decide the last hundredth of a millimeter. Every ticket has a ring, and no two overlap. A written one is judged by the same function.
+- Proved: that earns one star, a second just when no food or sauce has left its plate, and a third just when the moves are within par. Where there's no par yet, the third goes just to a clean try, which sets it.
+- Only tested: how the page counts moves, that nothing can be moved after a verdict, and that the best stars are kept. So is the par of each of the eight: it can be done for three stars, and one more move costs a star.
+
+**Whether written, remembered or linked, no ticket breaks the rules of layout.**
+- Proved: every layout keeps the limits, lies on the steel, and has nothing touching that mustn't. A new thing is refused just when it would break one of those rules. A saved layout is tested against them as it's read, and one that fails gives bare steel.
+- Proved: Remove takes just one thing, which is of the first kind that's at the spot, and the newest of that kind. Whether a thing is at a spot is only tested, and so are Move and the snapping.
+- Proved: cooking is refused if there's no lamp, or there are fewer plates than lamps. Its kitchen has as many plates as were written, and no more plates or pots than the proofs about energy cover.
+- Only tested: the refusal of a ticket that's served already, that each thing is set up where it was written, the sentences, and how a title's characters are counted.
+
+**A written ticket's par and stars last just as long as its layout.**
+- Proved: a change that alters the layout wipes both, and one that's refused or alters nothing keeps both. When a served try is recorded, par becomes the fewer of its moves and the old par if it was clean, and otherwise stays. A try on some other layout changes nothing.
+- Only tested: that the page records each served try, Undo, the title, and what the browser keeps.
+
+**A link gives exactly the ticket that its writer cooked, and the same skims end the same way.**
+- Proved: any ticket that can be cooked reads back from its link with the same title, par and things, in the same order. That text is at most 1,620 characters, which leaves the site's address the rest of the 2,000.
+- Checked on every call: a link is opened only if it's the very text that its ticket would be written as, and that ticket can be cooked.
+- Only tested: that a cut or damaged link is refused, that the page copies and opens links, and that the same skims end the same way at any frame rate. That's for skims that are each taken once everything has stopped, since otherwise their timing counts.
 
 **A press lands on the spot that's drawn under it, and a phone held sideways shows all that play needs.** In any window from 667 by 375 to 932 by 430, that's the whole counter and its floor, the line of help with its count of moves, the Spin slider, Start over and any slip, without scrolling. The steel is at least 400 pixels long, only the slip covers it, and text is no smaller than on an upright phone. A finger beside the counter scrolls to the other controls, and the page never scrolls sideways.
 - Only tested: all of that, in Chromium, at the corners of the range and at some sizes within it. The sideways layout is used in any window that's 560 to 1000 pixels wide and at most 500 high.
@@ -93,9 +109,10 @@ Plain sliding friction turns a plate that's half in a puddle, but barely bends i
 | In site/src | |
 |-|-|
 | rules/ | The physics and the tickets, with no vars or views. Start at friction.stet, grip.stet and kitchen.stet |
+| rules/special/ | Written tickets. Start at layout.stet and link.stet |
 | rules/proofs/ | The lemmas behind the claims. solver.stet begins with the argument for why friction slows a plate |
-| state/ | The clock, the pointer, the keys, sound and saved stars |
+| state/ | The clock, the pointer, the keys, sound, saved stars, the player's own ticket and links |
 | picture/ | The SVG drawings |
 | panels/ | The stage and the controls around it |
 
-The page uses Stet's look, icons, tabs, dialog and shortcuts. It leaves out toasts, since a ticket's result has to stay until it's answered, and tooltips, since the line under the counter explains each tool on a touch screen too. It leaves out extra/undo, since a try is short and a ticket counts every move.
+The page uses Stet's look, icons, tabs, dialog and shortcuts, and extra/undo for writing. It leaves out toasts, since a ticket's result has to stay until it's answered and a refusal mustn't cover the counter or the tools on a phone, and tooltips, since the line under the counter explains each tool on a touch screen too. Play has no Undo, since a try is short and a ticket counts every move.
