@@ -11,14 +11,25 @@ Skim spinning dinner plates across a steel counter, where wet and oily streaks b
 
 - **Pull a plate back and let go.** Set its spin with the slider, or with the wheel during a pull. The dots show where it will go. Escape calls a pull off, and so does losing the pointer, as to a context menu.
 - **Drag the towel** slowly to tow what's on it, or fast to whip it out. It mops up as it goes.
-- **On a break** is free play. You can also fling plates by hand, spill water, oil and sauce, sponge them up, and bring out as many as twelve plates, while there's a clear spot for one.
+- **On a break** is free play. You can also fling plates by hand, spill water, oil and sauce, sponge them up, and bring out as many as twelve plates, while there's a clear spot for one. Take away gets rid of a plate, whole or broken, and has a section below.
 - **The other eight tickets** are challenges: stop a plate wholly inside each lamp's ring, and off the towel. There's a second star for spilling nothing, and a third for keeping to par. A skim or a pull of the towel is a move, and so is starting again or turning back within a pull. A broken plate ends the try. After the first ticket, the dots show only part of the path. The browser keeps your stars.
 - **My special,** at the end of the rail, is a ticket that you write, cook to set its par, and share by a link. It has a section below.
 - **The panels** show the friction at each point of the chosen plate's foot, each food's jolt against its grip, and where the peas are. Slow motion makes them easier to follow.
-- **Keys** aim, skim and whip too, and `?` lists them. Flinging, spilling, sponging and slow towing need a pointer, and so does writing.
+- **Keys** aim, skim and whip too, and `?` lists them. Flinging, spilling, sponging and slow towing need a pointer, and so do taking a plate away and writing.
 - **On a phone,** the counter stands upright, or has the sliders and tools beside it if the phone is held sideways. The writing tools are beside it either way.
 
 Adding a plate leaves the chosen plate chosen. Start over keeps the plate that you last chose if it's in the fresh layout, and otherwise aims the first. A plate that's still moving can't be skimmed again. One whose center passes an open edge falls and breaks.
+
+## Taking a plate away
+
+On a break, choose Take away and press a whole plate, or press within 11 cm of the middle of a broken plate's shards. It no longer counts toward the twelve.
+- One press takes one plate, as the pointer goes down, and dragging takes no more. A whole plate goes before shards, and of several shards, those of the plate that broke last.
+- A plate that's still moving stays, as do any shards under it, and the line under the counter says why. Other plates may be moving, and so may its own food.
+- **Its peas stay behind,** just where they were, since every pea has to remain on a plate, the counter or the floor. The rest of what's on the plate goes with it. The pot, the towel, the streaks and all that has been spilled stay.
+- Add plate's dishes keep their turns of peas, custard and ravioli, whichever plates were taken.
+- Pressing with Take away chooses no plate. If the chosen one is taken, the oldest whole plate is aimed, if there is one. Start over treats a plate that was taken as it does one that broke, so it's aimed again if it was the last that you chose and is in the fresh layout.
+
+**An open question for the owner:** may peas leave with their plate? The ticket doesn't say, so the rule in SPEC.md stands. Like any spilled peas, those left behind keep Add plate from using their spot, until a plate shoves them aside or you start over.
 
 ## Writing a ticket, and sending it
 
