@@ -10,6 +10,7 @@ import ./sauce { Dab }
 import ./top { Top }
 import ./vector { Vector }
 
+part shelf
 part proofs/kitchen
 
 // Every step is this many seconds, so that a throw goes the same way at any frame rate.
@@ -23,20 +24,28 @@ const quietest_clink = 8.0
 
 pub type Noise = clink(speed: F64) | smash
 
-// A plate keeps its place in the list when it breaks, so its position there is its name.
+// The plates are listed from the oldest, and one keeps its place when it breaks. Its serial is how
+// many were served before it, which names it even when its place changes.
 pub type Kitchen {
   pub top: Top,
   pub readonly pots: List<Pot>,
   pub readonly plates: List<Plate> = [],
   pub readonly dishes: List<Dish> = [],
+  pub readonly serials: List<Int> = [],
   pub readonly morsels: List<Morsel> = [],
   pub readonly sauce: List<Dab> = [],
+  pub readonly served: Int = 0,
 }
   // Food that's said to be on a plate is on one that exists, and is whole.
   claim every morsel in @morsels { morsel.place.is_supported_by(@plates) }
   // Each dab of sauce belongs to a plate, and each plate has its dish.
   claim every dab in @sauce { 0 <= dab.plate < @plates.size }
   claim @dishes.size == @plates.size
+  // Each plate has a serial, which no other has had or will have.
+  claim @serials.size == @plates.size and @served >= 0
+  claim every later, serial in @serials {
+    serial < @served and every earlier in 0..later { @serials[earlier] < serial }
+  }
 
 pub fn Kitchen.new(take top: Top = Top {}, take pots: List<Pot> = []) -> Kitchen {
   Kitchen { top, pots }
@@ -49,6 +58,8 @@ pub fn Kitchen.serve(edit self, dish: Dish, center: Vector) {
   index = @plates.size
   @plates.push(Plate { center })
   @dishes.push(dish)
+  @serials.push(@served)
+  @served += 1
   @morsels.append(dish.solids().map(((kind, spot)) => Morsel(kind, index, spot)))
   @sauce.append(dish.sauce().map(((spot, radius)) => Dab(index, spot, radius)))
 }

@@ -6,14 +6,16 @@ import ./play
 const showy_shot = Shot { aim: 0, strength: 66, spin: 10 }
 const plain_shot = Shot { aim: 0, strength: 45, spin: 0 }
 
+// The serial of the plate that the player last chose.
 var picked = 0
 pub var next = showy_shot
 
 live first_whole = play.world.plates.find_where(plate => not plate.is_broken)
 
 // When the plate that was picked breaks, the first whole one takes its place.
-pub live chosen = if play.world.plates.get(@picked) is some(plate) and not plate.is_broken {
-  some(@picked)
+pub live chosen = if play.world.serials.find(@picked) is some(index)
+    and not play.world.plates[index].is_broken {
+  some(index)
 } else {
   @first_whole
 }
@@ -31,10 +33,10 @@ pub fn reset(ticket: Ticket) {
 
 // Otherwise a plate that was added later would take the missing one's place, and the aim with it.
 pub fn forget_missing_plate() {
-  if @picked >= play.world.plates.size { @picked = 0 }
+  if not play.world.serials.has(@picked) { @picked = 0 }
 }
 
-pub fn pick(index: Int) { @picked = index }
+pub fn pick(index: Int) { @picked = play.world.serials[index] }
 pub fn set(choice: Shot) { @next = choice }
 pub fn set_aim(aim: Degrees) { @next.aim = aim }
 pub fn set_strength(strength: Percent) { @next.strength = strength }
@@ -51,7 +53,7 @@ pub fn nudge(degrees: Int = 0, strength: Int = 0, spin: Int = 0) {
 pub fn pick_next() {
   current = @chosen else return
   later = play.world.plates[current + 1..].find_where(plate => not plate.is_broken)
-  @picked = if later is some(skipped) { current + 1 + skipped } else { @first_whole else current }
+  pick(if later is some(skipped) { current + 1 + skipped } else { @first_whole else current })
 }
 
 pub fn skim() {

@@ -1,6 +1,5 @@
 // The kitchen that's on screen, and the clock that runs it.
-import ../rules/dish { Dish }
-import ../rules/kitchen { most_plates, tick }
+import ../rules/kitchen { tick }
 import ../rules/orders { Goal, judge }
 import ../rules/shot { Shot }
 import ../rules/special/cooking { lamps }
@@ -112,12 +111,8 @@ pub fn pour(liquid: Liquid, from: Vector, to: Vector) {
 
 pub fn sponge(from: Vector, to: Vector) { @world.top.spills.sponge(from, to, sponge_radius) }
 
-pub live can_serve =
-  @is_free_play and @world.plates.size < most_plates and @world.free_spot() is not none
+pub live can_serve = @is_free_play and @world.next_spot() is not none
 
-// The dishes take turns.
 pub fn serve() {
-  if @can_serve and @world.free_spot() is some(spot) {
-    @world.serve(Dish.all[@world.plates.size % Dish.all.size], spot)
-  }
+  if @is_free_play { @world.bring_out() }
 }
