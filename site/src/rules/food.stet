@@ -129,6 +129,15 @@ pub fn Morsel.is_in_the_way_at(self, center: Vector) -> Bool {
   not (loose.spot.distance_to(center) > plate.radius + @food.radius)
 }
 
+// What's left of it once the plate at `gone` is taken away, and the later plates have moved up. No
+// pea may be lost, so peas stay behind, and the rest of that plate's food goes with it.
+pub fn Morsel.without_plate(self, gone: Int, plates: [Plate]) -> Morsel? {
+  :on_plate(index, perch) = @place else return self
+  if index < gone { return self }
+  if index > gone { return Morsel { ..self, place: :on_plate(index - 1, perch) } }
+  if @food == :pea { Morsel { food: :pea, place: off_plate(plates[gone], perch) } } else { none }
+}
+
 // `crowding` is the push from its neighbors, which only counts once it's slipping.
 pub fn Morsel.advance(
   edit self,
@@ -196,8 +205,11 @@ fn ridden(
   }
 
   perch.ride(under, food.grip, around, seconds)
-  if perch.spot.length() <= plate.radius { return :on_plate(index, perch) }
+  if perch.spot.length() <= plate.radius { :on_plate(index, perch) } else { off_plate(under, perch) }
+}
 
+// Where food ends up once its plate is no longer under it. It keeps its speed.
+fn off_plate(under: Plate, perch: Perch) -> Place {
   offset = perch.spot.turned(under.angle)
   velocity = under.motion.at(offset) + (perch.slip else Vector {}).turned(under.angle)
   landed(Loose { spot: under.center + offset, velocity })

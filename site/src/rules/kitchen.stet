@@ -35,6 +35,7 @@ pub type Kitchen {
   pub readonly morsels: List<Morsel> = [],
   pub readonly sauce: List<Dab> = [],
   pub readonly served: Int = 0,
+  breakages: Int = 0,
 }
   // Food that's said to be on a plate is on one that exists, and is whole.
   claim every morsel in @morsels { morsel.place.is_supported_by(@plates) }
@@ -176,7 +177,7 @@ pub fn Kitchen.step(edit self) -> List<Noise> {
   }
 
   @top.advance(tick)
-  noises = move_plates(edit @plates, edit @top, @pots) + drop_plates(edit @plates)
+  noises = move_plates(edit @plates, edit @top, @pots) + drop_plates(edit @plates, edit @breakages)
   move_food(edit @morsels, @plates, @pots, @top)
   move_sauce(edit @sauce, @plates, edit @top)
   noises
@@ -207,7 +208,7 @@ spec fn are_ordinary(pots: [Pot]) -> Bool {
   pots.size <= 4 and every pot in pots { 0.0 <= pot.radius <= 1000.0 }
 }
 
-fn drop_plates(edit plates: [Plate]) -> List<Noise> {
+fn drop_plates(edit plates: [Plate], edit breakages: Int) -> List<Noise> {
   claim total_energy(plates) <= total_energy(old plates)
   claim every i, plate in plates {
     plate.motion.energy() == 0.0 or identical(plate, old plates[i])
@@ -220,7 +221,8 @@ fn drop_plates(edit plates: [Plate]) -> List<Noise> {
     invariant total_energy(plates) <= total_energy(old plates)
 
     if plate.is_falling() {
-      plate.smash()
+      breakages += 1
+      plate.smash(breakages)
       noises.push(:smash)
     }
   }

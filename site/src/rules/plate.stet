@@ -32,6 +32,8 @@ pub data Plate {
   lurch: Motion = Motion {},
   hand: Hand = :off,
   is_broken: Bool = false,
+  // This is 1 for the first plate to break in its kitchen, 2 for the next, and so on.
+  breakage: Int = 0,
 }
 
 pub fn Plate.is_at_rest(self) -> Bool { @motion.is_still() and @lurch.is_still() and @hand is :off }
@@ -40,6 +42,10 @@ pub fn Plate.can_be_skimmed(self) -> Bool { @is_at_rest() and not @is_broken }
 
 pub fn Plate.covers(self, spot: Vector) -> Bool {
   not @is_broken and @center.distance_to(spot) <= radius
+}
+
+pub fn Plate.has_shards_at(self, spot: Vector) -> Bool {
+  @is_broken and @center.distance_to(spot) <= radius
 }
 
 // These convert between a spot on the plate, which turns with it, and a spot on the counter.
@@ -131,11 +137,12 @@ pub fn Plate.travel(edit self, edit top: Top, seconds: F64) {
 // A plate tips over once its center is past the edge.
 pub fn Plate.is_falling(self) -> Bool { not @is_broken and not worktop.has(@center) }
 
-pub fn Plate.smash(edit self) {
+pub fn Plate.smash(edit self, breakage: Int) {
   outward = (@center - worktop.nearest(@center)).direction()
   @center = room.inset(5.0).nearest(@center + outward * 7.0)
   @motion = Motion {}
   @lurch = Motion {}
   @hand = :off
   @is_broken = true
+  @breakage = breakage
 }

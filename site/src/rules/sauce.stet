@@ -25,6 +25,12 @@ pub fn Dab.new(plate: Int, spot: Vector, radius: F64) -> Dab {
 
 pub fn Dab.is_at_rest(self) -> Bool { @has_dripped or @perch.slip is none }
 
+// Sauce goes with its plate when that's taken away, and the later plates move up.
+pub fn Dab.without_plate(self, gone: Int) -> Dab? {
+  if @plate == gone { return none }
+  Dab { ..self, plate: if @plate > gone { @plate - 1 } else { @plate } }
+}
+
 pub spec fn Dab.is_held_by(self, under: Plate) -> Bool {
   @perch.slip is none and not @perch.is_overpowered(under, sauce_grip)
 }
