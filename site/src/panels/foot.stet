@@ -18,6 +18,8 @@ pub view FootPanel() {
   <section class="panel" aria-label="Under the foot">
     if aim.chosen is some(index) and play.world.plates.get(index) is some(plate) {
       <Foot plate={plate}/>
+    } else if play.world.plates.is_empty() {
+      <p class="muted">"No plates are out."</p>
     } else {
       <p class="muted">"Every plate is on the floor."</p>
     }

@@ -36,6 +36,7 @@ view Tools() {
         :skim => <Icon name={icons.crosshair}/>
         :carry => <Icon name={icons.hand}/>
         :sponge => <Icon name={icons.eraser}/>
+        :take_away => <Icon name={icons.circle_minus}/>
         else => <Icon name={icons.droplet}/>
       }
       {tool.label}

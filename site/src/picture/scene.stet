@@ -12,7 +12,9 @@ import ./svg { at }
 pub view Scene(kitchen: Kitchen, lamps: [Vector]) {
   <Paints/>
   <Floor/>
-  for i, plate in kitchen.plates key i {
+
+  // Shards scatter as they appear, so they have to keep their key when an older plate is taken.
+  for i, plate in kitchen.plates key kitchen.serials[i] {
     if plate.is_broken {
       <Shards dish={kitchen.dishes[i]} center={plate.center} angle={plate.angle}/>
     }

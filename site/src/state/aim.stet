@@ -12,7 +12,7 @@ pub var next = showy_shot
 
 live first_whole = play.world.plates.find_where(plate => not plate.is_broken)
 
-// When the plate that was picked breaks, the first whole one takes its place.
+// When the plate that was picked breaks or is taken away, the first whole one takes its place.
 pub live chosen = if play.world.serials.find(@picked) is some(index)
     and not play.world.plates[index].is_broken {
   some(index)

@@ -7,6 +7,7 @@ import ../rules/special/link
 import ../rules/spills { Liquid, pour_radius }
 import ../rules/ticket { Ticket, on_a_break }
 import ../rules/vector { Vector }
+import ./notice
 import ./progress
 import ./sound
 import ./special
@@ -115,4 +116,10 @@ pub live can_serve = @is_free_play and @world.next_spot() is not none
 
 pub fn serve() {
   if @is_free_play { @world.bring_out() }
+}
+
+pub fn take_away(spot: Vector) {
+  if @is_free_play and @world.take_away(spot) == :still_moving {
+    notice.show("A plate that's still moving can't be taken away.")
+  }
 }

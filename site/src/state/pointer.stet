@@ -9,13 +9,14 @@ import ./play
 import ./special
 import ./writing { Pen }
 
-pub table Tool | label: Str | liquid: Liquid? | hint: Str {
-  skim         | "Skim"     | none            | "Pull a plate back and let go. Or drag the towel: slowly to tow, fast to whip."
-  carry        | "Fling"    | none            | "Drag a plate and let go on the move. Take it by the rim to set it spinning."
-  sponge       | "Sponge"   | none            | "Drag to wipe the steel dry."
-  water        | "Water"    | :water          | "Drag to spill water. A plate with one side in it is shouldered away."
-  oil          | "Oil"      | :oil            | "Drag to spill oil. A plate glides a long way on it."
-  sauce        | "Sauce"    | :sauce          | "Drag to spill sauce. It's tacky, and drags a plate to a stop."
+pub table Tool | label: Str  | liquid: Liquid? | hint: Str {
+  skim         | "Skim"      | none            | "Pull a plate back and let go. Or drag the towel: slowly to tow, fast to whip."
+  carry        | "Fling"     | none            | "Drag a plate and let go on the move. Take it by the rim to set it spinning."
+  sponge       | "Sponge"    | none            | "Drag to wipe the steel dry."
+  take_away    | "Take away" | none            | "Press a plate or its shards to take it away. Its peas stay behind."
+  water        | "Water"     | :water          | "Drag to spill water. A plate with one side in it is shouldered away."
+  oil          | "Oil"       | :oil            | "Drag to spill oil. A plate glides a long way on it."
+  sauce        | "Sauce"     | :sauce          | "Drag to spill sauce. It's tacky, and drags a plate to a stop."
 }
 
 pub type Gesture =
@@ -69,6 +70,12 @@ fn begin(spot: Vector, time: F64) -> Gesture? {
   if play.is_writing { return :writing(spot, spot) }
   if @tool.liquid is some(liquid) { return :pouring(liquid, spot) }
   if @tool == :sponge { return :wiping(spot) }
+
+  // The press does it all, so there's no gesture for a drag to go on with.
+  if @tool == :take_away {
+    play.take_away(spot)
+    return none
+  }
 
   if play.world.plate_at(spot) is some(index) {
     aim.pick(index)

@@ -29,6 +29,7 @@ test "a pull isn't called off when some other touch is canceled" {
 }
 
 // One drag of each kind on a break, with the tool for it and where it starts. Each goes 14 cm left.
+// Take away has none.
 const drags: List<(Tool, Vector)> = [
   (:skim, xy(28.0, 42.0)),
   (:skim, xy(185.0, 30.0)),
@@ -63,7 +64,7 @@ fn goes_on_after(tab: BrowserTab, tool: Tool, from: Vector, interrupt: fn()) -> 
 test "no drag goes on once its pointer has been lost or canceled" {
   set_time_limit(2m)
   tab = open_tab("/")
-  expect Tool.all.all(tool => drags.any(drag => drag.0 == tool))
+  expect Tool.all.filter(tool => not drags.any(drag => drag.0 == tool)) == [Tool.take_away]
   for (tool, from) in drags {
     expect goes_on_after(tab, tool, from, () => {})
     for event in ["pointercancel", "lostpointercapture"] {
