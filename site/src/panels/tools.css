@@ -1,6 +1,8 @@
-section { display: grid; grid-template-columns: repeat(3, 1fr); gap: 5px; align-content: space-between; }
-.own { grid-template-columns: 1fr 1fr; }
-button { padding-inline: 2px; min-width: 0; white-space: nowrap; }
+/* The first four tools go two to a row, and the other buttons go three to a row. */
+section { display: grid; grid-template-columns: repeat(6, 1fr); gap: 5px; align-content: space-between; }
+button { grid-column: span var(--span, 2); padding-inline: 2px; min-width: 0; white-space: nowrap; }
+.skim, .carry, .sponge, .take_away { --span: 3; }
+.own { grid-template-columns: 1fr 1fr; --span: 1; }
 .water :global(svg) { color: var(--water); fill: var(--water); }
 .oil :global(svg) { color: var(--oil); fill: var(--oil); }
 .sauce :global(svg) { color: var(--sauce); fill: var(--sauce); }
@@ -8,5 +10,8 @@ button { padding-inline: 2px; min-width: 0; white-space: nowrap; }
 /* On a phone held sideways, only the top of the panel is sure to be in the window. */
 @media (560px <= width <= 1000px) and (height <= 500px) {
   section { grid-template-columns: 1fr 1fr; }
-  button:last-child { order: -1; grid-column: span 2; }
+  button { grid-column: auto; }
+  .take_away :global(svg) { display: none; }
+  button:last-child, section:not(.own) > button:nth-last-child(2) { order: -1; }
+  .own > button:last-child { grid-column: span 2; }
 }

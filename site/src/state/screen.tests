@@ -152,6 +152,32 @@ test "on a phone held sideways, a finger beside the counter scrolls down to the 
   expect is_inside(tab.bounding_box(css("[aria-label=Food]")), 667, 375)
 }
 
+test "Take away can be reached and used by a finger, on a phone either way up" {
+  set_time_limit(2m)
+  for (width, height) in [(390, 800), (667, 375)] {
+    tab = open_phone()
+    tab.resize(width, height)
+    tab.tap("Take away")
+    scroll_to_top(tab)
+    ravioli = in_picture(Spot { x: 36, y: 69 }, width < height)
+    tab.finger_down(pass(), ravioli.x, ravioli.y)
+    tab.finger_up()
+    expect spots_of(tab, ".plate") == [xy(28.0, 42.0), xy(160.0, 21.0)]
+    expect not tab.overflows_horizontally(css("html, [aria-label=Tools] button"))
+    if width > height { expect_fit(tab, width, height) }
+    tab.close()
+  }
+}
+
+test "on a desk, the tools fit their buttons and the whole page fits the window" {
+  tab = open_tab("/")
+  for (width, height) in [(1070, 768), (1280, 800), (1920, 1080)] {
+    tab.resize(width, height)
+    expect is_inside(tab.bounding_box(css("main")), width, height)
+    expect not tab.overflows_horizontally(css("[aria-label=Tools] button"))
+  }
+}
+
 // Which plate a click chooses, starting from the peas. `point_at` goes by where things are drawn.
 fn chosen_by_click(tab: BrowserTab, spot: Vector) -> Vector {
   for at in [xy(28.0, 42.0), spot] {
