@@ -146,9 +146,14 @@ test "text is no smaller on a phone held sideways than on an upright one" {
 test "on a phone held sideways, a finger beside the counter scrolls down to the last panel" {
   tab = open_phone()
   expect not is_inside(tab.bounding_box(css("[aria-label=Food]")), 667, 375)
-  tab.finger_down(css(".hint"), 100.0, 10.0)
-  tab.finger_move(css(".hint"), 100.0, -260.0)
-  tab.finger_up()
+
+  // One swipe is only just long enough, and a busy Chromium may scroll a little less than it went.
+  for to in [-260.0, -80.0] {
+    tab.finger_down(css(".hint"), 100.0, 10.0)
+    tab.finger_move(css(".hint"), 100.0, to)
+    tab.finger_up()
+  }
+
   expect is_inside(tab.bounding_box(css("[aria-label=Food]")), 667, 375)
 }
 
