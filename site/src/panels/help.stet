@@ -23,6 +23,10 @@ pub view Help() {
           " Peas roll at almost anything, sauce creeps outward on a fast spin, and a custard leans long before it slides."
         </p>
         <p>
+          <b>"On a break, Take away makes room."</b>
+          " Twelve plates can be out, whole or broken. Press one that has stopped, or its shards, and it's gone. Its peas stay behind. Taking a plate away needs a pointer."
+        </p>
+        <p>
           <b>"The tickets are challenges."</b>
           " Stop a plate wholly inside each lamp's ring, and off the towel. There's a second star for spilling nothing, and a third for keeping to par. Each skim and each pull of the towel is a move. While you hold the towel, starting again after a pause or turning back is a new move."
         </p>

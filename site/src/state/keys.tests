@@ -70,6 +70,8 @@ test "help opens by its button or its key, and the keys are quiet behind it" {
   expect tab.has_text(role(:dialog), "Whip the towel")
   expect tab.has_text(role(:dialog), "starting again after a pause or turning back is a new move")
   expect tab.has_text(role(:dialog), "Flinging, spilling, sponging and slow towing need a pointer.")
+  expect tab.has_text(role(:dialog), "Press one that has stopped, or its shards, and it's gone.")
+  expect tab.has_text(role(:dialog), "Taking a plate away needs a pointer.")
   expect tab.has_text(role(:dialog), "Writing needs a pointer.")
   expect tab.has_text(role(:dialog), "Copy link gives a link that holds the whole ticket.")
   tab.press("w")
