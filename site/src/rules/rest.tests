@@ -46,7 +46,7 @@ fn any_shot(edit rng: Rng) -> Shot {
   Shot { aim: rng.between(-180, 180), strength: rng.between(0, 100), spin: rng.between(-25, 25) }
 }
 
-type Move = skim | whip | tow | fling | pour | add_plate
+type Move = skim | whip | tow | fling | pour | add_plate | take_away
 
 fn make(move: Move, edit kitchen: Kitchen, edit rng: Rng) {
   index = rng.below(kitchen.plates.size)
@@ -70,7 +70,11 @@ fn make(move: Move, edit kitchen: Kitchen, edit rng: Rng) {
       kitchen.top.spills.pour(liquid, any_spot(edit rng), any_spot(edit rng), 4.5)
     }
     :add_plate => if kitchen.free_spot() is some(spot) {
-      kitchen.serve(Dish.all[kitchen.plates.size % Dish.all.size], spot)
+      kitchen.serve(Dish.all[kitchen.served % Dish.all.size], spot)
+    }
+    // One is left for the next move.
+    :take_away => if kitchen.plates.size > 1 {
+      _ = kitchen.take_away(copy kitchen.plates[index].center)
     }
   }
 }
