@@ -132,6 +132,8 @@ pub fn Morsel.is_in_the_way_at(self, center: Vector) -> Bool {
 // What's left of it once the plate at `gone` is taken away, and the later plates have moved up. No
 // pea may be lost, so peas stay behind, and the rest of that plate's food goes with it.
 pub fn Morsel.without_plate(self, gone: Int, plates: [Plate]) -> Morsel? {
+  claim if result is some(left) { left.food == @food } else { @food != :pea }
+
   :on_plate(index, perch) = @place else return self
   if index < gone { return self }
   if index > gone { return Morsel { ..self, place: :on_plate(index - 1, perch) } }
@@ -205,7 +207,11 @@ fn ridden(
   }
 
   perch.ride(under, food.grip, around, seconds)
-  if perch.spot.length() <= plate.radius { :on_plate(index, perch) } else { off_plate(under, perch) }
+  if perch.spot.length() <= plate.radius {
+    :on_plate(index, perch)
+  } else {
+    off_plate(under, perch)
+  }
 }
 
 // Where food ends up once its plate is no longer under it. It keeps its speed.

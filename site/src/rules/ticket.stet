@@ -12,6 +12,8 @@ pub const on_a_break = Ticket.printed(:on_a_break)
 
 // Nothing is in play while a ticket is being written.
 pub fn Ticket.set_up(self) -> Kitchen {
+  claim result.plates.size <= 12
+
   match self {
     :printed(order) => layouts.set_up(order)
     :writing => Kitchen()
