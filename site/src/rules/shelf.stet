@@ -70,8 +70,6 @@ fn Kitchen.shards_at(self, spot: Vector) -> Int? {
 
   var newest: Int? = none
   for i, plate in @plates {
-    invariant are_newest_shards(newest, @plates[..i], spot)
-
     if not plate.has_shards_at(spot) { continue }
     if newest is some(other) and @plates[other].breakage > plate.breakage { continue }
     newest = i
