@@ -201,3 +201,26 @@ test "Take away can't be used on a ticket, a linked ticket or a cooked special" 
   expect not tab.is_visible("Take away")
   expect_a_pull_to_skim(tab, xy(30.0, 45.0))
 }
+
+test "plates can be swapped until their peas fill the counter, and a break shot still comes to rest" {
+  set_time_limit(5m)
+  tab = open_tab("/")
+  tab.click("Sound")
+  tab.click("Take away")
+  add_plates(tab, 9)
+  var served = 12
+  loop {
+    oldest = spot_of(tab, ":nth-child(1 of .plate)")
+    press(tab, oldest.x, oldest.y)
+    tab.pointer_up()
+    if tab.is_disabled("Add plate") { break }
+    tab.click("Add plate")
+    served += 1
+  }
+
+  expect served > 12 + 30 and tab.count(css(".plate")) == 11
+  play_out(tab, -30, 100, 25)
+  every_pea = 12 * served.ceil_div(3)
+  expect tab.texts(css("li > b")).filter_map(text => text.to_int()).sum() == every_pea
+  expect tab.count(css(".morsel.pea")) == every_pea
+}
