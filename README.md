@@ -29,7 +29,7 @@ On a break, choose Take away and press a whole plate, or press within 11 cm of t
 - Add plate's dishes keep their turns of peas, custard and ravioli, whichever plates were taken.
 - Pressing with Take away chooses no plate. If the chosen one is taken, the oldest whole plate is aimed, if there is one. Start over treats a plate that was taken as it does one that broke, so it's aimed again if it was the last that you chose and is in the fresh layout.
 
-**An open question for the owner:** may peas leave with their plate? The ticket doesn't say, so the rule in SPEC.md stands. Like any spilled peas, those left behind keep Add plate from using their spot, until a plate shoves them aside or you start over.
+**An open question for the owner:** may peas leave with their plate? The ticket doesn't say, so the rule in SPEC.md stands. Like any spilled peas, those left behind keep Add plate from using their spot, until a plate shoves them aside or you start over. With twelve out, swapping one plate after another uses up the room after about 35 swaps.
 
 ## Writing a ticket, and sending it
 
@@ -75,9 +75,15 @@ On a break, choose Take away and press a whole plate, or press within 11 cm of t
 - Only tested: the five seconds, and that nothing on a plate is stopped at 5 mm/s or more. The tests draw moves on every ticket, on random written layouts and in free play, and thousands of heaps of peas.
 
 **Every pea remains on a plate, the counter or the floor.**
-- Proved: no step makes or loses a pea, and nor does adding a plate lose one. Each is inside the rim of a whole plate, within the counter's edges, or on the floor inside the room. After a step, each whole plate's center is on the counter. Each of the three counts is right, and they add up to the number of peas. Starting over lays out a new kitchen.
+- Proved: no step makes or loses a pea, and nor does taking a plate away. Adding a plate loses none. Each is inside the rim of a whole plate, within the counter's edges, or on the floor inside the room. After a step, each whole plate's center is on the counter. Each of the three counts is right, and they add up to the number of peas. Starting over lays out a new kitchen.
 - Proved: the spot that's found for a new plate is clear of plates, pots and spilled food.
-- Only tested: that the page shows those counts and draws each pea, and that it does find such a spot and put the plate there.
+- Only tested: that the page shows those counts and draws each pea, that it does find such a spot and put the plate there, and that a taken plate's peas are left just where they were.
+
+**There are never more than twelve plates out, and taking one away disturbs no other.**
+- Proved: every ticket and break begins with at most twelve. Add plate brings out one more just when a spot is found and fewer than twelve are out, whole or broken.
+- Proved: a press with Take away does nothing just when no plate's center, or middle of its shards, is within 11 cm. It's refused only if a plate there is moving. Otherwise it takes one plate that's there and at rest, a whole one before shards, and newer shards before older. That shards are numbered in the order that they fell is only tested.
+- Proved: every other plate keeps its place and motion, and the pots, the towel and the streaks are unchanged. The kitchen no longer has the plate, so there's nothing to bump into.
+- Only tested: that the other plates keep their food, the dishes' turns, which plate is aimed, and that the tool works only on a break and once a press.
 
 **One straight, unbroken drag of the towel is one move, and starting again or turning back is another.** The first move is counted once the pointer is 0.8 cm from where it was pressed, and begins at the press. Holding the towel before that is free, and so are a pause alone and letting go. Distances are on the counter, and time is real time, in slow motion too.
 - It starts again when it has been still for half a second, and then gets more than 3 cm from the spot where it paused. The new move begins at that spot, which further pauses within the 3 cm don't shift. Still means that the browser reports no change of place at all, so the slowest crawl isn't a pause unless half a second passes between its steps.
