@@ -53,35 +53,38 @@ On a break, choose Take away and press a whole plate, or press within 11 cm of t
 
 ## The rules that it keeps
 
+The proofs are about the rules alone. What the page draws and keeps, and how its controls call the rules, are only tested.
+
 **Friction at each point comes from whatever is on the counter there.**
-- Proved: each of the foot's 24 points is given the towel and its velocity if that's under it. Otherwise it's given the topmost liquid that's wet there, where sauce lies on oil and oil on water, or else steel. A spot is wet as the depths at the four nearest points of the spills' grid say, though rounding may decide a puddle's very edge.
-- Proved: a point that overhangs the counter is given what's on the edge nearest to it. Nothing is ever given a surface from beyond the edge.
-- Proved: a plate's friction is worked out from those points, whether or not it's in the hand. At up to 64 m/s, the most that each can drag is its own surface's friction, under a tenth to twice its share of the weight.
+- Proved: each of the 24 points of a plate's foot feels the towel and its motion, if that's under it. Otherwise it feels the topmost liquid there, or else steel. Sauce lies on oil, and oil on water. Spills are kept as depths on a grid, and the four nearest depths decide whether a spot is wet, though rounding may decide a puddle's very edge.
+- Proved: a point that overhangs the counter feels what's on the edge nearest to it, and never a surface beyond the edge.
+- Proved: a plate's friction is worked out from those points, whether or not it's in the hand. At up to 64 m/s, the most that a point can drag is its own surface's friction times the weight that it bears. That weight is proved only to lie between about a tenth of an even share and twice it.
 - Only tested: that a spill is where it was poured, the surfaces' numbers, and the size and direction of the forces. Those are compared with textbook distances, and with a plain model that shares no code. So is the friction on loose food. A test also checks that the outlines match what a plate feels, at the points of the grid. The picture then rounds those outlines a little.
 
 **On a still surface, friction never adds energy.**
-- Proved, rounding and all: while the towel is still, friction stops a plate that's left to itself, or takes a set least amount of its energy. That least is far below the real loss, so how fast a plate slows, and that it isn't stopped short, are only tested.
+- Proved, rounding and all: while the towel is still, each step of friction stops a plate that's left to itself, or takes some of its energy. The loss that's proved is far below the real one, so how fast a plate slows, and that it isn't stopped short, are only tested.
 - Proved: over a whole step with the towel still and no hand on any plate, friction, hits and falls together add no energy to the plates. Rounding is allowed under a millionth of a joule a step.
-- Those two proofs cover up to the energy of one plate at 44 m/s, and the second up to twelve plates and four pots. That play stays within the limits is only tested. Beyond that energy, friction is checked on every call, and a plate that would gain keeps the motion that it had. Within it, the check is proved to hide nothing.
-- Proved: in no step does food on the floor speed up, and the counter's friction never speeds up loose food on still ground. That a bounce off something still doesn't either is only tested.
+- Those two proofs hold up to the energy of one plate at 44 m/s, and the second for up to twelve plates and four pots. That play stays within those limits is only tested. Above that energy, the rule for friction is checked on every call, and a plate that would gain energy keeps the motion that it had.
+- Proved: in no step does food on the floor speed up, and the counter's friction never speeds up loose food on still ground. It's only tested that food gains no speed by bouncing off something still.
 
 **Food slips only when the plate's jolt exceeds its grip.**
-- Proved: in every step, solid food or sauce that's sitting on a whole plate stays exactly where it is on it, unless the jolt at that spot is more than its grip. Not even another pea can dislodge it. Whenever the jolt is greater, it lets go. The jolt is worked out from that step's real change in the plate's motion, and equals a formula that the claims write out separately. A plate that glides evenly, with no spin, has none.
+- Proved: in every step, solid food or sauce that's sitting on a whole plate stays exactly where it is on it, unless the jolt at that spot is more than its grip. Not even another pea can dislodge it. Whenever the jolt is greater, it lets go. The jolt is worked out from the plate's spin and that step's real change in its motion. A plate that glides evenly, with no spin, has none.
 - Proved: what's slipping takes hold again only in a step when its grip can bear the jolt, and it has stopped dead or stalled. Only solid food stalls, as the next rule says. Solid food that has stopped or stalled does take hold, if its grip can also bear the push of the rim and its neighbors.
-- Only tested: that the formula is a spot's real acceleration, which is measured from the plate's path in whole skims, the grips' numbers, the gauges, and how food moves once it's slipping. A custard's lean isn't a slip, since its base stays put.
+- Only tested: the grips' numbers, the gauges, how food moves once it's slipping, and that the jolt matches a spot's real acceleration, as measured from the plate's path. A custard's lean isn't a slip, since its base stays put.
 
 **Once the plates and the towel have stopped, everything is at rest within five seconds.** Then every gauge says "holding", and the ticket is served or the dots come back. A plate that's in the hand hasn't stopped.
-- Food in a heap can creep too slowly to see. So once it has slipped for 1.5 seconds on a still plate, it stalls at a speed that starts from nothing and grows by 2.5 mm/s each second, if its grip can hold it there. Anything faster rolls on, and a ticket waits for it. That much is proved, for any wait of up to an hour.
+- Food in a heap can creep too slowly to see. So once it has slipped for 1.5 seconds on a still plate, it stalls if it's slow enough and its grip can hold it there. The speed that counts as slow enough starts from nothing, and grows by 2.5 mm/s each second.
+- Proved, for any wait of up to an hour: food stalls just as that says. Anything faster rolls on, and a ticket waits for it.
 - Only tested: the five seconds, and that nothing on a plate is stopped at 5 mm/s or more. The tests draw moves on every ticket, on random written layouts and in free play, and thousands of heaps of peas.
 
 **Every pea remains on a plate, the counter or the floor.**
-- Proved: no step makes or loses a pea, and nor does taking a plate away. Adding a plate loses none. Each is inside the rim of a whole plate, within the counter's edges, or on the floor inside the room. After a step, each whole plate's center is on the counter. Each of the three counts is right, and they add up to the number of peas. Starting over lays out a new kitchen.
+- Proved: no step makes or loses a pea, and nor does taking a plate away. Adding a plate loses none. Each is inside the rim of a whole plate, within the counter's edges, or on the floor inside the room. After a step, each whole plate's center is on the counter. The counts of peas on plates, the counter and the floor are right, and add up to all of them. Start over begins again with fresh peas.
 - Proved: the spot that's found for a new plate is clear of plates, pots and spilled food.
-- Only tested: that the page shows those counts and draws each pea, that it does find such a spot and put the plate there, and that a taken plate's peas are left just where they were.
+- Only tested: that Add plate does find such a spot and put the plate there, and that a taken plate's peas are left just where they were.
 
 **There are never more than twelve plates out, and taking one away disturbs no other.**
-- Proved: every ticket and break begins with at most twelve. Add plate brings out one more just when a spot is found and fewer than twelve are out, whole or broken.
-- Proved: a press with Take away does nothing just when no plate's center, or middle of its shards, is within 11 cm. It's refused only if a plate there is moving. Otherwise it takes one plate that's there and at rest, a whole one before shards, and newer shards before older. That shards are numbered in the order that they fell is only tested.
+- Proved: every ticket and break begins with at most twelve. Add plate brings out one more just when fewer than twelve are out, whole or broken, and a spot is found. Other plates and spilled food can leave it with no spot before there are twelve.
+- Proved: a press with Take away finds each plate whose center, or the middle of whose shards, is within 11 cm. If there's none, nothing changes. It's refused only if one of them is moving. Otherwise it takes just one of them, which is at rest: a whole one before shards, and newer shards before older. That shards are numbered in the order that they fell is only tested.
 - Proved: every other plate keeps its place and motion, and the pots, the towel and the streaks are unchanged. The kitchen no longer has the plate, so there's nothing to bump into.
 - Only tested: that the other plates keep their food, the dishes' turns, which plate is aimed, and that the tool works only on a break and once a press.
 
@@ -90,21 +93,22 @@ On a break, choose Take away and press a whole plate, or press within 11 cm of t
 - It turns back when it's more than 20 cm nearer to where this move began than it was at its farthest. The new move begins at that farthest spot.
 - A movement that does both counts once, as starting again. That holds even if it turns back just before it has gone the 3 cm, so long as it doesn't pause in between.
 - Proved: a drag of any length or speed that gets 0.8 cm from its press is exactly one move, if it always moves on within half a second and never comes more than 20 cm back toward the press. A pointer that stays where it is costs nothing.
-- Only tested: the moves for starting again and turning back, which are compared with a plain model all along random drags, and that the page passes on the pointer's spots and times.
+- Only tested: the moves for starting again and turning back, which are compared with a plain model all along random drags.
 
 **A ticket is served when each ring holds a plate and everything has stopped.**
 - Proved: it's lost just when a plate has broken. Otherwise it's served just when the plates, the towel, the food and the sauce have all stopped, and each ring holds a plate with no part outside it or over the towel. Rounding may decide the last hundredth of a millimeter. Every ticket has a ring, and no two overlap. A written one is judged by the same function.
-- Proved: that earns one star, a second just when no food or sauce has left its plate, and a third just when the moves are within par. Where there's no par yet, the third goes just to a clean try, which sets it.
+- Proved: a served ticket earns one star, a second just when no food or sauce has left its plate, and a third just when the moves are within par. Where there's no par yet, the third goes just to a clean try, which sets it.
 - Only tested: how the page counts moves, that nothing can be moved after a verdict, and that the best stars are kept. So is the par of each of the eight: it can be done for three stars, and one more move costs a star.
 
 **Whether written, remembered or linked, no ticket breaks the rules of layout.**
-- Proved: every layout keeps the limits, lies on the steel, and has nothing touching that mustn't. A new thing is refused just when it would break one of those rules. A saved layout is tested against them as it's read, and one that fails gives bare steel.
+- Proved: every layout keeps the limits, lies on the steel, and has nothing touching that mustn't. A new thing is refused just when it would break one of those rules.
+- Checked on every read: a saved layout keeps those rules. One that doesn't gives bare steel, with no warning.
 - Proved: Remove takes just one thing, which is of the first kind that's at the spot, and the newest of that kind. Whether a thing is at a spot is only tested, and so are Move and the snapping.
-- Proved: cooking is refused if there's no lamp, or there are fewer plates than lamps. Its kitchen has as many plates as were written, and no more plates or pots than the proofs about energy cover.
+- Proved: cooking is refused if there's no lamp, or there are fewer plates than lamps. A cooked ticket has as many plates as were written, and no more plates or pots than the proofs about energy cover.
 - Only tested: the refusal of a ticket that's served already, that each thing is set up where it was written, the sentences, and how a title's characters are counted.
 
 **A written ticket's par and stars last just as long as its layout.**
-- Proved: a change that alters the layout wipes both, and one that's refused or alters nothing keeps both. When a served try is recorded, par becomes the fewer of its moves and the old par if it was clean, and otherwise stays. A try on some other layout changes nothing.
+- Proved: a change that alters the layout wipes both, and one that's refused or alters nothing keeps both. A served try with nothing spilled sets the par if there's none, and lowers it if it took fewer moves. No other try changes it. A try on a layout that has since been changed counts for nothing.
 - Only tested: that the page records each served try, Undo, the title, and what the browser keeps.
 
 **A link gives exactly the ticket that its writer cooked, and the same skims end the same way.**
@@ -115,7 +119,7 @@ On a break, choose Take away and press a whole plate, or press within 11 cm of t
 **A press lands on the spot that's drawn under it, and a phone held sideways shows all that play needs.** In any window from 667 by 375 to 932 by 430, that's the whole counter and its floor, the line of help with its count of moves, the Spin slider, Start over and any slip, without scrolling. The steel is at least 400 pixels long, only the slip covers it, and text is no smaller than on an upright phone. A finger beside the counter scrolls to the other controls, and the page never scrolls sideways.
 - Only tested: all of that, in Chromium, at the corners of the range and at some sizes within it. The sideways layout is used in any window that's 560 to 1000 pixels wide and at most 500 high.
 
-It's also proved that smearing neither makes nor loses liquid, and that sauce drips onto the counter only from a whole plate. Tests show that the forecast is exactly what then happens. The sounds have been tested only by which notes are asked for. No proof covers what the page draws, or how its controls call the rules.
+It's also proved that smearing neither makes nor loses liquid, and that sauce drips onto the counter only from a whole plate. The dots are only tested, by checking that a break's first skim ends exactly where they say. A plate that stops wedged in a gap can then shift by a centimeter or so, which they don't foresee. The sounds have been tested only by which notes are asked for.
 
 ## Where it departs from a real kitchen
 
