@@ -17,6 +17,7 @@ Skim spinning dinner plates across a steel counter, where wet and oily streaks b
 - **The panels** show the friction at each point of the chosen plate's foot, each food's jolt against its grip, and where the peas are. Slow motion makes them easier to follow.
 - **Keys** aim, skim and whip too, and `?` lists them. Flinging, spilling, sponging and slow towing need a pointer, and so do taking a plate away and writing.
 - **On a phone,** the counter stands upright, or has the sliders and tools beside it if the phone is held sideways. The writing tools are beside it either way.
+- **Whenever another ticket begins,** however it's reached, the page goes to its top, with that ticket's whole tab showing on the rail. When the window's width or your special's title changes, the rail alone brings the tab back into sight. A title that's too long for the rail is cut short there. Start over and Try again scroll nothing.
 
 Adding a plate leaves the chosen plate chosen. Start over keeps the plate that you last chose if it's in the fresh layout, and otherwise aims the first. A plate that's still moving can't be skimmed again. One whose center passes an open edge falls and breaks.
 

@@ -12,7 +12,9 @@
   border-radius: 0;
   box-shadow: none;
   background: none;
+  container-type: inline-size;
   overflow-x: auto;
+  scroll-padding-inline: 8px;
   scrollbar-width: none;
 }
 
@@ -41,7 +43,8 @@
 .rail :global([role="tab"][aria-selected="true"]) { height: 54px; background: var(--paper); }
 .title { font: 700 11px/1.3 ui-monospace, Menlo, Consolas, monospace; letter-spacing: -0.03em; white-space: nowrap; }
 .written { max-width: 7em; overflow: hidden; text-overflow: ellipsis; white-space: pre; }
-:global([aria-selected="true"]) > .written { max-width: 31em; }
+/* With its padding, the chosen tab is never wider than the rail. */
+:global([aria-selected="true"]) > .written { max-width: min(31em, 100cqw - 14px); }
 .byline { display: flex; gap: 3px; align-items: center; }
 .byline :global(svg) { width: 11px; height: 11px; }
 small { color: #4d4036; font-size: 11px; line-height: 15px; }

@@ -1,4 +1,5 @@
 // The rail of tickets, and the slip that comes back when one is over.
+import browser
 import icons { Icon }
 import widgets/tabs
 import ../rules/orders { Order, Score, Stars }
@@ -7,30 +8,36 @@ import ../rules/ticket { Ticket, on_a_break }
 import ../state/links
 import ../state/play
 import ../state/progress
+import ../state/screen
 import ../state/service
 import ../state/special
+
+// The id that the tabs widget gives to whichever tab is selected.
+const chosen_tab = "tickets-tab"
 
 pub view Rail() {
   live tickets = Order.all.map(order => Ticket.printed(order))
     + [:writing]
     + (if links.received is some(shared) { [:linked(shared)] } else { [] })
 
-  // A link or a slip can start a ticket at either end of the rail, which may be out of sight.
-  task show_chosen_end {
-    run while play.is_free_play or play.current is not :printed(_)
-    restart on play.current, special.title
-
-    await next_draw()
-    Window.scroll("tickets", if play.is_free_play { 0 } else { 10_000 }, 0)
-  }
-
-  // On a phone, the writer may have scrolled down to the title, the link or Edit.
-  task return_to_top {
-    run while play.current is not :printed(_)
+  task show_new_ticket {
     restart on play.current
 
-    await next_draw()
-    Window.scroll_into_view("tickets")
+    // After Back or Forward, the first draw is followed by a return to where the page last was.
+    for _ in 0..2 { await next_draw() }
+    Window.scroll_into_view(chosen_tab)
+    Window.scroll("html", 0, 0)
+  }
+
+  // The window or a title can push the chosen tab out of sight. The page stays where it is then,
+  // since the player may be using a control farther down.
+  task follow_widths {
+    loop {
+      before = copy (screen.width, special.title)
+      await until (screen.width, special.title) != before
+      await next_draw()
+      center_chosen_tab()
+    }
   }
 
   <tabs.Tabs
@@ -65,6 +72,16 @@ pub view Rail() {
       }
     }
   </tabs.Tabs>
+}
+
+fn center_chosen_tab() {
+  rail = document.element("#tickets")
+  rail.scroll_by(left: middle(document.element("#{chosen_tab}")) - middle(rail))
+}
+
+fn middle(element: Element) -> F64 {
+  box = element.get_bounding_client_rect()
+  box.x + box.width / 2.0
 }
 
 view Rating(stars: Stars) {

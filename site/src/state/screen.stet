@@ -1,14 +1,13 @@
-// On a tall window, such as a phone's, the counter is turned to run up the screen.
-pub var is_upright = is_tall()
+var size = Window.size()
 
-fn is_tall() -> Bool {
-  (width, height) = Window.size()
-  width < height
-}
+pub live width = @size.0
+
+// On a tall window, such as a phone's, the counter is turned to run up the screen.
+pub live is_upright = @size.0 < @size.1
 
 task follow_window {
   loop {
     await Window.wait_for(["resize"])
-    @is_upright = is_tall()
+    @size = Window.size()
   }
 }
