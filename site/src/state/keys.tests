@@ -1,5 +1,5 @@
-import test_tabs { css, open_tab, role, wait }
-import ../helpers { pass, point, press, spot_of }
+import test_tabs { BrowserTab, css, open_tab, role, wait }
+import ../helpers { moves, open_ticket, pass, point, press, slip, spot_of }
 import ../rules/vector { xy }
 
 with test_tabs
@@ -79,4 +79,47 @@ test "help opens by its button or its key, and the keys are quiet behind it" {
   expect tab.count(role(:dialog)) == 0 and tab.value("Strength") == "66"
   tab.press("?")
   expect tab.count(role(:dialog)) == 1
+}
+
+// A keyboard begins to repeat after half a second.
+fn hold_for_two_seconds(tab: BrowserTab, key: Str) {
+  tab.key_down(key)
+  wait(500ms)
+  for _ in 0..30 {
+    tab.key_repeat(key)
+    wait(50ms)
+  }
+
+  tab.key_up(key)
+}
+
+test "holding T whips the towel once" {
+  tab = open_ticket("Old trick")
+  hold_for_two_seconds(tab, "t")
+  wait(1s)
+  expect spot_of(tab, ".stage .towel") == xy(53.0, 44.0) and slip(tab) == ["★★★", "✓ 1 move, par 1"]
+}
+
+test "two taps of T whip the towel out and back" {
+  tab = open_ticket("Soft landing")
+  for (x, count) in [(81.0, "1 move"), (168.0, "2 moves")] {
+    tab.press("t")
+    wait(1s)
+    expect spot_of(tab, ".stage .towel") == xy(x, 56.0) and moves(tab) == "{count}, par 2"
+  }
+}
+
+test "a held F or M acts once, and a held W goes on" {
+  tab = open_ticket("Dry run")
+  tab.key_down("w")
+  for _ in 0..5 { tab.key_repeat("w") }
+  tab.key_up("w")
+  expect tab.value("Strength") == "51"
+  tab.type("Strength", "15")
+  hold_for_two_seconds(tab, "f")
+  expect moves(tab) == "1 move, par 1" and spot_of(tab, ".plate") == xy(32.25, 50.0)
+  tab.key_down("m")
+  tab.key_repeat("m")
+  tab.key_up("m")
+  expect tab.attribute("Slow motion", "aria-pressed") == "true"
 }

@@ -1,5 +1,5 @@
 import test_tabs { BrowserTab, css, open_tab, wait }
-import ../helpers { open_ticket, pass, point, press, spot_of }
+import ../helpers { moves, open_ticket, pass, point, press, spot_of }
 import ../rules/vector { Vector, xy }
 
 with test_tabs
@@ -84,4 +84,29 @@ test "no drag is ended by another pointer, whether that's lifted or canceled" {
       })
     }
   }
+}
+
+fn towel_and_moves(tab: BrowserTab) -> (Vector, Text) { (spot_of(tab, ".stage .towel"), moves(tab)) }
+
+test "a towel that's whipped out of the hand stays where it went, until it's pressed again" {
+  set_time_limit(2m)
+  tab = open_ticket("Soft landing")
+  press(tab, 168.0, 56.0)
+  point(tab, 160.0, 56.0)
+  wait(1s)
+  expect towel_and_moves(tab) == (xy(160.0, 56.0), "1 move, par 2")
+  tab.press("t")
+  wait(1s)
+  for x in [159.5, 120.0] {
+    point(tab, x, 56.0)
+    wait(1s)
+    expect towel_and_moves(tab) == (xy(73.0, 56.0), "2 moves, par 2")
+  }
+
+  tab.pointer_up()
+  expect towel_and_moves(tab) == (xy(73.0, 56.0), "2 moves, par 2")
+  press(tab, 73.0, 56.0)
+  point(tab, 83.0, 56.0)
+  wait(1s)
+  expect towel_and_moves(tab) == (xy(83.0, 56.0), "3 moves, par 2")
 }
