@@ -1,6 +1,6 @@
 import test_tabs { BrowserTab, css, open_tab, role, wait }
-import ../helpers { moves, open_ticket, pass, point, press, slip, spot_of }
-import ../rules/vector { xy }
+import ../helpers { moves, open_ticket, pass, point, press, slip, spot_of, spots_of }
+import ../rules/vector { Vector, xy }
 
 with test_tabs
 
@@ -122,4 +122,49 @@ test "a held F or M acts once, and a held W goes on" {
   tab.key_repeat("m")
   tab.key_up("m")
   expect tab.attribute("Slow motion", "aria-pressed") == "true"
+}
+
+// What a break shows after a key goes down and then `again` is done. The player has gone on to
+// other things in between, so that acting a second time shows, whatever the key does.
+fn shown_after(key: Str, again: fn(BrowserTab)) -> (Text, List<Vector>) {
+  tab = open_tab("/")
+  tab.type("Strength", "20")
+  tab.key_down(key)
+  if tab.count(role(:dialog)) > 0 { tab.click("Close") }
+  wait(700ms)
+  tab.click("Skim it")
+  wait(2500ms)
+  again(tab)
+  wait(500ms)
+  shown = (tab.screen(), spots_of(tab, ".plate, .stage .towel, .sight"))
+  tab.close()
+  shown
+}
+
+test "a key that repeats does nothing, unless it changes the aim, the strength or the spin" {
+  set_time_limit(2m)
+  for command in commands {
+    key = command.keys
+    once = shown_after(key, _ => {})
+    twice = shown_after(key, tab => {
+      tab.key_up(key)
+      tab.press(key)
+    })
+
+    expect once != twice
+    expect shown_after(key, tab => tab.key_repeat(key))
+      == (if key is "a" | "d" | "w" | "s" | "q" | "e" { twice } else { once })
+  }
+}
+
+test "a held Enter presses a button once, and a held Escape calls off only one pull" {
+  tab = open_ticket("Soft landing")
+  tab.focus("Whip towel")
+  hold_for_two_seconds(tab, "enter")
+  expect moves(tab) == "1 move, par 2"
+  tab.key_down("escape")
+  press(tab, 26.0, 22.0)
+  point(tab, 10.0, 22.0)
+  tab.key_repeat("escape")
+  expect tab.count(css(".knob")) == 1
 }

@@ -86,7 +86,9 @@ test "no drag is ended by another pointer, whether that's lifted or canceled" {
   }
 }
 
-fn towel_and_moves(tab: BrowserTab) -> (Vector, Text) { (spot_of(tab, ".stage .towel"), moves(tab)) }
+fn towel_and_moves(tab: BrowserTab) -> (Vector, Text) {
+  (spot_of(tab, ".stage .towel"), moves(tab))
+}
 
 test "a towel that's whipped out of the hand stays where it went, until it's pressed again" {
   set_time_limit(2m)
@@ -109,4 +111,69 @@ test "a towel that's whipped out of the hand stays where it went, until it's pre
   point(tab, 83.0, 56.0)
   wait(1s)
   expect towel_and_moves(tab) == (xy(83.0, 56.0), "3 moves, par 2")
+}
+
+type Whip = by_key | by_button
+
+fn whip_with(tab: BrowserTab, way: Whip) {
+  match way {
+    :by_key => tab.press("t")
+    :by_button => tab.tap("Whip towel")
+  }
+}
+
+test "after any whip, wherever a pointer that held the towel goes, it moves and costs nothing" {
+  set_time_limit(5m)
+  tab = open_ticket("Soft landing")
+  tab.set_frame_rate(20)
+  for way in Whip.all {
+    // The hold is free so far, or is one move, or has turned back for another.
+    for drag in [List<F64>(), [167.5], [160.0], [120.0, 150.0]] {
+      tab.click("Start over")
+      press(tab, 168.0, 56.0)
+      for x in drag { point(tab, x, 56.0) }
+      wait(1s)
+      held_at = spot_of(tab, ".stage .towel")
+      whip_with(tab, way)
+      wait(1s)
+      whipped = towel_and_moves(tab)
+      expect whipped.0.distance_to(held_at - xy(87.0, 0.0)) < 0.02
+      for _ in 0..3 {
+        point(tab, F64(Random.below(200)), F64(Random.below(85)))
+        wait(Duration.from_ms(100 + Random.below(700)))
+        expect towel_and_moves(tab) == whipped
+      }
+
+      tab.pointer_up()
+      expect towel_and_moves(tab) == whipped
+    }
+  }
+}
+
+test "a whip that's refused leaves the towel in the hand" {
+  set_time_limit(2m)
+  tab = open_ticket("Soft landing")
+  for way in Whip.all {
+    tab.click("Start over")
+    press(tab, 168.0, 56.0)
+    point(tab, 140.0, 56.0)
+    wait(50ms)
+    whip_with(tab, way)
+    point(tab, 130.0, 56.0)
+    wait(1s)
+    tab.pointer_up()
+    expect towel_and_moves(tab) == (xy(130.0, 56.0), "1 move, par 2")
+  }
+}
+
+test "a whip ends no drag but one of the towel" {
+  set_time_limit(2m)
+  tab = open_tab("/")
+  for (tool, from) in drags {
+    is_on_towel = from == xy(185.0, 30.0)
+    expect is_on_towel != goes_on_after(tab, tool, from, () => {
+      tab.press("t")
+      wait(2s)
+    })
+  }
 }
