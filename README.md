@@ -10,12 +10,12 @@ Skim spinning dinner plates across a steel counter, where wet and oily streaks b
 ## Using it
 
 - **Pull a plate back and let go.** Set its spin with the slider, or with the wheel during a pull. The dots show where it will go. Escape calls a pull off, and so does losing the pointer, as to a context menu.
-- **Drag the towel** slowly to tow what's on it, or fast to whip it out. It mops up as it goes.
+- **Drag the towel** slowly to tow what's on it, or fast to whip it out. It mops up as it goes. T and Whip towel whip it too, unless it's moving. Such a whip ends any hold on the towel, so the pointer moves nothing and costs nothing until it's pressed again. One that's refused ends nothing.
 - **On a break** is free play. You can also fling plates by hand, spill water, oil and sauce, sponge them up, and bring out as many as twelve plates, while there's a clear spot for one. Take away gets rid of a plate, whole or broken, and has a section below.
 - **The other eight tickets** are challenges: stop a plate wholly inside each lamp's ring, and off the towel. There's a second star for spilling nothing, and a third for keeping to par. A skim or a pull of the towel is a move, and so is starting again or turning back within a pull. A broken plate ends the try. After the first ticket, the dots show only part of the path. The browser keeps your stars.
 - **My special,** at the end of the rail, is a ticket that you write, cook to set its par, and share by a link. It has a section below.
 - **The panels** show the friction at each point of the chosen plate's foot, each food's jolt against its grip, and where the peas are. Slow motion makes them easier to follow.
-- **Keys** aim, skim and whip too, and `?` lists them. Flinging, spilling, sponging and slow towing need a pointer, and so do taking a plate away and writing.
+- **Keys** aim, skim and whip too, and `?` lists them. A held key acts once, apart from the six that change the aim, strength and spin. Typing, Tab and the arrows on a slider or the rail repeat as they do on any page. Flinging, spilling, sponging and slow towing need a pointer, and so do taking a plate away and writing.
 - **On a phone,** the counter stands upright, or has the sliders and tools beside it if the phone is held sideways. The writing tools are beside it either way.
 - **Whenever another ticket begins,** however it's reached, the page goes to its top, with that ticket's whole tab showing on the rail. When the window's width or your special's title changes, the rail alone brings the tab back into sight. A title that's too long for the rail is cut short there. Start over and Try again scroll nothing.
 
@@ -95,6 +95,9 @@ The proofs are about the rules alone. What the page draws and keeps, and how its
 - A movement that does both counts once, as starting again. That holds even if it turns back just before it has gone the 3 cm, so long as it doesn't pause in between.
 - Proved: a drag of any length or speed that gets 0.8 cm from its press is exactly one move, if it always moves on within half a second and never comes more than 20 cm back toward the press. A pointer that stays where it is costs nothing.
 - Only tested: the moves for starting again and turning back, which are compared with a plain model all along random drags.
+
+**Within a try, only another counted move can undo a whip.**
+- Only tested: that a whip by key or button ends each kind of hold on the towel, and that each key but those six acts once when it's held. The compiler checks that every control whips by way of the one function that ends the hold.
 
 **A ticket is served when each ring holds a plate and everything has stopped.**
 - Proved: it's lost just when a plate has broken. Otherwise it's served just when the plates, the towel, the food and the sauce have all stopped, and each ring holds a plate with no part outside it or over the towel. Rounding may decide the last hundredth of a millimeter. Every ticket has a ring, and no two overlap. A written one is judged by the same function.

@@ -11,10 +11,14 @@ import ./panels/throw { ThrowPanel }
 import ./panels/tools { ToolPanel }
 import ./state/keys
 import ./state/play
+import ./state/pointer
 import ./state/sound
 import ./state/speaker { Speaker, WebAudio }
 
 with Speaker = WebAudio {}
+
+// No control whips the towel behind the pointer's back, which would leave a hold on it.
+claim never uses play.whip except [pointer.whip]
 
 view Page() {
   <main class="dark" class.writing={play.is_writing} on.keydown={keys.hear(event)}>

@@ -16,7 +16,7 @@ pub view ToolPanel() {
     <button
       class="small"
       disabled={play.world.top.towel is none or not play.is_open}
-      on.click={play.whip()}
+      on.click={pointer.whip()}
     >
       "Whip towel"
     </button>

@@ -19,6 +19,11 @@ pub type Action =
   | start_over
   | help
 
+// These go on while their key is held, and the rest act once.
+fn Action.repeats(self) -> Bool {
+  self is :left | :right | :harder | :softer | :spin_left | :spin_right
+}
+
 pub const commands: List<Command<Action>> = [
   Command { id: :left, label: "Aim left", keys: "a" },
   Command { id: :right, label: "Aim right", keys: "d" },
@@ -40,8 +45,9 @@ pub var shows_help = false
 pub fn show_help(is_shown: Bool) { @shows_help = is_shown }
 
 pub fn hear(event: KeyEvent) {
-  if event.key == "Escape" { pointer.cancel() }
+  if event.key == "Escape" and not event.repeat { pointer.cancel() }
   chosen = @listener.press(event, commands) else return
+  if event.repeat and not chosen.repeats() { return }
   match chosen {
     :left => aim.nudge(degrees: -1)
     :right => aim.nudge(degrees: 1)
@@ -51,7 +57,7 @@ pub fn hear(event: KeyEvent) {
     :spin_right => aim.nudge(spin: 1)
     :fire => aim.skim()
     :next_plate => pick_next()
-    :whip => play.whip()
+    :whip => pointer.whip()
     :slow => play.toggle_slow_motion()
     :start_over => service.start_over()
     :help => show_help(true)

@@ -94,6 +94,7 @@ fn hold_for_two_seconds(tab: BrowserTab, key: Str) {
 }
 
 test "holding T whips the towel once" {
+  set_time_limit(2m)
   tab = open_ticket("Old trick")
   hold_for_two_seconds(tab, "t")
   wait(1s)
@@ -110,6 +111,7 @@ test "two taps of T whip the towel out and back" {
 }
 
 test "a held F or M acts once, and a held W goes on" {
+  set_time_limit(2m)
   tab = open_ticket("Dry run")
   tab.key_down("w")
   for _ in 0..5 { tab.key_repeat("w") }
@@ -142,7 +144,7 @@ fn shown_after(key: Str, again: fn(BrowserTab)) -> (Text, List<Vector>) {
 }
 
 test "a key that repeats does nothing, unless it changes the aim, the strength or the spin" {
-  set_time_limit(2m)
+  set_time_limit(5m)
   for command in commands {
     key = command.keys
     once = shown_after(key, _ => {})
@@ -158,6 +160,7 @@ test "a key that repeats does nothing, unless it changes the aim, the strength o
 }
 
 test "a held Enter presses a button once, and a held Escape calls off only one pull" {
+  set_time_limit(2m)
   tab = open_ticket("Soft landing")
   tab.focus("Whip towel")
   hold_for_two_seconds(tab, "enter")

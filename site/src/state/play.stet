@@ -98,12 +98,13 @@ pub fn tow_to(goal: Vector) {
   if @is_open and edit @world.top.towel is some(towel) { towel.pull_to(goal) }
 }
 
-pub fn whip() {
-  if not @is_open or not @world.top.is_still() { return }
-  if edit @world.top.towel is some(towel) {
-    towel.whip()
-    @moves += 1
-  }
+// Returns false if it's refused.
+pub fn whip() -> Bool {
+  if not @is_open or not @world.top.is_still() { return false }
+  edit towel = @world.top.towel else return false
+  towel.whip()
+  @moves += 1
+  true
 }
 
 pub fn pour(liquid: Liquid, from: Vector, to: Vector) {

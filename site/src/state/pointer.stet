@@ -140,6 +140,11 @@ pub fn cancel() {
   release()
 }
 
+// A whip takes the towel out of the hand, whose next twitch would otherwise pull it back for free.
+pub fn whip() {
+  if play.whip() and @gesture is some(:towing(_, _)) { release() }
+}
+
 fn release() {
   if @gesture is some(:carrying(index)) { play.let_go(index) }
   @press = none
