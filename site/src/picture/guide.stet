@@ -10,9 +10,7 @@ const ring = radius + 1.8
 // A dot for each thirtieth of a second, and a ring where the plate will stop. Without the landing,
 // the dots give out partway too.
 pub view Trail(forecast: Forecast, shows_landing: Bool) {
-  live dots = dots_along(
-    forecast.path[..if shows_landing { forecast.path.size } else { forecast.path.size * 2 / 5 }]
-  )
+  live dots = dots_along(if shows_landing { forecast.path } else { forecast.opening() })
 
   <g class="forecast" class.doomed={shows_landing and forecast.end.is_broken}>
     <path class="dots edge" d={@dots}/>

@@ -45,6 +45,9 @@ const most_steps = 3600
 
 pub data Forecast { path: List<Vector>, end: Plate }
 
+// The part of the path that may be shown where the landing is hidden.
+pub fn Forecast.opening(self) -> [Vector] { @path[..@path.size * 2 / 5] }
+
 // Plays the shot out in a copy of the kitchen.
 pub fn forecast(kitchen: Kitchen, index: Int, shot: Shot) -> Forecast {
   var trial = kitchen.without_solids(), path = List<Vector>()
