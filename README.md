@@ -99,6 +99,9 @@ The proofs are about the rules alone. What the page draws and keeps, and how its
 **Within a try, only another counted move can undo a whip.**
 - Only tested: that a whip by key or button ends each kind of hold on the towel, and that each key but those six acts once when it's held. The compiler checks that every control whips by way of the one function that ends the hold.
 
+**Where the landing is hidden, the dots never show the last quarter of the path.** That's every ticket but On a break and Dry run. The dots cover the first two fifths of the time until every plate has stopped, less any in the last quarter of the distance that the aimed plate's center travels before it finally stops or falls. A wedged plate's last shift isn't counted in that distance, which can only hide more.
+- Only tested: the dots are compared with the plate's real track, for random skims on every ticket and on random written layouts.
+
 **A ticket is served when each ring holds a plate and everything has stopped.**
 - Proved: it's lost just when a plate has broken. Otherwise it's served just when the plates, the towel, the food and the sauce have all stopped, and each ring holds a plate with no part outside it or over the towel. Rounding may decide the last hundredth of a millimeter. Every ticket has a ring, and no two overlap. A written one is judged by the same function.
 - Proved: a served ticket earns one star, a second just when no food or sauce has left its plate, and a third just when the moves are within par. Where there's no par yet, the third goes just to a clean try, which sets it.
@@ -123,7 +126,7 @@ The proofs are about the rules alone. What the page draws and keeps, and how its
 **A press lands on the spot that's drawn under it, and a phone held sideways shows all that play needs.** In any window from 667 by 375 to 932 by 430, that's the whole counter and its floor, the line of help with its count of moves, the Spin slider, Start over and any slip, without scrolling. The steel is at least 400 pixels long, only the slip covers it, and text is no smaller than on an upright phone. A finger beside the counter scrolls to the other controls, and the page never scrolls sideways.
 - Only tested: all of that, in Chromium, at the corners of the range and at some sizes within it. The sideways layout is used in any window that's 560 to 1000 pixels wide and at most 500 high.
 
-It's also proved that smearing neither makes nor loses liquid, and that sauce drips onto the counter only from a whole plate. The dots are only tested, by checking that a break's first skim ends exactly where they say. A plate that stops wedged in a gap can then shift by a centimeter or so, which they don't foresee. The sounds have been tested only by which notes are asked for.
+It's also proved that smearing neither makes nor loses liquid, and that sauce drips onto the counter only from a whole plate. Where the dots lead is only tested, by checking that a break's first skim ends exactly where they say. A plate that stops wedged in a gap can then shift by a centimeter or so, which they don't foresee. The sounds have been tested only by which notes are asked for.
 
 ## Where it departs from a real kitchen
 

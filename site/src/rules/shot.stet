@@ -43,20 +43,37 @@ pub fn Shot.pulled(self, pull: Vector) -> Shot? {
 const steps_between_points = 8
 const most_steps = 3600
 
-pub data Forecast { path: List<Vector>, end: Plate }
+// `distances` has how far the plate's center has gone by each point of the path, and `distance` how
+// far it goes before it finally stops or falls.
+pub data Forecast { path: List<Vector>, distances: List<F64>, distance: F64, end: Plate }
 
-// The part of the path that may be shown where the landing is hidden.
-pub fn Forecast.opening(self) -> [Vector] { @path[..@path.size * 2 / 5] }
+// The part of the path that may be shown where the landing is hidden. Two fifths of the time can be
+// the whole of the way, since it runs on until every plate has stopped.
+pub fn Forecast.opening(self) -> [Vector] {
+  before_last_quarter = @distances.count(so_far => so_far < 0.75 * @distance)
+  @path[..min(@path.size * 2 / 5, before_last_quarter)]
+}
 
 // Plays the shot out in a copy of the kitchen.
 pub fn forecast(kitchen: Kitchen, index: Int, shot: Shot) -> Forecast {
   var trial = kitchen.without_solids(), path = List<Vector>()
+  var distances = List<F64>(), distance = 0.0
   trial.skim(index, shot.motion())
   for step in 0..most_steps {
     if trial.plates[index].is_broken or trial.are_plates_at_rest() { break }
-    if step % steps_between_points == 0 { path.push(trial.plates[index].center) }
+    from = copy trial.plates[index].center
+    if step % steps_between_points == 0 {
+      path.push(from)
+      distances.push(distance)
+    }
+
     _ = trial.step()
+
+    // A fall moves the center out to where the shards land, which is no part of the path.
+    if not trial.plates[index].is_broken {
+      distance += from.distance_to(trial.plates[index].center)
+    }
   }
 
-  Forecast { path, end: trial.plates[index] }
+  Forecast { path, distances, distance, end: trial.plates[index] }
 }
