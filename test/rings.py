@@ -4,6 +4,7 @@
 A page test can't read the pixels of an SVG, so this is a script. The pictures are left in
 tmp/screenshots.
 """
+import itertools
 import json
 import math
 import re
@@ -11,11 +12,12 @@ import struct
 import subprocess
 import sys
 import zlib
+from multiprocessing import Pool
 
 # In centimeters. A ring's line is within REACH of its radius, and the ground is sampled just beyond.
 RADIUS, REACH, BESIDE = 18, 0.75, 1.5
 LEAST_CONTRAST = 3
-WINDOWS = [(1280, 800), (390, 800)]
+WINDOWS = [(1280, 800), (390, 800), (667, 375)]
 
 
 def spot(x, y):
@@ -34,9 +36,23 @@ def streak(liquid, left, right, y):
     return {"streak": [liquid, spot(left, y), spot(right, y)]}
 
 
+def over(liquid=None):
+    """A filled ring and an empty one on the liquid, one on the towel, and one across plates."""
+    return [
+        lamp(22, 22), plate("peas", 22, 22),
+        lamp(22, 63),
+        lamp(85, 42), {"towel": spot(85, 42)},
+        lamp(160, 42), plate("peas", 142, 42), plate("custard", 169, 26), plate("ravioli", 169, 58),
+    ] + [streak(liquid, 0, 200, y) for y in range(3, 85, 7) if liquid]
+
+
 LAYOUTS = {
     "puddle": [plate("custard", 30, 42), lamp(120, 42)]
     + [streak("sauce", 98, 142, y) for y in [22, 28, 34, 40, 46, 52, 58, 62]],
+    "steel": over(),
+    "water": over("water"),
+    "oil": over("oil"),
+    "sauce": over("sauce"),
 }
 
 
@@ -55,12 +71,14 @@ def take_pictures(name, things, window):
         ["stet", "eval", "site/src/app.stet"],
         input="; ".join(steps), capture_output=True, text=True,
     )
-    boxes = re.findall(r"BoundingBox \{ x: (.*?), y: (.*?), width: (.*?), height: (.*?) \}", printed.stdout)
+    boxes = re.findall(r"\{ x: (.*?), y: (.*?), width: (.*?), height: (.*?) \}", printed.stdout)
     assert len(boxes) == 2, printed.stdout + printed.stderr
     return zip(names, [[float(number) for number in box] for box in boxes])
 
 
 def paeth(left, above, corner):
+    if above == corner:  # This is most of a picture, and much quicker.
+        return left
     guess = left + above - corner
     return min(left, above, corner, key=lambda value: abs(guess - value))
 
@@ -133,18 +151,20 @@ def faintest_stretch(pixel, steel, center):
     return min(best(start, side) for start in range(0, 360, 12) for side in [-BESIDE, BESIDE])
 
 
-def main():
-    is_plain = True
-    for name, things in LAYOUTS.items():
-        for window in WINDOWS:
-            for picture, steel in take_pictures(name, things, window):
-                pixel = read_png(f"tmp/screenshots/{picture}.png")
-                ratios = [faintest_stretch(pixel, steel, t["lamp"]) for t in things if "lamp" in t]
-                print(picture, *[f"{ratio:.1f}" for ratio in ratios])
-                is_plain = is_plain and min(ratios) >= LEAST_CONTRAST
+def measure(name, window):
+    """Returns each of the two pictures' names, with the contrast of each ring in it."""
+    things, found = LAYOUTS[name], []
+    for picture, steel in take_pictures(name, things, window):
+        pixel = read_png(f"tmp/screenshots/{picture}.png")
+        centers = [thing["lamp"] for thing in things if "lamp" in thing]
+        found.append((picture, [faintest_stretch(pixel, steel, center) for center in centers]))
+    return found
 
-    if not is_plain:
+
+if __name__ == "__main__":
+    with Pool(3) as pool:
+        found = sum(pool.starmap(measure, itertools.product(LAYOUTS, WINDOWS)), [])
+    for picture, ratios in found:
+        print(picture, *[f"{ratio:.1f}" for ratio in ratios])
+    if any(ratio < LEAST_CONTRAST for _, ratios in found for ratio in ratios):
         sys.exit(f"Some stretch of a ring has a contrast of under {LEAST_CONTRAST} to 1.")
-
-
-main()
