@@ -4,6 +4,7 @@ Skim spinning dinner plates across a steel counter, where wet and oily streaks b
 
     stet run --watch    # serves it at http://127.0.0.1:8080, with Node 22.15 or later
     stet test           # runs the tests, some of them in Chromium
+    stet test --scripts # also measures the rings' contrast, with Python 3
     stet prove          # proves the claims
     stet release        # writes the site to site/dist
 
@@ -106,6 +107,9 @@ The proofs are about the rules alone. What the page draws and keeps, and how its
 - Proved: it's lost just when a plate has broken. Otherwise it's served just when the plates, the towel, the food and the sauce have all stopped, and each ring holds a plate with no part outside it or over the towel. Rounding may decide the last hundredth of a millimeter. Every ticket has a ring, and no two overlap. A written one is judged by the same function.
 - Proved: a served ticket earns one star, a second just when no food or sauce has left its plate, and a third just when the moves are within par. Where there's no par yet, the third goes just to a clean try, which sets it.
 - Only tested: how the page counts moves, that nothing can be moved after a verdict, and that the best stars are kept. So is the par of each of the eight: it can be done for three stars, and one more move costs a star.
+
+**A lamp's ring is plain to see, whatever it lies on.** Its line is dark on pale, so some part of it has a contrast of at least 3 to 1 with the ground. An empty ring is dashed, and a filled one is green and unbroken.
+- Only tested: the contrast, all the way round, in Chromium's own pixels. That's over steel, each liquid, the towel and plates, while writing and in play, on a desk and on a phone either way up.
 
 **Whether written, remembered or linked, no ticket breaks the rules of layout.**
 - Proved: every layout keeps the limits, lies on the steel, and has nothing touching that mustn't. A new thing is refused just when it would break one of those rules.

@@ -38,6 +38,7 @@ fn dots_along(path: [Vector]) -> Text {
 // The ring in a heat lamp's pool of light, which closes up once a plate is inside.
 pub view Lamp(center: Vector, is_filled: Bool) {
   <g class="lamp" class.filled={is_filled} transform={at(center)}>
+    <circle class="casing" r={lamp_radius}/>
     <circle class="ring" r={lamp_radius} pathLength="60"/>
   </g>
 }

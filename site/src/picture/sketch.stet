@@ -18,15 +18,15 @@ pub view Sketch(layout: Layout, pending: Change?) {
   live kitchen = laid_out(@things, @spills)
 
   <Scene kitchen={@kitchen} lamps={lamps(@things)}/>
-  for i, lamp in lamps(@things) key i {
-    <Lamp center={lamp} is_filled={is_filled(lamp, @kitchen)}/>
-  }
   if pending is some(:add(:streak(liquid, from, to))) {
     <path
       class="stroke stroke-{liquid.name}"
       d={line_through([from.vector(), to.vector()])}
       stroke-width={2.0 * pour_radius}
     />
+  }
+  for i, lamp in lamps(@things) key i {
+    <Lamp center={lamp} is_filled={is_filled(lamp, @kitchen)}/>
   }
 }
 
