@@ -145,3 +145,29 @@ test "going back from a link to the bare address disturbs nothing" {
   tab.forward()
   expect selected(tab) == "By hand"
 }
+
+// Its title is three spaces.
+const blank_link = "/#1.AB4yHjIFliaWJg.ICAg.2494834966"
+
+test "a link whose title is spaces opens as Untitled" {
+  set_time_limit(2m)
+  tab = open_tab(blank_link)
+  expect selected(tab) == "Untitled" and moves(tab) == "0 moves, par 1"
+  play_out(tab, -8, 64, 6)
+  expect slip(tab) == ["★★★", "✓ 1 move, par 1"]
+}
+
+test "a special whose title is spaces is shown as Untitled, and is saved and linked as typed" {
+  set_time_limit(2m)
+  tab = open_special()
+  put(tab, "Peas", 30, 50)
+  put(tab, "Lamp", 150, 38)
+  tab.type("Title", "   ")
+  expect selected(tab) == "Untitled"
+  tab.reload()
+  tab.click(css(".title", text: "Untitled"))
+  expect tab.value("Title") == "   "
+  tab.click("Cook it")
+  play_out(tab, -8, 64, 6)
+  expect selected(tab) == "Untitled" and copy_own_link(tab) == blank_link
+}
