@@ -1,4 +1,6 @@
+import json
 import test_tabs { BrowserTab, css, open_tab }
+import unicode
 import ../helpers {
   moves, notice, open_special, outline, play_out, press, put, ratings, slip, spot_of, spots_of,
   write_custard_ticket,
@@ -170,4 +172,26 @@ test "a special whose title is spaces is shown as Untitled, and is saved and lin
   tab.click("Cook it")
   play_out(tab, -8, 64, 6)
   expect selected(tab) == "Untitled" and copy_own_link(tab) == blank_link
+}
+
+test "any kind of white space is Untitled on both tabs, and a title with anything else is itself" {
+  set_time_limit(2m)
+  ranges = unicode.property_ranges("White_Space") else panic("there's no such property")
+  var spaces = List<Text>()
+  for range in ranges.chunks(2) {
+    for code in range[0]..=range[1] {
+      if code != '\n' and code != '\r' {
+        spaces.push("{Char.of(code) else panic("it's no character")}")
+      }
+    }
+  }
+
+  expect spaces.size == 23
+  tab = open_special()
+  for title in spaces + [spaces.join(""), " ".repeat(24), " . ", "Untitled 2"] {
+    tab.store(:local, "special", `{"title":` + json.encode(title) + "}")
+    tab.visit("/#{code_by_hand(custard_ticket(), title: title)}")
+    name = if title is " . " | "Untitled 2" { title.trim() } else { "Untitled" }
+    expect tab.texts(css("[role=tab] .title"))[9..] == [name, name]
+  }
 }
