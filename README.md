@@ -42,6 +42,7 @@ On a break, choose Take away and press a whole plate, or press within 11 cm of t
 - Remove takes one thing: a plate, pot, towel, lamp or streak, in that order, and the newest streak first. Move picks in the same order, but leaves streaks alone. A plate that's moved keeps its age.
 - Undo takes back changes to the layout, up to a thousand, and never the title. Clear is one change. Whatever leaves the layout as it was, such as a drag that ends where it began, isn't a change.
 - The title is one line of 1 to 24 characters, counted as a reader would, so a flag or a family emoji is one. To fit in a link it's also limited to 960 bytes, which is more than any 24 emoji take.
+- A title that's nothing but white space is shown on the rail as "Untitled", whether it's yours or a link's, and is still saved and linked as typed. Zero-width spaces and joiners count as white space. Other invisible characters, such as direction marks and soft hyphens, aren't caught, so a title of those still leaves its tab with no name.
 - The browser keeps the layout, title, par and stars, and its tabs share them. A save in another tab empties Undo in this one, and ends a try here if it changed the layout.
 
 **Cooking.** Cook it plays the layout as Wet side is played, aiming the oldest plate first. It's refused if there's no lamp, if there are fewer plates than lamps, or if it would be served without a move. Edit goes back to the layout as written, and so does choosing it on the rail. Par is the fewest moves of any try that was served with nothing spilled, including the one just served. With no par, the third star isn't earned. Any change to the layout wipes the par and the stars, and Undo brings them back.

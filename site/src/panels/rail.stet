@@ -59,11 +59,11 @@ pub view Rail() {
           }
         }
         :writing | :cooking(_) => {
-          <bdi class="title written">{special.title}</bdi>
+          <WrittenTitle title={special.title}/>
           <span class="byline"><Icon name={icons.pencil}/><Rating stars={special.stars}/></span>
         }
         :linked(shared) => {
-          <bdi class="title written">{shared.title}</bdi>
+          <WrittenTitle title={shared.title}/>
           <span class="byline">
             <Icon name={icons.link}/>
             <Rating stars={progress.best(link.write(shared))}/>
@@ -82,6 +82,10 @@ fn center_chosen_tab() {
 fn middle(element: Element) -> F64 {
   box = element.get_bounding_client_rect()
   box.x + box.width / 2.0
+}
+
+view WrittenTitle(title: Str) {
+  <bdi class="title written">{if title.is_blank() { "Untitled" } else { title }}</bdi>
 }
 
 view Rating(stars: Stars) {
