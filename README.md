@@ -31,7 +31,7 @@ On a break, choose Take away and press a whole plate, or press within 11 cm of t
 - Add plate's dishes keep their turns of peas, custard and ravioli, whichever plates were taken.
 - Pressing with Take away chooses no plate. If the chosen one is taken, the oldest whole plate is aimed, if there is one. Start over treats a plate that was taken as it does one that broke, so it's aimed again if it was the last that you chose and is in the fresh layout.
 
-**An open question for the owner:** may peas leave with their plate? The ticket doesn't say, so the rule in SPEC.md stands. Like any spilled peas, those left behind keep Add plate from using their spot, until a plate shoves them aside or you start over. With twelve out, swapping one plate after another uses up the room after about 35 swaps.
+Peas never leave with their plate, or on the sponge. Like any spilled peas, those left behind keep Add plate from using their spot, until a plate shoves them aside or you start over. With twelve out, swapping one plate after another uses up the room after about 35 swaps.
 
 ## Writing a ticket, and sending it
 
@@ -40,7 +40,7 @@ On a break, choose Take away and press a whole plate, or press within 11 cm of t
 - Plates and pots don't touch each other, nor do rings, and a pot touches no ring and no towel. Anything else may overlap.
 - A change that breaks a rule or a limit is refused, and the line under the counter says why.
 - Remove takes one thing: a plate, pot, towel, lamp or streak, in that order, and the newest streak first. Move picks in the same order, but leaves streaks alone. A plate that's moved keeps its age.
-- Undo takes back changes to the layout, up to a thousand, and never the title. Clear is one change. Whatever leaves the layout as it was, such as a drag that ends where it began, isn't a change.
+- Undo takes back changes to the layout, up to a thousand, and never the title. There's no Redo. Clear is one change. Whatever leaves the layout as it was, such as a drag that ends where it began, isn't a change.
 - The title is one line of 1 to 24 characters, counted as a reader would, so a flag or a family emoji is one. To fit in a link it's also limited to 960 bytes, which is more than any 24 emoji take.
 - A title that's nothing but white space is shown on the rail as "Untitled", whether it's yours or a link's, and is still saved and linked as typed. Zero-width spaces and joiners count as white space. Other invisible characters, such as direction marks and soft hyphens, aren't caught, so a title of those still leaves its tab with no name.
 - The browser keeps the layout, title, par and stars, and its tabs share them. A save in another tab empties Undo in this one, and ends a try here if it changed the layout.
@@ -130,12 +130,13 @@ The proofs are about the rules alone. What the page draws and keeps, and how its
 
 **A press lands on the spot that's drawn under it, and a phone held sideways shows all that play needs.** In any window from 667 by 375 to 932 by 430, that's the whole counter and its floor, the line of help with its count of moves, the Spin slider, Start over and any slip, without scrolling. The steel is at least 400 pixels long, only the slip covers it, and text is no smaller than on an upright phone. A finger beside the counter scrolls to the other controls, and the page never scrolls sideways.
 - Only tested: all of that, in Chromium, at the corners of the range and at some sizes within it. The sideways layout is used in any window that's 560 to 1000 pixels wide and at most 500 high.
+- Only tested: that each ticket begins in sight on a phone, and that its tab stays in sight as the width changes.
 
 It's also proved that smearing neither makes nor loses liquid, and that sauce drips onto the counter only from a whole plate. Where the dots lead is only tested, by checking that a break's first skim ends exactly where they say. A plate that stops wedged in a gap can then shift by a centimeter or so, which they don't foresee. The sounds have been tested only by which notes are asked for.
 
 ## Where it departs from a real kitchen
 
-Plain sliding friction turns a plate that's half in a puddle, but barely bends its path. So two more effects act at each point of the foot, and both only take energy away. A puddle pushes back on the edge that plows into it, and a skimming plate puts more weight on its trailing edge, so that it curls like a curling stone. A point of the foot that overhangs keeps its share of the weight, and drags as if it stood on the edge beside it. Loose food may come to rest a little way under a plate's rim. Friction is also lower than life, and food is too light to affect a plate.
+Plain sliding friction turns a plate that's half in a puddle, but barely bends its path. So two more effects act at each point of the foot, and both only take energy away. A puddle pushes back on the edge that plows into it, and a skimming plate puts more weight on its trailing edge, so that it curls like a curling stone. A point of the foot that overhangs keeps its share of the weight, and drags as if it stood on the edge beside it. The towel slides under pots and standing plates. Loose food may come to rest a little way under a plate's rim. Friction is also lower than life, and food is too light to affect a plate.
 
 ## The code
 
