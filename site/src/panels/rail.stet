@@ -85,7 +85,9 @@ fn middle(element: Element) -> F64 {
 }
 
 view WrittenTitle(title: Str) {
-  <bdi class="title written">{if title.is_blank() { "Untitled" } else { title }}</bdi>
+  <bdi class="title written">
+    {if title.is_blank() { "Untitled" } else { title }}
+  </bdi>
 }
 
 view Rating(stars: Stars) {
