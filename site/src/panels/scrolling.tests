@@ -187,3 +187,15 @@ test "what's scrolled by hand stays through Start over, Try again and a new heig
   wait(300ms)
   expect page_top(tab) < -200.0 and is_tab_on_rail(tab)
 }
+
+test "a title that grows as it's typed stays on the rail, and the page stays at its field" {
+  set_time_limit(2m)
+  tab = open_phone(390, 800)
+  tab.visit(link_to("Soup"))
+  choose(tab, "My special")
+  look_away(tab)
+  top = page_top(tab)
+  tab.type("Title", widest)
+  wait(300ms)
+  expect chosen(tab) == widest and is_tab_on_rail(tab) and page_top(tab) == top
+}
