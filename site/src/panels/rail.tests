@@ -1,5 +1,5 @@
 import test_tabs { css, open_tab, wait }
-import ../helpers { moves, open_ticket, point, press, ratings, skim, spot_of }
+import ../helpers { moves, open_ticket, play_out, point, press, ratings, skim, slip, spot_of }
 import ../rules/vector { xy }
 
 with test_tabs
@@ -32,6 +32,36 @@ test "a slower try earns fewer stars, and doesn't take away better ones" {
     expect tab.texts(css(".slip .rating")) == [stars] and ratings(tab)[0] == best
     tab.click("Try again")
   }
+}
+
+test "three skims serve Full house, whose slip offers a break" {
+  set_time_limit(2m)
+  tab = open_ticket("Full house")
+  play_out(tab, -4, 72, 0)
+  for strength in [66, 56] {
+    tab.press("n")
+    play_out(tab, 0, strength, 0)
+  }
+
+  expect [".plate.peas", ".plate.custard", ".plate.ravioli"].map(plate => spot_of(tab, plate))
+    == [xy(183.05, 45.95), xy(146.62, 15.63), xy(144.43, 66.06)]
+  expect slip(tab) == ["★★★", "✓ 3 moves, par 3"]
+  expect tab.texts(css(".slip button")) == ["Try again", "Take a break"]
+  tab.click("Take a break")
+  expect tab.texts(css("[aria-selected=true] .title")) == ["On a break"]
+  expect tab.texts(css(".reading")) == ["straight", "66%", "↻ 1.0 rev/s"]
+}
+
+test "the wrong spin misses Round the pot's ring, which brings no slip and costs no stars" {
+  set_time_limit(2m)
+  tab = open_ticket("Round the pot")
+  play_out(tab, -14, 64, 12)
+  expect spot_of(tab, ".plate") == xy(173.0, 35.46) and slip(tab)[0] == "★★★"
+  tab.click("Try again")
+  play_out(tab, -14, 64, -12)
+  expect spot_of(tab, ".plate") == xy(166.41, 11.79)
+  expect tab.count(css(".slip")) == 0 and tab.count(css(".forecast")) == 1
+  expect tab.texts(css("[aria-selected=true] .rating")) == ["★★★"]
 }
 
 test "a second press while the plate is moving is neither a push nor a move" {

@@ -109,6 +109,59 @@ test "cooking aims the oldest plate, hides the landing, and can be left in mid-s
   }
 }
 
+test "choosing My special on the rail goes back to the layout only from another ticket" {
+  set_time_limit(2m)
+  tab = open_special()
+  put(tab, "Peas", 30, 50)
+  put(tab, "Lamp", 150, 38)
+  tab.click("Cook it")
+  play_out(tab, 0, 30, 0)
+  expect spot_of(tab, ".plate") == xy(49.47, 50.0)
+  tab.click(css(".title", text: "My special"))
+  expect spot_of(tab, ".plate") == xy(49.47, 50.0) and moves(tab) == "1 move, no par yet"
+  tab.click(css(".title", text: "Dry run"))
+  tab.click(css(".title", text: "My special"))
+  expect tab.is_visible("Cook it") and spot_of(tab, ".plate.peas") == xy(30.0, 50.0)
+  expect tab.attribute("Lamp", "aria-pressed") == "true"
+}
+
+test "a broken plate earns no par and no star, and trying again keeps the plate and the shot" {
+  set_time_limit(2m)
+  tab = open_special()
+  put(tab, "Peas", 30, 50)
+  put(tab, "Custard", 30, 20)
+  put(tab, "Lamp", 150, 38)
+  tab.click("Cook it")
+  tab.press("n")
+  play_out(tab, 180, 60, 0)
+  expect tab.texts(css(".slip h2")) == ["Eighty-six that"]
+  expect moves(tab) == "1 move, no par yet" and own_stars(tab) == "☆☆☆"
+  tab.click("Try again")
+  expect spot_of(tab, ".plate.custard") == xy(30.0, 20.0)
+  expect spot_of(tab, ".sight") == xy(30.0, 20.0)
+  expect tab.texts(css(".reading")) == ["180° right", "60%", "no spin"]
+  expect moves(tab) == "0 moves, no par yet"
+}
+
+test "one Undo too many loses the par and the stars, though the same layout is written again" {
+  set_time_limit(2m)
+  tab = open_special()
+  put(tab, "Peas", 30, 50)
+  put(tab, "Lamp", 150, 38)
+  tab.click("Cook it")
+  play_out(tab, -8, 64, 6)
+  expect moves(tab) == "1 move, par 1"
+  tab.click("Edit")
+  tab.click("Undo")
+  expect tab.count(css(".lamp")) == 0
+  put(tab, "Lamp", 150, 38)
+  expect moves(tab) == "no par yet" and own_stars(tab) == "☆☆☆" and tab.is_disabled("Copy link")
+  tab.reload()
+  tab.click(css(".title", text: "My special"))
+  expect spot_of(tab, ".plate.peas") == xy(30.0, 50.0) and spot_of(tab, ".lamp") == xy(150.0, 38.0)
+  expect tab.is_disabled("Undo")
+}
+
 test "a try sets no par on a layout that another tab has changed, heard or not" {
   set_time_limit(2m)
   for is_heard in [true, false] {

@@ -47,3 +47,20 @@ test "starting over keeps a choice that the keys made by going round past a brok
   tab.click("Start over")
   expect spot_of(tab, ".sight") == fresh[1]
 }
+
+fn slow_motion_and_sound(tab: BrowserTab) -> List<Bool> {
+  ["Slow motion", "Sound"].map(button => tab.attribute(button, "aria-pressed") == "true")
+}
+
+test "Slow motion and Sound last through a new ticket and Start over, but not a reload" {
+  tab = open_tab("/")
+  tab.click("Slow motion")
+  tab.click("Sound")
+  tab.click(css(".title", text: "Dry run"))
+  expect slow_motion_and_sound(tab) == [true, false]
+  tab.click("Start over")
+  expect slow_motion_and_sound(tab) == [true, false]
+  tab.reload()
+  expect tab.texts(css("[aria-selected=true] .title")) == ["On a break"]
+  expect slow_motion_and_sound(tab) == [false, true]
+}

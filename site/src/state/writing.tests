@@ -71,6 +71,19 @@ test "a streak shows as it's drawn, has to end on the steel, and can be removed"
   expect outline(tab, "sauce") == ""
 }
 
+test "a lamp goes where its drag ends, and so does Remove, and Move passes over a puddle" {
+  set_time_limit(2m)
+  tab = open_special()
+  draw(tab, "Lamp", (60, 40), (150, 38))
+  expect spots_of(tab, ".lamp") == [xy(150.0, 38.0)]
+  put(tab, "Water", 100, 40)
+  expect outline(tab, "water").starts_with("M")
+  put(tab, "Move", 100, 40)
+  expect notice(tab) == "There's no plate, pot, towel or lamp there to move."
+  draw(tab, "Remove", (150, 38), (103, 40))
+  expect outline(tab, "water") == "" and spots_of(tab, ".lamp") == [xy(150.0, 38.0)]
+}
+
 test "Escape or a lost pointer calls a change off" {
   tab = open_special()
   for uses_escape in [true, false] {
