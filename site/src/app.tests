@@ -1,5 +1,5 @@
 import test_tabs { css, open_tab, wait }
-import ./helpers { pass, press, skim, spot_of }
+import ./helpers { pass, pea_counts, press, skim, spot_of }
 import ./rules/vector { xy }
 
 with test_tabs
@@ -52,6 +52,6 @@ test "a counter full of plates comes to rest after a break shot, with every pea 
   skim(tab, -10, 100, 25)
   wait(8s)
   expect tab.count(css(".forecast")) == 1
-  expect tab.texts(css("li > b")).filter_map(text => text.to_int()).sum() == 48
+  expect pea_counts(tab).sum() == 48
   expect tab.count(css(".morsel.pea")) == 48
 }

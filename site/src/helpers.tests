@@ -1,5 +1,6 @@
 // What the page tests share. Spots are in centimeters on the counter.
 import test_tabs { BrowserTab, becomes_true, css, open_tab, role, wait }
+import ./rules/special/thing { Thing }
 import ./rules/vector { Vector, xy }
 
 pub fn pass() -> Text { role(:img, "The pass") }
@@ -26,9 +27,18 @@ pub fn spot_of(tab: BrowserTab, selector: Str) -> Vector {
   xy(x, y)
 }
 
+pub fn choose_ticket(tab: BrowserTab, title: Str) { tab.click(css(".title", text: title)) }
+
+pub fn chosen_ticket(tab: BrowserTab) -> Text { only_text(tab, "[aria-selected=true] .title") }
+
+fn only_text(tab: BrowserTab, selector: Str) -> Text {
+  [text] = tab.texts(css(selector)) else panic("there isn't just one {selector}")
+  text
+}
+
 pub fn open_ticket(title: Str) -> BrowserTab {
   tab = open_tab("/")
-  tab.click(css(".title", text: title))
+  choose_ticket(tab, title)
   tab
 }
 
@@ -44,6 +54,25 @@ pub fn draw(tab: BrowserTab, pen: Str, from: (Int, Int), to: (Int, Int)) {
   tab.pointer_up()
 }
 
+// The button of the writing tool that adds such a thing.
+pub fn pen_for(thing: Thing) -> Text {
+  name = match thing {
+    :plate(dish, _) => dish.name
+    :streak(liquid, _, _) => liquid.name
+    else => thing.kind().name
+  }
+
+  css(".pen-{name}")
+}
+
+pub fn write_layout(tab: BrowserTab, things: [Thing]) {
+  for thing in things {
+    from = thing.spot()
+    to = if thing is :streak(_, _, end) { end } else { from }
+    draw(tab, pen_for(thing), (from.x, from.y), (to.x, to.y))
+  }
+}
+
 // Where each of these is drawn, the oldest first.
 pub fn spots_of(tab: BrowserTab, selector: Str) -> List<Vector> {
   List.filled_by(tab.count(css(selector)), i => spot_of(tab, ":nth-child({i + 1} of {selector})"))
@@ -56,7 +85,12 @@ pub fn outline(tab: BrowserTab, liquid: Str) -> Text {
 // The sentence in the line of help that says what went wrong, or "" if there's none.
 pub fn notice(tab: BrowserTab) -> Text { tab.texts(css(".notice")).join("") }
 
-pub fn moves(tab: BrowserTab) -> Text { tab.texts(css(".moves"))[0] }
+pub fn moves(tab: BrowserTab) -> Text { only_text(tab, ".moves") }
+
+// How many peas are said to be on plates, on the counter and on the floor.
+pub fn pea_counts(tab: BrowserTab) -> List<Int> {
+  tab.texts(css("li > b")).map(count => count.to_int() else panic("it isn't a number"))
+}
 
 pub fn ratings(tab: BrowserTab) -> List<Text> { tab.texts(css("[role=tab] .rating")) }
 
@@ -67,12 +101,4 @@ pub fn play_out(tab: BrowserTab, aim: Int, strength: Int, spin: Int) {
   skim(tab, aim, strength, spin)
   wait(100ms)
   expect becomes_true(10s, () => tab.count(css(".slip, .forecast")) > 0)
-}
-
-// The layout of the ticket's third case.
-pub fn write_custard_ticket(tab: BrowserTab) {
-  put(tab, "Custard", 30, 45)
-  put(tab, "Pot", 100, 15)
-  draw(tab, "Water", (55, 52), (120, 52))
-  put(tab, "Lamp", 146, 34)
 }

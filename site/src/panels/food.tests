@@ -1,5 +1,5 @@
 import test_tabs { css, open_tab, wait }
-import ../helpers { open_ticket, skim }
+import ../helpers { moves, open_ticket, pea_counts, skim }
 
 with test_tabs
 
@@ -32,7 +32,7 @@ test "peas that end in a tight heap hold, and their ticket is served" {
   wait(7s)
   expect tab.texts(css(".verdict")) == ["holding", "holding"]
   expect tab.is_visible("Service!") and tab.texts(css(".slip .rating")) == ["★★★"]
-  expect tab.texts(css("li > b")) == ["12", "0", "0"]
+  expect pea_counts(tab) == [12, 0, 0]
 }
 
 test "peas that end in a tight heap beyond the ring hold, and the dots come back" {
@@ -40,7 +40,7 @@ test "peas that end in a tight heap beyond the ring hold, and the dots come back
   skim(tab, -29, 81, 13)
   wait(7s)
   expect tab.texts(css(".verdict")) == ["holding", "holding"] and tab.count(css(".forecast")) == 1
-  expect tab.texts(css(".moves")) == ["1 move, par 1"] and tab.count(css(".slip")) == 0
+  expect moves(tab) == "1 move, par 1" and tab.count(css(".slip")) == 0
 }
 
 test "peas that end in a tight heap on a break hold, and the dots come back" {
@@ -52,10 +52,10 @@ test "peas that end in a tight heap on a break hold, and the dots come back" {
 
 test "the tally follows the peas to the floor" {
   tab = open_tab("/")
-  expect tab.texts(css("li > b")) == ["12", "0", "0"]
+  expect pea_counts(tab) == [12, 0, 0]
   skim(tab, 180, 45, 0)
   wait(3s)
-  expect tab.texts(css("li > b")) == ["0", "0", "12"]
+  expect pea_counts(tab) == [0, 0, 12]
   expect tab.count(css(".pea.dropped")) == 12
 }
 
@@ -63,7 +63,7 @@ test "a crash into the pot leaves peas on the counter, and each one is counted" 
   tab = open_tab("/")
   skim(tab, -24, 90, 0)
   wait(5s)
-  counts = tab.texts(css("li > b")).filter_map(text => text.to_int())
+  counts = pea_counts(tab)
   expect counts.sum() == 12 and counts[1] > 0 and counts[2] == tab.count(css(".pea.dropped"))
 }
 
@@ -71,6 +71,6 @@ test "a plate that has lost all of its food says so" {
   tab = open_tab("/")
   skim(tab, -22, 90, 25)
   wait(5s)
-  expect tab.count(css(".plate.peas")) == 1 and tab.texts(css("li > b"))[0] == "0"
+  expect tab.count(css(".plate.peas")) == 1 and pea_counts(tab)[0] == 0
   expect tab.is_visible("Nothing is left on this plate.") and tab.count(css(".gauge")) == 0
 }

@@ -1,5 +1,8 @@
 import test_tabs { css, open_tab, wait }
-import ../helpers { moves, open_ticket, play_out, point, press, ratings, skim, slip, spot_of }
+import ../helpers {
+  choose_ticket, chosen_ticket, moves, open_ticket, play_out, point, press, ratings, skim, slip,
+  spot_of,
+}
 import ../rules/vector { xy }
 
 with test_tabs
@@ -48,7 +51,7 @@ test "three skims serve Full house, whose slip offers a break" {
   expect slip(tab) == ["★★★", "✓ 3 moves, par 3"]
   expect tab.texts(css(".slip button")) == ["Try again", "Take a break"]
   tab.click("Take a break")
-  expect tab.texts(css("[aria-selected=true] .title")) == ["On a break"]
+  expect chosen_ticket(tab) == "On a break"
   expect tab.texts(css(".reading")) == ["straight", "66%", "↻ 1.0 rev/s"]
 }
 
@@ -80,14 +83,14 @@ test "a broken plate ends the ticket, and trying again keeps the shot" {
   expect tab.is_visible("A plate went over the edge.") and tab.is_focused("Try again")
   tab.click("Try again")
   expect spot_of(tab, ".plate") == xy(28.0, 26.0) and tab.value("Strength") == "90"
-  expect tab.texts(css(".moves")) == ["0 moves, par 1"] and ratings(tab)[2] == "☆☆☆"
+  expect moves(tab) == "0 moves, par 1" and ratings(tab)[2] == "☆☆☆"
 }
 
 test "a ticket puts away the tools, and hides where the plate will land" {
   tab = open_tab("/")
   tab.click("Sponge")
   expect tab.count(css(".landing")) == 1
-  tab.click(css(".title", text: "Wet side"))
+  choose_ticket(tab, "Wet side")
   expect ["Fling", "Sponge", "Oil", "Add plate", "Whip towel"].all(name => tab.is_disabled(name))
   expect tab.attribute("Skim", "aria-pressed") == "true"
   expect tab.count(css(".landing")) == 0 and tab.count(css(".forecast")) == 1
@@ -97,7 +100,7 @@ test "one drag of the towel is one move, and a click on it is none" {
   tab = open_ticket("Old trick")
   press(tab, 140.0, 58.0)
   tab.pointer_up()
-  expect tab.texts(css(".moves")) == ["0 moves, par 1"]
+  expect moves(tab) == "0 moves, par 1"
   press(tab, 140.0, 58.0)
   for x in [116.0, 76.0, 46.0] {
     point(tab, x, 58.0)

@@ -1,7 +1,8 @@
 // Where the page and the rail are scrolled to, as tickets begin and the window changes.
 import json
-import test_tabs { BoundingBox, BrowserTab, becomes_true, css, open_blank_tab, wait }
-import ../helpers { play_out }
+import test_tabs { BrowserTab, becomes_true, css, wait }
+import ../helpers { choose_ticket, chosen_ticket, play_out }
+import ../phone_helpers { is_inside, open_phone, window_box }
 import ../rules/orders { Order }
 import ../rules/special/layout { Layout }
 import ../rules/special/samples { code_by_hand, lamp, plate }
@@ -9,42 +10,22 @@ import ../rules/special/special { Recipe, Special }
 
 with test_tabs
 
-fn open_phone(width: Int, height: Int) -> BrowserTab {
-  tab = open_blank_tab()
-  tab.add_touch_screen()
-  tab.visit("/")
-  tab.resize(width, height)
-  tab
-}
-
-fn choose(tab: BrowserTab, title: Str) { tab.click(css(".title", text: title)) }
-
-fn chosen(tab: BrowserTab) -> Text { tab.texts(css("[aria-selected=true] .title"))[0] }
-
-fn holds(outer: BoundingBox, inner: BoundingBox) -> Bool {
-  outer.x <= inner.x
-    and inner.x + inner.width <= outer.x + outer.width
-    and outer.y <= inner.y
-    and inner.y + inner.height <= outer.y + outer.height
-}
-
 fn is_tab_on_rail(tab: BrowserTab) -> Bool {
-  holds(tab.bounding_box(css(".rail")), tab.bounding_box(css("[aria-selected=true]")))
+  is_inside(tab.bounding_box(css("[aria-selected=true]")), tab.bounding_box(css(".rail")))
 }
 
 test "Next ticket on a phone shows the new ticket's tab, its ring and its plate" {
   set_time_limit(2m)
   for (width, height) in [(390, 800), (667, 375)] {
     tab = open_phone(width, height)
-    choose(tab, "Old trick")
+    choose_ticket(tab, "Old trick")
     tab.click("Whip towel")
     expect becomes_true(5s, () => tab.is_visible("Next ticket"))
     tab.click("Next ticket")
     wait(300ms)
-    expect chosen(tab) == "Round the pot" and is_tab_on_rail(tab)
-    window = BoundingBox { x: 0.0, y: 0.0, width: F64(width), height: F64(height) }
+    expect chosen_ticket(tab) == "Round the pot" and is_tab_on_rail(tab)
     for box in tab.bounding_boxes(css("[aria-selected=true], .lamp, .plate")) {
-      expect holds(window, box)
+      expect is_inside(box, window_box(width, height))
     }
 
     tab.close()
@@ -53,7 +34,7 @@ test "Next ticket on a phone shows the new ticket's tab, its ring and its plate"
 
 test "turning a phone keeps the chosen tab in sight" {
   tab = open_phone(844, 390)
-  choose(tab, "Two for one")
+  choose_ticket(tab, "Two for one")
   tab.resize(390, 844)
   wait(300ms)
   expect is_tab_on_rail(tab)
@@ -77,7 +58,7 @@ fn expect_begun_in_sight(tab: BrowserTab, title: Str, begin: fn()) {
   look_away(tab)
   begin()
   wait(300ms)
-  expect chosen(tab) == title
+  expect chosen_ticket(tab) == title
   expect page_top(tab) == 0.0 and is_tab_on_rail(tab)
 }
 
@@ -100,7 +81,7 @@ test "each printed ticket begins at the top of the page, with its whole tab on t
     }
 
     for order in Order.all[..8] {
-      expect_begun_in_sight(tab, order.title, () => choose(tab, order.title))
+      expect_begun_in_sight(tab, order.title, () => choose_ticket(tab, order.title))
     }
 
     tab.close()
@@ -111,7 +92,7 @@ test "so does one that's reached by a slip, a link, the history, Cook it, Edit o
   set_time_limit(5m)
   for (width, height) in phones {
     tab = open_phone(width, height)
-    choose(tab, "Dry run")
+    choose_ticket(tab, "Dry run")
     play_out(tab, -8, 64, 6)
     expect_begun_in_sight(tab, "Wet side", () => tab.click("Next ticket"))
     expect_begun_in_sight(tab, "Soup", () => tab.visit(link_to("Soup")))
@@ -141,7 +122,7 @@ test "so does one that's reached by a slip, a link, the history, Cook it, Edit o
       () => tab.store(:local, "special", json.encode(Special {})),
     )
     tab.visit("/#1.AA")
-    expect chosen(tab) == "On a break" and is_tab_on_rail(tab)
+    expect chosen_ticket(tab) == "On a break" and is_tab_on_rail(tab)
     tab.close()
   }
 }
@@ -165,7 +146,7 @@ test "at each new width, the rail brings any ticket's whole tab back into sight"
 test "what's scrolled by hand stays through Start over, Try again and a new height" {
   set_time_limit(2m)
   tab = open_phone(390, 800)
-  choose(tab, "Oil slick")
+  choose_ticket(tab, "Oil slick")
   play_out(tab, 11, 90, 0)
   look_away(tab)
   tab.scroll_by(css(".hint"), 0.0, page_top(tab) + 300.0)
@@ -192,10 +173,10 @@ test "a title that grows as it's typed stays on the rail, and the page stays at 
   set_time_limit(2m)
   tab = open_phone(390, 800)
   tab.visit(link_to("Soup"))
-  choose(tab, "My special")
+  choose_ticket(tab, "My special")
   look_away(tab)
   top = page_top(tab)
   tab.type("Title", widest)
   wait(300ms)
-  expect chosen(tab) == widest and is_tab_on_rail(tab) and page_top(tab) == top
+  expect chosen_ticket(tab) == widest and is_tab_on_rail(tab) and page_top(tab) == top
 }

@@ -1,8 +1,9 @@
 import test_tabs { BrowserTab, css, wait }
 import ../helpers {
-  moves, notice, open_special, outline, play_out, put, ratings, skim, slip, spot_of,
-  write_custard_ticket,
+  choose_ticket, chosen_ticket, moves, notice, open_special, outline, play_out, put, ratings, skim,
+  slip, spot_of, write_layout,
 }
+import ../rules/special/samples { custard_ticket }
 import ../rules/vector { xy }
 
 with test_tabs
@@ -29,13 +30,13 @@ test "par is the fewest moves of any clean try, including the one just served" {
   expect slip(tab) == ["★★☆", "✗ 2 moves, par 1"] and own_stars(tab) == "★★★"
   expect ratings(tab)[0] == "☆☆☆"
   tab.click("Take a break")
-  expect tab.texts(css("[aria-selected=true] .title")) == ["On a break"]
+  expect chosen_ticket(tab) == "On a break"
 }
 
 test "Edit goes back to the layout as written, a change wipes the par, and Undo brings it back" {
   set_time_limit(5m)
   tab = open_special()
-  write_custard_ticket(tab)
+  write_layout(tab, custard_ticket())
   water = outline(tab, "water")
   tab.click("Cook it")
   expect outline(tab, "water") == water
@@ -60,7 +61,7 @@ test "Edit goes back to the layout as written, a change wipes the par, and Undo 
   tab.click("Clear")
   tab.click("Undo")
   tab.reload()
-  tab.click(css(".title", text: "Soup"))
+  choose_ticket(tab, "Soup")
   expect outline(tab, "water") == water and moves(tab) == "par 1" and own_stars(tab) == "★★★"
 }
 
@@ -97,7 +98,7 @@ test "cooking aims the oldest plate, hides the landing, and can be left in mid-s
   put(tab, "Lamp", 150, 38)
   for _ in 0..2 {
     tab.click("Cook it")
-    expect tab.texts(css("[aria-selected=true] .title")) == ["My special"]
+    expect chosen_ticket(tab) == "My special"
     expect spot_of(tab, ".sight") == xy(90.0, 60.0) and moves(tab) == "0 moves, no par yet"
     expect tab.count(css(".forecast")) == 1 and tab.count(css(".landing")) == 0
     tab.press("n")
@@ -117,10 +118,10 @@ test "choosing My special on the rail goes back to the layout only from another 
   tab.click("Cook it")
   play_out(tab, 0, 30, 0)
   expect spot_of(tab, ".plate") == xy(49.47, 50.0)
-  tab.click(css(".title", text: "My special"))
+  choose_ticket(tab, "My special")
   expect spot_of(tab, ".plate") == xy(49.47, 50.0) and moves(tab) == "1 move, no par yet"
-  tab.click(css(".title", text: "Dry run"))
-  tab.click(css(".title", text: "My special"))
+  choose_ticket(tab, "Dry run")
+  choose_ticket(tab, "My special")
   expect tab.is_visible("Cook it") and spot_of(tab, ".plate.peas") == xy(30.0, 50.0)
   expect tab.attribute("Lamp", "aria-pressed") == "true"
 }
@@ -157,7 +158,7 @@ test "one Undo too many loses the par and the stars, though the same layout is w
   put(tab, "Lamp", 150, 38)
   expect moves(tab) == "no par yet" and own_stars(tab) == "☆☆☆" and tab.is_disabled("Copy link")
   tab.reload()
-  tab.click(css(".title", text: "My special"))
+  choose_ticket(tab, "My special")
   expect spot_of(tab, ".plate.peas") == xy(30.0, 50.0) and spot_of(tab, ".lamp") == xy(150.0, 38.0)
   expect tab.is_disabled("Undo")
 }
@@ -167,7 +168,7 @@ test "a try sets no par on a layout that another tab has changed, heard or not" 
   for is_heard in [true, false] {
     tab = open_special()
     tab.click("Clear")
-    write_custard_ticket(tab)
+    write_layout(tab, custard_ticket())
     tab.click("Cook it")
     skim(tab, 0, 60, 0)
     saved = tab.stored(:local, "special") else panic("nothing was saved")

@@ -1,5 +1,5 @@
 import test_tabs { BrowserTab, css, open_tab, wait }
-import ../helpers { point, press, skim, spot_of }
+import ../helpers { pea_counts, point, press, skim, spot_of }
 import ../rules/vector { xy }
 
 with test_tabs
@@ -93,7 +93,7 @@ test "a plate isn't added on top of spilled peas" {
   tab.click("Add plate")
   added = spot_of(tab, ":nth-child(4 of .plate)")
   peas = List.filled_by(24, i => spot_of(tab, ":nth-child({i + 1} of .pea)"))
-  expect tab.texts(css("li > b")) == ["16", "8", "0"]
+  expect pea_counts(tab) == [16, 8, 0]
   expect peas.count(pea => pea.distance_to(added) < 11.0) == 12
 }
 

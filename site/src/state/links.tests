@@ -2,8 +2,8 @@ import json
 import test_tabs { BrowserTab, css, open_tab }
 import unicode
 import ../helpers {
-  moves, notice, open_special, outline, play_out, press, put, ratings, slip, spot_of, spots_of,
-  write_custard_ticket,
+  choose_ticket, chosen_ticket, moves, notice, open_special, outline, play_out, press, put, ratings,
+  slip, spot_of, spots_of, write_layout,
 }
 import ../rules/special/samples { code_by_hand, custard_ticket, fullest, lamp, plate, pot }
 import ../rules/vector { xy }
@@ -19,8 +19,6 @@ fn copy_own_link(tab: BrowserTab) -> Text {
   "/#{code}"
 }
 
-fn selected(tab: BrowserTab) -> Text { tab.texts(css("[aria-selected=true] .title"))[0] }
-
 fn all_kept(tab: BrowserTab) -> List<(Text, Text?)> {
   tab.stored_keys(:local).map(key => (key, tab.stored(:local, key)))
 }
@@ -28,9 +26,9 @@ fn all_kept(tab: BrowserTab) -> List<(Text, Text?)> {
 // A browser whose own special has one pot, and whose Dry run has three stars.
 fn open_friend() -> BrowserTab {
   tab = open_tab("/", browser: "friend")
-  tab.click(css(".title", text: "My special"))
+  choose_ticket(tab, "My special")
   put(tab, "Pot", 60, 60)
-  tab.click(css(".title", text: "Dry run"))
+  choose_ticket(tab, "Dry run")
   play_out(tab, -8, 64, 6)
   tab
 }
@@ -75,7 +73,7 @@ test "a link shows the very title, plays the same, and comes back with Undo" {
   set_time_limit(5m)
   title = "<b>Crème & 豆?#</b>"
   tab = open_special()
-  write_custard_ticket(tab)
+  write_layout(tab, custard_ticket())
   tab.type("Title", title)
   tab.click("Cook it")
   play_out(tab, 0, 60, 0)
@@ -84,7 +82,7 @@ test "a link shows the very title, plays the same, and comes back with Undo" {
   friend = open_tab(address, browser: "friend")
   friend.set_frame_rate(24)
   play_out(friend, 0, 60, 0)
-  expect selected(friend) == title and slip(friend) == ["★★★", "✓ 1 move, par 1"]
+  expect chosen_ticket(friend) == title and slip(friend) == ["★★★", "✓ 1 move, par 1"]
   expect spot_of(friend, ".plate") == spot_of(tab, ".plate")
   expect outline(friend, "water") == outline(tab, "water")
 
@@ -96,7 +94,7 @@ test "a link shows the very title, plays the same, and comes back with Undo" {
   tab.click("Clear")
   tab.click("Undo")
   tab.reload()
-  tab.click(css(".title", text: title))
+  choose_ticket(tab, title)
   expect copy_own_link(tab) == address
 }
 
@@ -119,7 +117,7 @@ test "a bad link opens On a break, says so, and changes nothing that's kept" {
     expect moves(tab) == "0 moves, par 1" and notice(tab) == ""
     tab.visit("/#{code}")
     for _ in 0..2 {
-      expect selected(tab) == "On a break" and tab.count(css("[role=tab]")) == 10
+      expect chosen_ticket(tab) == "On a break" and tab.count(css("[role=tab]")) == 10
       expect notice(tab).starts_with("The link's ticket couldn't be opened.")
       expect all_kept(tab) == kept and kept.size == 2
       tab.reload()
@@ -133,19 +131,19 @@ test "a bad link opens On a break, says so, and changes nothing that's kept" {
 test "going again to the link that's in the address starts its ticket again" {
   address = "/#{code_by_hand([plate(30, 50), lamp(150, 38)], title: "dry_run")}"
   tab = open_tab(address)
-  tab.click(css(".title", text: "Wet side"))
+  choose_ticket(tab, "Wet side")
   tab.visit(address)
-  expect selected(tab) == "dry_run"
+  expect chosen_ticket(tab) == "dry_run"
 }
 
 test "going back from a link to the bare address disturbs nothing" {
   tab = open_tab("/")
   tab.visit("/#{code_by_hand(custard_ticket())}")
-  tab.click(css(".title", text: "Wet side"))
+  choose_ticket(tab, "Wet side")
   tab.back()
-  expect tab.address() == "/" and notice(tab) == "" and selected(tab) == "Wet side"
+  expect tab.address() == "/" and notice(tab) == "" and chosen_ticket(tab) == "Wet side"
   tab.forward()
-  expect selected(tab) == "By hand"
+  expect chosen_ticket(tab) == "By hand"
 }
 
 // Its title is three spaces.
@@ -154,7 +152,7 @@ const blank_link = "/#1.AB4yHjIFliaWJg.ICAg.2494834966"
 test "a link whose title is spaces opens as Untitled" {
   set_time_limit(2m)
   tab = open_tab(blank_link)
-  expect selected(tab) == "Untitled" and moves(tab) == "0 moves, par 1"
+  expect chosen_ticket(tab) == "Untitled" and moves(tab) == "0 moves, par 1"
   play_out(tab, -8, 64, 6)
   expect slip(tab) == ["★★★", "✓ 1 move, par 1"]
 }
@@ -165,13 +163,13 @@ test "a special whose title is spaces is shown as Untitled, and is saved and lin
   put(tab, "Peas", 30, 50)
   put(tab, "Lamp", 150, 38)
   tab.type("Title", "   ")
-  expect selected(tab) == "Untitled"
+  expect chosen_ticket(tab) == "Untitled"
   tab.reload()
-  tab.click(css(".title", text: "Untitled"))
+  choose_ticket(tab, "Untitled")
   expect tab.value("Title") == "   "
   tab.click("Cook it")
   play_out(tab, -8, 64, 6)
-  expect selected(tab) == "Untitled" and copy_own_link(tab) == blank_link
+  expect chosen_ticket(tab) == "Untitled" and copy_own_link(tab) == blank_link
 }
 
 test "any kind of white space is Untitled on both tabs, and a title with anything else is itself" {

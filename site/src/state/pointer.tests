@@ -12,7 +12,7 @@ test "the towel doesn't follow a mouse whose release was lost" {
   point(tab, 120.0, 58.0)
   wait(500ms)
   expect spot_of(tab, ".stage .towel") == xy(140.0, 44.0)
-  expect tab.texts(css(".moves")) == ["0 moves, par 1"]
+  expect moves(tab) == "0 moves, par 1"
 }
 
 // A tablet cancels a touch once it has decided that it's a palm.

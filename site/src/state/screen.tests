@@ -1,7 +1,9 @@
-import test_tabs { BoundingBox, BrowserTab, becomes_true, css, open_blank_tab, open_tab, wait }
+import test_tabs { BrowserTab, becomes_true, css, open_tab, wait }
 import ../helpers {
-  notice, open_ticket, pass, play_out, point, press, skim, slip, spot_of, spots_of,
+  choose_ticket, chosen_ticket, notice, open_ticket, pass, pea_counts, pen_for, play_out, point,
+  press, skim, slip, spot_of, spots_of,
 }
+import ../phone_helpers { is_inside, open_phone, window_box }
 import ../rules/orders { Order }
 import ../rules/special/samples {
   code_by_hand, custard_ticket, fullest, lamp, plate, pot, streak, towel,
@@ -11,13 +13,6 @@ import ../rules/vector { Vector, xy }
 import ./pointer { Tool }
 
 with test_tabs
-
-fn is_inside(box: BoundingBox, width: Int, height: Int) -> Bool {
-  0.0 <= box.x
-    and box.x + box.width <= F64(width)
-    and 0.0 <= box.y
-    and box.y + box.height <= F64(height)
-}
 
 // Using a control may have scrolled the page.
 fn scroll_to_top(tab: BrowserTab) {
@@ -29,13 +24,13 @@ fn scroll_to_top(tab: BrowserTab) {
 fn expect_fit(tab: BrowserTab, width: Int, height: Int) {
   boxes = [pass(), css(".hint"), "Spin", "Start over"].map(target => tab.bounding_box(target))
   for i, box in boxes {
-    expect is_inside(box, width, height)
+    expect is_inside(box, window_box(width, height))
     expect boxes[..i].all(other => not other.overlaps(box))
   }
 
   if tab.count(css(".slip")) > 0 {
     for box in tab.bounding_boxes(css(".slip, .slip button")) {
-      expect is_inside(box, width, height)
+      expect is_inside(box, window_box(width, height))
       expect boxes[1..].all(other => not other.overlaps(box))
     }
   }
@@ -77,15 +72,6 @@ test "a pull gives the same shot on a phone held sideways as on a desk" {
   }
 }
 
-// A touch screen gets larger controls.
-fn open_phone() -> BrowserTab {
-  tab = open_blank_tab(browser: "phone")
-  tab.add_touch_screen()
-  tab.visit("/")
-  tab.resize(667, 375)
-  tab
-}
-
 // The corners of the range of sideways windows, both sides of the one breakpoint within it, and one
 // more window that's drawn at random.
 fn expect_fit_sideways(tab: BrowserTab) {
@@ -106,21 +92,21 @@ fn expect_fit_sideways(tab: BrowserTab) {
 
 test "every ticket, tool and slip fits any sideways window, with a touch screen or without" {
   set_time_limit(5m)
-  for tab in [open_phone(), open_tab("/")] {
+  for tab in [open_phone(667, 375), open_tab("/")] {
     for tool in Tool.all {
       tab.click(tool.label)
       expect_fit_sideways(tab)
     }
 
     for order in Order.all[1..] {
-      tab.click(css(".title", text: order.title))
+      choose_ticket(tab, order.title)
       expect_fit_sideways(tab)
     }
 
     for (aim, strength, spin, heading) in [
       (180, 60, 0, "Eighty-six that"), (-35, 82, 2, "Service!"),
     ] {
-      tab.click(css(".title", text: "Dry run"))
+      choose_ticket(tab, "Dry run")
       skim(tab, aim, strength, spin)
       expect becomes_true(8s, () => tab.is_visible(heading))
       expect_fit_sideways(tab)
@@ -132,8 +118,8 @@ test "every ticket, tool and slip fits any sideways window, with a touch screen 
 // A line of text is as tall as its letters make it.
 test "text is no smaller on a phone held sideways than on an upright one" {
   set_time_limit(2m)
-  tab = open_phone()
-  tab.click(css(".title", text: "Old trick"))
+  tab = open_phone(667, 375)
+  choose_ticket(tab, "Old trick")
   tab.press("t")
   wait(3s)
   texts = css(".title, .rating, .moves, .dial > span, h2, li, dd, .gauge > span, button.small")
@@ -144,8 +130,8 @@ test "text is no smaller on a phone held sideways than on an upright one" {
 }
 
 test "on a phone held sideways, a finger beside the counter scrolls down to the last panel" {
-  tab = open_phone()
-  expect not is_inside(tab.bounding_box(css("[aria-label=Food]")), 667, 375)
+  tab = open_phone(667, 375)
+  expect not is_inside(tab.bounding_box(css("[aria-label=Food]")), window_box(667, 375))
 
   // One swipe is only just long enough, and a busy Chromium may scroll a little less than it went.
   for to in [-260.0, -80.0] {
@@ -154,14 +140,13 @@ test "on a phone held sideways, a finger beside the counter scrolls down to the 
     tab.finger_up()
   }
 
-  expect is_inside(tab.bounding_box(css("[aria-label=Food]")), 667, 375)
+  expect is_inside(tab.bounding_box(css("[aria-label=Food]")), window_box(667, 375))
 }
 
 test "Take away can be reached and used by a finger, on a phone either way up" {
   set_time_limit(2m)
   for (width, height) in [(390, 800), (667, 375)] {
-    tab = open_phone()
-    tab.resize(width, height)
+    tab = open_phone(width, height)
     tab.tap("Take away")
     scroll_to_top(tab)
     ravioli = in_picture(Spot { x: 36, y: 69 }, width < height)
@@ -178,7 +163,7 @@ test "on a desk, the tools fit their buttons and the whole page fits the window"
   tab = open_tab("/")
   for (width, height) in [(1070, 768), (1280, 800), (1920, 1080)] {
     tab.resize(width, height)
-    expect is_inside(tab.bounding_box(css("main")), width, height)
+    expect is_inside(tab.bounding_box(css("main")), window_box(width, height))
     expect not tab.overflows_horizontally(css("[aria-label=Tools] button"))
   }
 }
@@ -213,13 +198,7 @@ test "at every size of window, a press lands on the spot that's drawn under it" 
 }
 
 fn write_by_finger(tab: BrowserTab, thing: Thing, is_upright: Bool) {
-  name = match thing {
-    :plate(dish, _) => dish.name
-    :streak(liquid, _, _) => liquid.name
-    else => thing.kind().name
-  }
-
-  tab.tap(css(".pen-{name}"))
+  tab.tap(pen_for(thing))
   start = in_picture(thing.spot(), is_upright)
   tab.finger_down(pass(), start.x, start.y)
   if thing is :streak(_, _, to) {
@@ -238,12 +217,11 @@ test "the fullest ticket can be written on a phone either way up, and its link p
   set_time_limit(10m)
   title = "👨‍👩‍👧‍👦🇫🇷🍮".repeat(8)
   for (width, height) in [(390, 800), (667, 375)] {
-    tab = open_phone()
-    tab.resize(width, height)
+    tab = open_phone(width, height)
     tab.click(css("[role=tab]:nth-child(10)"))
     tab.click("Clear")
     for box in tab.bounding_boxes(css(".stage > svg, .hint, [aria-label='Writing tools'] button")) {
-      expect is_inside(box, width, height)
+      expect is_inside(box, window_box(width, height))
     }
 
     for thing in fullest() { write_by_finger(tab, thing, width < height) }
@@ -266,9 +244,9 @@ test "the fullest ticket can be written on a phone either way up, and its link p
 
     tab.resize(667, 375)
     tab.visit("/#{code}")
-    expect tab.texts(css("[aria-selected=true] .title")) == [title]
+    expect chosen_ticket(tab) == title
     expect spots_of(tab, ".plate") == fullest()[..12].map(thing => thing.spot().vector())
-    expect tab.texts(css("li > b")) == ["84", "0", "0"] and tab.count(css(".morsel.pea")) == 84
+    expect pea_counts(tab) == [84, 0, 0] and tab.count(css(".morsel.pea")) == 84
     expect_fit(tab, 667, 375)
     play_out(tab, 0, 36, 0)
     expect slip(tab) == ["★★★", "✓ 1 move, par 1"]
@@ -279,12 +257,12 @@ test "the fullest ticket can be written on a phone either way up, and its link p
 
 test "a linked ticket's title is in sight, and neither it nor a bad link's sentence is in the way" {
   set_time_limit(5m)
-  tab = open_phone()
+  tab = open_phone(667, 375)
   for (width, height) in [(390, 800), (1280, 800), (667, 375)] {
     tab.resize(width, height)
     for title in ["🍮".repeat(24), "﷽".repeat(24), "e" + "\u{301}".repeat(400)] {
       tab.visit("/#{code_by_hand(custard_ticket(), par: Int.max_value(), title: title)}")
-      expect is_inside(tab.bounding_box(css("[aria-selected=true]")), width, height)
+      expect is_inside(tab.bounding_box(css("[aria-selected=true]")), window_box(width, height))
       expect not tab.overflows_horizontally(css("html"))
     }
   }

@@ -1,5 +1,5 @@
 import test_tabs { BrowserTab, css, open_tab, wait }
-import ../helpers { skim, spot_of }
+import ../helpers { choose_ticket, chosen_ticket, skim, spot_of }
 import ../rules/vector { xy }
 
 with test_tabs
@@ -56,11 +56,11 @@ test "Slow motion and Sound last through a new ticket and Start over, but not a 
   tab = open_tab("/")
   tab.click("Slow motion")
   tab.click("Sound")
-  tab.click(css(".title", text: "Dry run"))
+  choose_ticket(tab, "Dry run")
   expect slow_motion_and_sound(tab) == [true, false]
   tab.click("Start over")
   expect slow_motion_and_sound(tab) == [true, false]
   tab.reload()
-  expect tab.texts(css("[aria-selected=true] .title")) == ["On a break"]
+  expect chosen_ticket(tab) == "On a break"
   expect slow_motion_and_sound(tab) == [false, true]
 }

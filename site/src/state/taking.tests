@@ -1,7 +1,8 @@
 // Taking plates away on a break.
 import test_tabs { BrowserTab, becomes_true, css, open_tab, wait }
 import ../helpers {
-  notice, outline, play_out, point, press, put, skim, spot_of, spots_of, write_custard_ticket,
+  choose_ticket, notice, outline, pea_counts, play_out, point, press, put, skim, spot_of, spots_of,
+  write_layout,
 }
 import ../rules/special/samples { code_by_hand, custard_ticket }
 import ../rules/vector { Vector, xy }
@@ -20,7 +21,7 @@ fn add_plates(tab: BrowserTab, count: Int) {
   for _ in 0..count { tab.click("Add plate") }
 }
 
-// The ticket gives its spots to a tenth of a centimeter.
+// The expected spot is given to a tenth of a centimeter.
 fn is_at(tab: BrowserTab, selector: Str, x: F64, y: F64) -> Bool {
   spot = spot_of(tab, selector)
   spot.x.is_near(x, 0.051) and spot.y.is_near(y, 0.051)
@@ -137,12 +138,12 @@ test "with every plate taken, nothing is aimed and every pea is still there" {
   for key in ["n", "f"] { tab.press(key) }
   expect tab.count(css(".plate, .sight, .forecast, .gauge")) == 0 and tab.is_disabled("Skim it")
   expect tab.is_visible("No plates are out.")
-  expect tab.texts(css("li > b")) == ["0", "12", "0"] and tab.count(css(".morsel")) == 12
+  expect pea_counts(tab) == [0, 12, 0] and tab.count(css(".morsel")) == 12
   expect spots_of(tab, ".pea") == served
 
   tab.click("Add plate")
   expect spot_of(tab, ".sight") == spot_of(tab, ".plate.peas")
-  expect tab.texts(css("li > b")) == ["12", "12", "0"]
+  expect pea_counts(tab) == [12, 12, 0]
 }
 
 test "a sliding plate can't be taken, and isn't disturbed when another is" {
@@ -183,20 +184,20 @@ test "Take away can't be used on a ticket, a linked ticket or a cooked special" 
   set_time_limit(2m)
   tab = open_tab("/")
   tab.click("Take away")
-  tab.click(css(".title", text: "Dry run"))
+  choose_ticket(tab, "Dry run")
   expect tab.is_disabled("Take away")
   expect_a_pull_to_skim(tab, xy(30.0, 50.0))
 
-  tab.click(css(".title", text: "On a break"))
+  choose_ticket(tab, "On a break")
   tab.click("Take away")
   tab.visit("/#{code_by_hand(custard_ticket())}")
   expect tab.is_disabled("Take away")
   expect_a_pull_to_skim(tab, xy(30.0, 45.0))
 
-  tab.click(css(".title", text: "On a break"))
+  choose_ticket(tab, "On a break")
   tab.click("Take away")
-  tab.click(css(".title", text: "My special"))
-  write_custard_ticket(tab)
+  choose_ticket(tab, "My special")
+  write_layout(tab, custard_ticket())
   tab.click("Cook it")
   expect not tab.is_visible("Take away")
   expect_a_pull_to_skim(tab, xy(30.0, 45.0))
@@ -221,6 +222,6 @@ test "plates can be swapped until their peas fill the counter, and a break shot 
   expect served > 12 + 30 and tab.count(css(".plate")) == 11
   play_out(tab, -30, 100, 25)
   every_pea = 12 * served.ceil_div(3)
-  expect tab.texts(css("li > b")).filter_map(text => text.to_int()).sum() == every_pea
+  expect pea_counts(tab).sum() == every_pea
   expect tab.count(css(".morsel.pea")) == every_pea
 }

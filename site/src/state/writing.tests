@@ -1,5 +1,7 @@
 import test_tabs { css, wait }
-import ../helpers { draw, moves, notice, open_special, outline, pass, point, press, put, spots_of }
+import ../helpers {
+  choose_ticket, draw, moves, notice, open_special, outline, pass, point, press, put, spots_of,
+}
 import ../rules/vector { xy }
 
 with test_tabs
@@ -100,11 +102,11 @@ test "the layout is kept between visits, unless what's saved breaks a rule" {
   put(tab, "Peas", 30, 50)
   put(tab, "Pot", 60, 50)
   tab.reload()
-  tab.click(css(".title", text: "My special"))
+  choose_ticket(tab, "My special")
   expect spots_of(tab, ".plate") == [xy(30.0, 50.0)] and spots_of(tab, ".pot") == [xy(60.0, 50.0)]
   saved = tab.stored(:local, "special") else panic("nothing was saved")
   tab.store(:local, "special", saved.replace("60", "52"))
   tab.reload()
-  tab.click(css(".title", text: "My special"))
+  choose_ticket(tab, "My special")
   expect tab.count(css(".plate, .pot")) == 0
 }

@@ -63,7 +63,7 @@ fn numbers(thing: Thing) -> List<Int> {
   }
 }
 
-// The layout of the ticket's third case.
+// A skim of 0, 60, 0 serves it, but only because the water bends the custard's path into the ring.
 pub fn custard_ticket() -> List<Thing> {
   [plate(30, 45, :custard), pot(100, 15), streak(:water, (55, 52), (120, 52)), lamp(146, 34)]
 }
