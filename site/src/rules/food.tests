@@ -1,3 +1,4 @@
+import ./helpers { Heading }
 import ./motion { Motion }
 import ./spills { Liquid }
 import ./towel { Towel }
@@ -102,13 +103,12 @@ test "a loose pea bounces off a plate, a pot and the back edge with 0.4 of its s
   }
 }
 
-type Degrees = Int where 0 <= it < 360
 type Speed = Int where 0 <= it <= 600
 
 test "among still things, a loose pea only slows, and stops within five seconds" (
   liquid: Liquid,
-  start: Degrees,
-  heading: Degrees,
+  start: Heading,
+  heading: Heading,
   speed: Speed,
 ) {
   var top = Top { towel: Towel(xy(165.0, 60.0)) }

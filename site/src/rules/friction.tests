@@ -1,3 +1,4 @@
+import ./helpers { Heading, eastward }
 import ./surface { Surface }
 import ./vector { xy }
 
@@ -29,8 +30,6 @@ fn slide(start: Motion, surface_at: fn(Vector) -> Surface) -> Slide {
 
   path
 }
-
-fn eastward(speed: F64, spin: F64 = 0.0) -> Motion { Motion { velocity: xy(speed, 0.0), spin } }
 
 test "a plate with no spin slides straight, as far as the textbook says" {
   for surface in [Surface.steel, Surface.sauce, Surface.towel] {
@@ -142,12 +141,10 @@ fn plain_acceleration(x: F64, y: F64, spin: F64, surfaces: [Surface; 24]) -> Mot
   total
 }
 
-type Degrees = Int where 0 <= it < 360
-
 // The plate slides faster than its foot turns, so no point is about to stick.
 test "a plate on any patchwork is slowed and turned as a plain model says" (
   surfaces: [Surface; 24],
-  heading: Degrees,
+  heading: Heading,
   spin: Spin,
 ) {
   motion = Motion { velocity: polar(280.0, F64(heading).to_radians()), spin: F64(spin) / 20.0 }

@@ -1,4 +1,5 @@
 import ./food { Food }
+import ./helpers { Heading, eastward, longest_wait, settle, step_until, take_steps }
 import ./layouts
 import ./orders { Order, Score, judge }
 import ./shot { Shot }
@@ -10,18 +11,6 @@ fn with_plates(centers: [Vector], take top: Top = Top {}) -> Kitchen {
   for center in centers { kitchen.serve(:peas, center) }
   kitchen
 }
-
-fn settle(edit kitchen: Kitchen) -> List<Noise> {
-  var noises = List<Noise>()
-  for _ in 0..240 * 30 {
-    if kitchen.is_at_rest() { return noises }
-    noises.append(kitchen.step())
-  }
-
-  panic("the kitchen never came to rest")
-}
-
-fn eastward(speed: F64, spin: F64 = 0.0) -> Motion { Motion { velocity: xy(speed, 0.0), spin } }
 
 // The push adds 720 cm/s² for a quarter of a second, and friction takes 117.7 all the way.
 test "a skimmed plate stops where the textbook says" {
@@ -70,7 +59,7 @@ test "a held plate follows the hand, and one that's held by its rim swings round
   var kitchen = with_plates([xy(50.0, 40.0)])
   kitchen.grab(0, xy(50.0, 49.0))
   kitchen.lead_to(0, xy(120.0, 49.0))
-  for _ in 0..480 { _ = kitchen.step() }
+  take_steps(edit kitchen, 480)
   expect kitchen.plates[0].to_counter(xy(0.0, 9.0)).distance_to(xy(120.0, 49.0)) < 0.5
   expect kitchen.plates[0].angle.abs() > 0.5
 }
@@ -123,7 +112,7 @@ test "an ordinary skim rolls the peas about, and leaves the fishcake where it wa
   var kitchen = with_plates([xy(30.0, 40.0)])
   served = copy kitchen.morsels
   kitchen.skim(0, eastward(180.0))
-  for _ in 0..48 { _ = kitchen.step() }
+  take_steps(edit kitchen, 48)
   expect every i in 1..13 { kitchen.morsels[i] != served[i] }
   _ = settle(edit kitchen)
   expect kitchen.morsels[0] == served[0] and tally(kitchen, :pea) == (12, 0, 0)
@@ -171,17 +160,16 @@ test "sauce that's spun off a plate becomes a spill" {
 test "sauce on a plate that has broken doesn't drip back onto the counter" {
   var kitchen = layouts.set_up(:on_a_break)
   kitchen.skim(1, Shot { aim: 9, strength: 46, spin: 25 }.motion())
-  while not kitchen.plates[1].is_broken and not kitchen.is_at_rest() { _ = kitchen.step() }
+  step_until(edit kitchen, now => now.plates[1].is_broken)
   expect kitchen.plates[1].is_broken and kitchen.sauce.any(dab => not dab.is_at_rest())
   spilled = kitchen.top.spills.sauce.depths.sum()
   _ = settle(edit kitchen)
   expect kitchen.top.spills.sauce.depths.sum() == spilled
 }
 
-type Degrees = Int where 0 <= it < 360
 type Speed = Int where 0 <= it <= 300
 type Spin = Int where -20 <= it <= 20
-data Throw { degrees: Degrees, speed: Speed, spin: Spin }
+data Throw { heading: Heading, speed: Speed, spin: Spin }
 
 test "after any three throws at once, plates only lose energy and everything comes to rest" (
   throws: [Throw; 3],
@@ -191,12 +179,12 @@ test "after any three throws at once, plates only lose energy and everything com
   kitchen.top.spills.pour(:oil, xy(60.0, 70.0), xy(130.0, 60.0), 7.0)
   for i, throw in throws {
     kitchen.serve(Dish.all[i], xy(50.0 + 50.0 * F64(i), if i == 1 { 15.0 } else { 45.0 }))
-    velocity = polar(F64(throw.speed), F64(throw.degrees).to_radians())
+    velocity = polar(F64(throw.speed), F64(throw.heading).to_radians())
     kitchen.skim(i, Motion { velocity, spin: F64(throw.spin) })
   }
 
-  for _ in 0..61 { _ = kitchen.step() }
-  for _ in 0..240 * 30 {
+  take_steps(edit kitchen, 61)
+  for _ in 0..longest_wait {
     if kitchen.is_at_rest() { break }
     before = energy(kitchen)
     _ = kitchen.step()
@@ -222,7 +210,12 @@ test "a plate that jams between a pot and the back edge ends just the same at an
     var kitchen = Kitchen(pots: [Pot { center: xy(60.0, 32.0), radius: 11.0 }])
     kitchen.serve(:custard, xy(30.0, 11.0))
     kitchen.skim(0, Shot { aim: 0, strength: 36, spin: 0 }.motion())
-    while not kitchen.is_at_rest() { _ = kitchen.run(steps_a_frame) }
+    for _ in 0..longest_wait by steps_a_frame {
+      if kitchen.is_at_rest() { break }
+      _ = kitchen.run(steps_a_frame)
+    }
+
+    expect kitchen.is_at_rest()
     kitchen.plates[0]
   })
 

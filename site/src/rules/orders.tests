@@ -1,4 +1,5 @@
 import ./dish { Dish }
+import ./helpers { after_skim, settle }
 import ./layouts { set_up }
 import ./shot { Shot }
 import ./towel { Towel }
@@ -17,7 +18,7 @@ fn played(order: Order, moves: [Move]) -> Verdict {
       :whip => if edit kitchen.top.towel is some(towel) { towel.whip() }
     }
 
-    while not kitchen.is_at_rest() { _ = kitchen.step() }
+    _ = settle(edit kitchen)
   }
 
   judge(order.goal(), kitchen, moves.size)
@@ -62,20 +63,12 @@ test "on every ticket, a star is lost for one extra move" {
   }
 }
 
-// The kitchen seven seconds after one skim of its first plate.
-fn after_skim(order: Order, aim: Int, strength: Int, spin: Int) -> Kitchen {
-  var kitchen = set_up(order)
-  kitchen.skim(0, Shot { aim, strength, spin }.motion())
-  for _ in 0..240 * 7 { _ = kitchen.step() }
-  kitchen
-}
-
 const spilled = Verdict.served(Score { is_clean: false, is_quick: true })
 
 test "a skim that leaves the peas in a tight heap is served" {
-  expect judge(dry_run, after_skim(:dry_run, -32, 78, 14), 1) == perfect
-  expect judge(dry_run, after_skim(:dry_run, -35, 82, 2), 1) == spilled
-  expect judge(dry_run, after_skim(:dry_run, -33, 80, 14), 1) == spilled
+  expect judge(dry_run, after_skim(set_up(:dry_run), -32, 78, 14), 1) == perfect
+  expect judge(dry_run, after_skim(set_up(:dry_run), -35, 82, 2), 1) == spilled
+  expect judge(dry_run, after_skim(set_up(:dry_run), -33, 80, 14), 1) == spilled
 }
 
 test "a star is lost for spilled peas, or for sauce that has dripped" {
@@ -83,7 +76,7 @@ test "a star is lost for spilled peas, or for sauce that has dripped" {
     var kitchen = Kitchen()
     kitchen.serve(dish, xy(150.0, 38.0))
     kitchen.skim(0, Motion { spin })
-    while not kitchen.is_at_rest() { _ = kitchen.step() }
+    _ = settle(edit kitchen)
     expect judge(dry_run, kitchen, 1) == spilled
   }
 }
@@ -124,7 +117,7 @@ test "a broken plate ends a ticket, but not a break" {
 
 test "with no par, a clean try earns three stars however long it took, and a spill only one" {
   goal = Goal { ..dry_run, par: none }
-  expect judge(goal, after_skim(:dry_run, -8, 64, 6), 9) == perfect
-  expect judge(goal, after_skim(:dry_run, -37, 84, 0), 1)
+  expect judge(goal, after_skim(set_up(:dry_run), -8, 64, 6), 9) == perfect
+  expect judge(goal, after_skim(set_up(:dry_run), -37, 84, 0), 1)
     == :served(Score { is_clean: false, is_quick: false })
 }

@@ -1,3 +1,4 @@
+import ./helpers { settle }
 import ./motion { Motion }
 import ./vector { xy }
 
@@ -6,7 +7,7 @@ test "sauce that has all dripped off has no gauge, though another plate's still 
   kitchen.serve(:custard, xy(50.0, 40.0))
   kitchen.serve(:ravioli, xy(150.0, 40.0))
   kitchen.skim(0, Motion { spin: 24.0 })
-  while not kitchen.is_at_rest() { _ = kitchen.step() }
+  _ = settle(edit kitchen)
   expect strains(kitchen, 0).map(found => found.label) == ["Custard"]
   expect strains(kitchen, 1).map(found => found.label) == ["Ravioli", "Sauce"]
 }

@@ -2,6 +2,7 @@
 import random { Rng }
 import ./counter
 import ./dish { Dish }
+import ./helpers { step_until, take_steps }
 import ./kitchen { Kitchen, tick }
 import ./layouts { set_up }
 import ./motion { most_energy }
@@ -15,16 +16,8 @@ import ./vector { Vector, polar, xy }
 // In centimeters a second. It's two or three pixels a second on a laptop.
 const visible_speed = 0.5
 
-fn run(edit kitchen: Kitchen, steps: Int) {
-  for _ in 0..steps { _ = kitchen.step() }
-}
-
 fn expect_rest(edit kitchen: Kitchen) {
-  for _ in 0..240 * 30 {
-    if kitchen.are_plates_at_rest() { break }
-    _ = kitchen.step()
-  }
-
+  step_until(edit kitchen, now => now.are_plates_at_rest())
   for _ in 0..240 * 5 {
     if kitchen.is_at_rest() { break }
     before = copy kitchen.morsels
@@ -62,7 +55,7 @@ fn make(move: Move, edit kitchen: Kitchen, edit rng: Rng) {
         kitchen.plates[index].center + polar(rng.float() * 11.0, rng.float() * 6.3),
       )
       kitchen.lead_to(index, any_spot(edit rng))
-      run(edit kitchen, rng.below(240))
+      take_steps(edit kitchen, rng.below(240))
       kitchen.let_go(index)
     }
     :pour => {
@@ -99,7 +92,11 @@ fn expect_rest_after(moves: [Move], take kitchen: Kitchen, seed: u32) {
     make(move, edit kitchen, edit rng)
 
     // A cook doesn't always wait for the last move to play out.
-    if rng.chance(0.7) { expect_rest(edit kitchen) } else { run(edit kitchen, rng.below(240)) }
+    if rng.chance(0.7) {
+      expect_rest(edit kitchen)
+    } else {
+      take_steps(edit kitchen, rng.below(240))
+    }
   }
 
   expect_rest(edit kitchen)

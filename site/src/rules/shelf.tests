@@ -1,4 +1,5 @@
 import ./dish { Dish }
+import ./helpers { longest_wait, settle }
 import ./layouts
 import ./readings { Tally, pea_tally }
 import ./shot { Degrees, Percent, Shot }
@@ -8,11 +9,6 @@ import ./vector { xy }
 const peas_spot = xy(28.0, 42.0)
 const ravioli_spot = xy(36.0, 69.0)
 const custard_spot = xy(160.0, 21.0)
-
-fn come_to_rest(edit kitchen: Kitchen) {
-  _ = kitchen.run(240 * 30)
-  expect kitchen.is_at_rest()
-}
 
 fn push(edit kitchen: Kitchen, index: Int, aim: Int, strength: Int) {
   kitchen.skim(index, Shot { aim, strength, spin: 0 }.motion())
@@ -64,16 +60,20 @@ test "peas that overhang the edge drop to the floor when their plate is taken" {
 test "a plate can be taken as soon as it has stopped, and its peas roll on to rest" {
   var kitchen = layouts.set_up(:on_a_break)
   push(edit kitchen, 0, 0, 40)
-  while kitchen.take_away(copy kitchen.plates[0].center) == :still_moving { _ = kitchen.step() }
+  for _ in 0..longest_wait {
+    if kitchen.take_away(copy kitchen.plates[0].center) != :still_moving { break }
+    _ = kitchen.step()
+  }
+
   expect kitchen.plates.size == 2 and not kitchen.is_at_rest()
-  come_to_rest(edit kitchen)
+  _ = settle(edit kitchen)
   expect pea_tally(kitchen.morsels).on_counter == 12
 }
 
 test "shards are taken from within 11 cm, and what they spilled stays on the floor" {
   var kitchen = layouts.set_up(:on_a_break)
   push(edit kitchen, 0, 180, 60)
-  come_to_rest(edit kitchen)
+  _ = settle(edit kitchen)
   (middle, spilled) = (copy kitchen.plates[0].center, copy kitchen.morsels[..13])
   expect kitchen.take_away(middle + xy(0.0, 11.01)) == :nothing_there
   expect kitchen.take_away(middle + xy(0.0, 10.99)) == :taken(0)
@@ -87,7 +87,7 @@ test "newer shards go before older, whichever plate was served first" {
   kitchen.serve(:custard, xy(62.0, 70.0))
   for index in [first, 1 - first] {
     push(edit kitchen, index, [60, 120][index], 60)
-    come_to_rest(edit kitchen)
+    _ = settle(edit kitchen)
   }
 
   between = xy(50.0, 92.0)
@@ -99,7 +99,7 @@ test "newer shards go before older, whichever plate was served first" {
 test "a whole plate goes before the shards under it, and shields them while it moves" {
   var kitchen = layouts.set_up(:on_a_break)
   push(edit kitchen, 1, 90, 60)
-  come_to_rest(edit kitchen)
+  _ = settle(edit kitchen)
   kitchen.serve(:custard, xy(36.0, 80.0))
   both = xy(36.0, 86.0)
 
@@ -128,8 +128,8 @@ test "after a plate is taken, the rest play out just as if it had never been ser
   expect taken.take_away(spots[gone]) == :taken(gone)
   push(edit taken, 0, aim, strength)
   push(edit never_served, 0, aim, strength)
-  come_to_rest(edit taken)
-  come_to_rest(edit never_served)
+  _ = settle(edit taken)
+  _ = settle(edit never_served)
   expect taken.plates == never_served.plates and taken.dishes == never_served.dishes
   expect taken.morsels == never_served.morsels and taken.sauce == never_served.sauce
 }

@@ -1,4 +1,5 @@
 import random
+import ./helpers { longest_wait, settle }
 import ./layouts
 import ./orders { Order }
 import ./special/cooking
@@ -16,7 +17,7 @@ test "a forecast is exactly what then happens" (shot: Shot, is_ravioli: Bool) {
   index = if is_ravioli { 1 } else { 0 }
   foreseen = forecast(kitchen, index, shot)
   kitchen.skim(index, shot.motion())
-  while not kitchen.is_at_rest() { _ = kitchen.step() }
+  _ = settle(edit kitchen)
   expect kitchen.plates[index] == foreseen.end
 }
 
@@ -31,12 +32,15 @@ fn expect_end_hidden(edit kitchen: Kitchen, index: Int, shot: Shot) {
   shown = copy forecast(kitchen, index, shot).opening()
   var track = [copy kitchen.plates[index].center].list(), steps = 0, has_settled = false
   kitchen.skim(index, shot.motion())
-  while not kitchen.is_at_rest() {
+  for _ in 0..longest_wait {
+    if kitchen.is_at_rest() { break }
     if kitchen.plates[index].is_broken or kitchen.are_plates_at_rest() { has_settled = true }
     if not has_settled { steps += 1 }
     _ = kitchen.step()
     if not kitchen.plates[index].is_broken { track.push(kitchen.plates[index].center) }
   }
+
+  expect kitchen.is_at_rest()
 
   // There's a dot for every eighth step of the first two fifths of the time, unless it's in the
   // last quarter of the way.

@@ -2,6 +2,7 @@
 import ./dish { Dish }
 import ./food { Food }
 import ./grip { Perch }
+import ./helpers { longest_wait }
 import ./kitchen { Kitchen, tick }
 import ./plate { Plate }
 import ./shot { Shot }
@@ -55,16 +56,19 @@ test "in any skim, food and sauce let go just when their spot is seen to outrun 
   kitchen.top.spills.pour(:oil, xy(70.0, 66.0), xy(140.0, 62.0), 7.0)
   var seen = [kitchen.plates[0]; 3]
   kitchen.skim(0, shot.motion())
-  while not kitchen.are_plates_at_rest() {
+  for _ in 0..longest_wait {
+    if kitchen.are_plates_at_rest() { return }
     before = perches(kitchen)
     _ = kitchen.step()
     seen = [seen[1], seen[2], kitchen.plates[0]]
 
     // The back edge also shifts a plate, to part them, and that would spoil the measure.
-    if seen[2].is_broken or seen[2].center.y <= 11.001 { break }
+    if seen[2].is_broken or seen[2].center.y <= 11.001 { return }
     for i, after in perches(kitchen) {
       (some((from, grip)), some((to, _))) = (before[i], after) else continue
       if from.slip is none { expect_grip_rule(seen, from, to, grip) }
     }
   }
+
+  panic("the plate never stopped")
 }

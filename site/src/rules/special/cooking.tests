@@ -1,24 +1,19 @@
+import ../helpers { after_skim }
 import ../orders { Score }
-import ../shot { Shot }
 import ../vector { xy }
 import ./samples { any_layout, custard_ticket, fullest, lamp, plate, towel }
-
-fn after_skim(things: [Thing], aim: Int, strength: Int) -> Kitchen {
-  var kitchen = set_up(Layout.of(things.list()))
-  kitchen.skim(0, Shot { aim, strength, spin: 0 }.motion())
-  while not kitchen.is_at_rest() { _ = kitchen.step() }
-  kitchen
-}
 
 test "a written streak bends a plate's path" {
   wet = custard_ticket()
   dry = wet.filter(thing => thing.kind() != :streak)
-  expect after_skim(wet, 0, 60).plates[0].center.distance_to(xy(145.7, 34.4)) < 0.07
-  expect after_skim(dry, 0, 60).plates[0].center.distance_to(xy(128.9, 45.0)) < 0.07
+  for (things, end) in [(wet, xy(145.7, 34.4)), (dry, xy(128.9, 45.0))] {
+    kitchen = after_skim(set_up(Layout.of(things)), 0, 60, 0)
+    expect kitchen.plates[0].center.distance_to(end) < 0.07
+  }
 }
 
 test "the fullest layout has all its things, and can be served cleanly" {
-  kitchen = after_skim(fullest(), 0, 36)
+  kitchen = after_skim(set_up(Layout.of(fullest())), 0, 36, 0)
   expect kitchen.plates.size == 12
     and kitchen.pots.map(one => one.radius) == [11.0, 11.0, 11.0, 11.0]
   expect kitchen.top.towel?.center == xy(120.0, 56.0)
