@@ -1,8 +1,8 @@
 // The tools for writing a ticket.
 import icons { Icon }
 import ../state/pointer
-import ../state/service
 import ../state/special
+import ../state/starting
 import ../state/writing { Pen }
 
 pub view PenPanel() {
@@ -29,6 +29,6 @@ pub view PenPanel() {
       "Undo"
     </button>
     <button class="small" on.click={special.make(:clear)}>"Clear"</button>
-    <button class="primary small" on.click={service.cook()}>"Cook it"</button>
+    <button class="primary small" on.click={starting.cook()}>"Cook it"</button>
   </section>
 }

@@ -9,8 +9,8 @@ import ../state/links
 import ../state/play
 import ../state/progress
 import ../state/screen
-import ../state/service
 import ../state/special
+import ../state/starting
 
 // The id that the tabs widget gives to whichever tab is selected.
 const chosen_tab = "tickets-tab"
@@ -46,7 +46,7 @@ pub view Rail() {
     aria-label="Tickets"
     items={@tickets}
     selected={if play.current is :cooking(_) { :writing } else { play.current }}
-    on.select={service.start(value)}
+    on.select={starting.start(value)}
   >
     view label(ticket) {
       match ticket {
@@ -109,7 +109,7 @@ pub view Slip() {
       :smashed => <div class="slip">
         <h2>"Eighty-six that"</h2>
         <p>"A plate went over the edge."</p>
-        <button class="primary" autofocus on.click={service.start_over()}>"Try again"</button>
+        <button class="primary" autofocus on.click={starting.start_over()}>"Try again"</button>
       </div>
       :served(score) => <Served score={score}/>
     }
@@ -128,11 +128,11 @@ view Served(score: Score) {
       <li>"{if score.is_quick { "✓" } else { "✗" }} {moves_and_par()}"</li>
     </ul>
     <div class="row">
-      <button on.click={service.start_over()}>"Try again"</button>
+      <button on.click={starting.start_over()}>"Try again"</button>
       <button
         class="primary"
         autofocus
-        on.click={service.start(play.current.next() else on_a_break)}
+        on.click={starting.start(play.current.next() else on_a_break)}
       >
         if play.current.next() is none { "Take a break" } else { "Next ticket" }
       </button>

@@ -2,13 +2,13 @@
 import icons { Icon }
 import ../state/play
 import ../state/pointer { Tool }
-import ../state/service
+import ../state/starting
 import ./special { Sharing }
 
 pub view ToolPanel() {
   <section class="panel" class.own={play.current is :cooking(_)} aria-label="Tools">
     if play.current is :cooking(_) {
-      <button class="small" on.click={service.start(:writing)}>"Edit"</button>
+      <button class="small" on.click={starting.start(:writing)}>"Edit"</button>
       <Sharing/>
     } else {
       <Tools/>
@@ -20,7 +20,7 @@ pub view ToolPanel() {
     >
       "Whip towel"
     </button>
-    <button class="small" on.click={service.start_over()}>"Start over"</button>
+    <button class="small" on.click={starting.start_over()}>"Start over"</button>
   </section>
 }
 
@@ -42,5 +42,7 @@ view Tools() {
       {tool.label}
     </button>
   }
-  <button class="small" disabled={not play.can_serve} on.click={play.serve()}>"Add plate"</button>
+  <button class="small" disabled={not play.can_add_plate} on.click={play.add_plate()}>
+    "Add plate"
+  </button>
 }

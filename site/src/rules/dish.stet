@@ -35,7 +35,7 @@ fn ring(count: Size, radius: F64) -> List<Vector> {
   List.filled_by(count, i => polar(radius, tau * F64(i) / F64(count)))
 }
 
-test "no morsel is served on top of another, or up the rim" {
+test "no morsel starts on top of another, or up the rim" {
   for dish in Dish.all {
     for i, (kind, spot) in dish.solids() {
       expect spot.length() + kind.radius <= food.well_radius

@@ -25,7 +25,7 @@ const quietest_clink = 8.0
 pub type Noise = clink(speed: F64) | smash
 
 // The plates are listed from the oldest, and one keeps its place when it breaks. Its serial is how
-// many were served before it, which names it even when its place changes.
+// many were added before it, which names it even when its place changes.
 pub type Kitchen {
   pub top: Top,
   pub readonly pots: List<Pot>,
@@ -34,7 +34,7 @@ pub type Kitchen {
   pub readonly serials: List<Int> = [],
   pub readonly morsels: List<Morsel> = [],
   pub readonly sauce: List<Dab> = [],
-  pub readonly served: Int = 0,
+  pub readonly plates_added: Int = 0,
   breakages: Int = 0,
 }
   // Food that's said to be on a plate is on one that exists, and is whole.
@@ -43,24 +43,24 @@ pub type Kitchen {
   claim every dab in @sauce { 0 <= dab.plate < @plates.size }
   claim @dishes.size == @plates.size
   // Each plate has a serial, which no other has had or will have.
-  claim @serials.size == @plates.size and @served >= 0
+  claim @serials.size == @plates.size and @plates_added >= 0
   claim every later, serial in @serials {
-    serial < @served and every earlier in 0..later { @serials[earlier] < serial }
+    serial < @plates_added and every earlier in 0..later { @serials[earlier] < serial }
   }
 
 pub fn Kitchen.new(take top: Top = Top {}, take pots: List<Pot> = []) -> Kitchen {
   Kitchen { top, pots }
 }
 
-pub fn Kitchen.serve(edit self, dish: Dish, center: Vector) {
+pub fn Kitchen.add_plate(edit self, dish: Dish, center: Vector) {
   claim @morsels.size >= old @morsels.size
   claim every i, morsel in old @morsels { identical(@morsels[i], morsel) }
 
   index = @plates.size
   @plates.push(Plate { center })
   @dishes.push(dish)
-  @serials.push(@served)
-  @served += 1
+  @serials.push(@plates_added)
+  @plates_added += 1
   @morsels.append(dish.solids().map(((kind, spot)) => Morsel(kind, index, spot)))
   @sauce.append(dish.sauce().map(((spot, radius)) => Dab(index, spot, radius)))
 }

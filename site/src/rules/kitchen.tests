@@ -1,14 +1,14 @@
 import ./food { Food }
 import ./helpers { Heading, eastward, longest_wait, settle, step_until, take_steps }
-import ./layouts
 import ./orders { Order, Score, judge }
+import ./printed
 import ./shot { Shot }
 import ./towel { Towel }
 import ./vector { polar, xy }
 
 fn with_plates(centers: [Vector], take top: Top = Top {}) -> Kitchen {
   var kitchen = Kitchen(top: top)
-  for center in centers { kitchen.serve(:peas, center) }
+  for center in centers { kitchen.add_plate(:peas, center) }
   kitchen
 }
 
@@ -110,12 +110,12 @@ fn tally(kitchen: Kitchen, food: Food) -> (Int, Int, Int) {
 
 test "an ordinary skim rolls the peas about, and leaves the fishcake where it was" {
   var kitchen = with_plates([xy(30.0, 40.0)])
-  served = copy kitchen.morsels
+  before = copy kitchen.morsels
   kitchen.skim(0, eastward(180.0))
   take_steps(edit kitchen, 48)
-  expect every i in 1..13 { kitchen.morsels[i] != served[i] }
+  expect every i in 1..13 { kitchen.morsels[i] != before[i] }
   _ = settle(edit kitchen)
-  expect kitchen.morsels[0] == served[0] and tally(kitchen, :pea) == (12, 0, 0)
+  expect kitchen.morsels[0] == before[0] and tally(kitchen, :pea) == (12, 0, 0)
 }
 
 test "a wild spin throws peas onto the counter" {
@@ -148,7 +148,7 @@ test "a plate that breaks leaves all of its food on the floor" {
 
 test "sauce that's spun off a plate becomes a spill" {
   var kitchen = Kitchen()
-  kitchen.serve(:ravioli, xy(100.0, 40.0))
+  kitchen.add_plate(:ravioli, xy(100.0, 40.0))
   kitchen.skim(0, Motion { spin: 22.0 })
   _ = settle(edit kitchen)
   expect any i in 0..60 {
@@ -158,7 +158,7 @@ test "sauce that's spun off a plate becomes a spill" {
 
 // The sauce is still creeping over the rim as the plate goes over the front edge.
 test "sauce on a plate that has broken doesn't drip back onto the counter" {
-  var kitchen = layouts.set_up(:on_a_break)
+  var kitchen = printed.set_up(:on_a_break)
   kitchen.skim(1, Shot { aim: 9, strength: 46, spin: 25 }.motion())
   step_until(edit kitchen, now => now.plates[1].is_broken)
   expect kitchen.plates[1].is_broken and kitchen.sauce.any(dab => not dab.is_at_rest())
@@ -178,7 +178,7 @@ test "after any three throws at once, plates only lose energy and everything com
   kitchen.top.spills.pour(:water, xy(40.0, 30.0), xy(160.0, 20.0), 6.0)
   kitchen.top.spills.pour(:oil, xy(60.0, 70.0), xy(130.0, 60.0), 7.0)
   for i, throw in throws {
-    kitchen.serve(Dish.all[i], xy(50.0 + 50.0 * F64(i), if i == 1 { 15.0 } else { 45.0 }))
+    kitchen.add_plate(Dish.all[i], xy(50.0 + 50.0 * F64(i), if i == 1 { 15.0 } else { 45.0 }))
     velocity = polar(F64(throw.speed), F64(throw.heading).to_radians())
     kitchen.skim(i, Motion { velocity, spin: F64(throw.spin) })
   }
@@ -197,18 +197,18 @@ test "after any three throws at once, plates only lose energy and everything com
 
 fn energy(kitchen: Kitchen) -> F64 { kitchen.plates.sum(plate => plate.motion.energy()) }
 
-test "plates that are served at free spots touch nothing, until the counter is full" {
+test "plates that are added at free spots touch nothing, until the counter is full" {
   var kitchen = Kitchen(pots: [Pot { center: xy(40.0, 40.0), radius: 13.0 }])
-  while kitchen.free_spot() is some(spot) { kitchen.serve(:custard, spot) }
-  served = copy kitchen.plates
+  while kitchen.free_spot() is some(spot) { kitchen.add_plate(:custard, spot) }
+  before = copy kitchen.plates
   _ = kitchen.step()
-  expect kitchen.plates == served and served.size > 12
+  expect kitchen.plates == before and before.size > 12
 }
 
 test "a plate that jams between a pot and the back edge ends just the same at any frame rate" {
   ends = [1, 4, 7, 12].map(steps_a_frame => {
     var kitchen = Kitchen(pots: [Pot { center: xy(60.0, 32.0), radius: 11.0 }])
-    kitchen.serve(:custard, xy(30.0, 11.0))
+    kitchen.add_plate(:custard, xy(30.0, 11.0))
     kitchen.skim(0, Shot { aim: 0, strength: 36, spin: 0 }.motion())
     for _ in 0..longest_wait by steps_a_frame {
       if kitchen.is_at_rest() { break }

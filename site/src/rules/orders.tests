@@ -1,6 +1,6 @@
 import ./dish { Dish }
 import ./helpers { after_skim, settle }
-import ./layouts { set_up }
+import ./printed { set_up }
 import ./shot { Shot }
 import ./towel { Towel }
 
@@ -74,7 +74,7 @@ test "a skim that leaves the peas in a tight heap is served" {
 test "a star is lost for spilled peas, or for sauce that has dripped" {
   for (dish, spin) in [(Dish.peas, 24.0), (Dish.custard, 19.0)] {
     var kitchen = Kitchen()
-    kitchen.serve(dish, xy(150.0, 38.0))
+    kitchen.add_plate(dish, xy(150.0, 38.0))
     kitchen.skim(0, Motion { spin })
     _ = settle(edit kitchen)
     expect judge(dry_run, kitchen, 1) == spilled
@@ -94,7 +94,7 @@ test "a plate that's short, on the towel, or one of a pair isn't enough" {
 test "a plate has to be wholly inside the ring, and at rest" {
   for (x, verdict) in [(157.0, perfect), (157.1, Verdict.waiting)] {
     var kitchen = Kitchen()
-    kitchen.serve(:peas, xy(x, 38.0))
+    kitchen.add_plate(:peas, xy(x, 38.0))
     expect judge(dry_run, kitchen, 1) == verdict
     kitchen.skim(0, Motion { spin: 5.0 })
     expect judge(dry_run, kitchen, 1) == :waiting
@@ -105,7 +105,7 @@ test "a plate has to be wholly inside the ring, and at rest" {
 test "a plate isn't served with its rim over a corner of the towel, though its foot is clear" {
   for (gap, verdict) in [(6.3, Verdict.waiting), (6.4, perfect)] {
     var kitchen = Kitchen(top: Top { towel: Towel(xy(150.0 - 9.0 - 29.0, 38.0 + gap + 18.0)) })
-    kitchen.serve(:peas, xy(150.0, 38.0))
+    kitchen.add_plate(:peas, xy(150.0, 38.0))
     expect judge(dry_run, kitchen, 1) == verdict
   }
 }

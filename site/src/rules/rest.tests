@@ -4,9 +4,9 @@ import ./counter
 import ./dish { Dish }
 import ./helpers { step_until, take_steps }
 import ./kitchen { Kitchen, tick }
-import ./layouts { set_up }
 import ./motion { most_energy }
 import ./orders { Order }
+import ./printed { set_up }
 import ./shot { Shot }
 import ./special/cooking
 import ./special/samples { any_layout }
@@ -63,7 +63,7 @@ fn make(move: Move, edit kitchen: Kitchen, edit rng: Rng) {
       kitchen.top.spills.pour(liquid, any_spot(edit rng), any_spot(edit rng), 4.5)
     }
     :add_plate => if kitchen.free_spot() is some(spot) {
-      kitchen.serve(Dish.all[kitchen.served % Dish.all.size], spot)
+      kitchen.add_plate(Dish.all[kitchen.plates_added % Dish.all.size], spot)
     }
     // One is left for the next move.
     :take_away => if kitchen.plates.size > 1 {

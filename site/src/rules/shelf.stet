@@ -1,4 +1,4 @@
-// Bringing plates out on a break, and taking them away.
+// Adding plates on a break, and taking them away.
 part of kitchen
 
 // Where the next plate would go, if there may be one.
@@ -7,12 +7,12 @@ pub fn Kitchen.next_spot(self) -> Vector? {
 }
 
 // The dishes take turns.
-pub fn Kitchen.bring_out(edit self) {
+pub fn Kitchen.add_next_plate(edit self) {
   // It adds a plate just when there's a spot and fewer than twelve are out, whole or broken.
   spec has_room = old @plates.size < 12 and (old self).free_spot() is not none
   claim @plates.size == old @plates.size + (if has_room { 1 } else { 0 })
 
-  if @next_spot() is some(spot) { @serve(Dish.all[@served % Dish.all.size], spot) }
+  if @next_spot() is some(spot) { @add_plate(Dish.all[@plates_added % Dish.all.size], spot) }
 }
 
 pub type Taking = taken(index: Int) | still_moving | nothing_there
@@ -48,7 +48,9 @@ pub fn Kitchen.take_away(edit self, spot: Vector) -> Taking {
   }
 
   // The pots, the towel, the streaks and the dishes' turns stay, and no pea is lost.
-  claim identical(@pots, old @pots) and identical(@top, old @top) and @served == old @served
+  claim identical(@pots, old @pots)
+    and identical(@top, old @top)
+    and @plates_added == old @plates_added
   claim @morsels.count(one => one.food == :pea) == old @morsels.count(one => one.food == :pea)
 
   index = @plate_at(spot) else @shards_at(spot) else return :nothing_there

@@ -1,7 +1,7 @@
 import random
 import ./helpers { longest_wait, settle }
-import ./layouts
 import ./orders { Order }
+import ./printed
 import ./special/cooking
 import ./special/samples { any_layout }
 import ./vector { xy }
@@ -13,7 +13,7 @@ expect last_shot.pulled(xy(-60.0, -60.0)) == Shot { aim: 45, strength: 100, spin
 expect last_shot.pulled(xy(1.0, 2.0)) is none
 
 test "a forecast is exactly what then happens" (shot: Shot, is_ravioli: Bool) {
-  var kitchen = layouts.set_up(:on_a_break)
+  var kitchen = printed.set_up(:on_a_break)
   index = if is_ravioli { 1 } else { 0 }
   foreseen = forecast(kitchen, index, shot)
   kitchen.skim(index, shot.motion())
@@ -71,7 +71,7 @@ test "on any ticket, the dots leave out the last quarter of the way, and no more
   seed: u32,
 ) {
   set_time_limit(2m)
-  expect_ends_hidden(layouts.set_up(order), seed)
+  expect_ends_hidden(printed.set_up(order), seed)
 }
 
 test "so they do on any written ticket, however crowded" (seed: u32) {

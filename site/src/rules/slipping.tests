@@ -52,7 +52,7 @@ test "in any skim, food and sauce let go just when their spot is seen to outrun 
 ) {
   set_time_limit(2m)
   var kitchen = Kitchen()
-  kitchen.serve(dish, xy(100.0, 50.0))
+  kitchen.add_plate(dish, xy(100.0, 50.0))
   kitchen.top.spills.pour(:oil, xy(70.0, 66.0), xy(140.0, 62.0), 7.0)
   var seen = [kitchen.plates[0]; 3]
   kitchen.skim(0, shot.motion())

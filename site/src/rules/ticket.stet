@@ -1,7 +1,7 @@
 // Whatever can be on the counter: a break, one of the eight tickets, or one that a player wrote.
 import ./kitchen { Kitchen }
-import ./layouts
 import ./orders { Order }
+import ./printed
 import ./special/cooking
 import ./special/layout { Layout }
 import ./special/link { Shared }
@@ -15,7 +15,7 @@ pub fn Ticket.set_up(self) -> Kitchen {
   claim result.plates.size <= 12
 
   match self {
-    :printed(order) => layouts.set_up(order)
+    :printed(order) => printed.set_up(order)
     :writing => Kitchen()
     :cooking(layout) => cooking.set_up(layout)
     :linked(shared) => cooking.set_up(shared.layout)

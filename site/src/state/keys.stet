@@ -3,7 +3,7 @@ import widgets/shortcuts { Command }
 import ./aim
 import ./play
 import ./pointer
-import ./service
+import ./starting
 
 pub type Action =
   | left
@@ -59,7 +59,7 @@ pub fn hear(event: KeyEvent) {
     :next_plate => pick_next()
     :whip => pointer.whip()
     :slow => play.toggle_slow_motion()
-    :start_over => service.start_over()
+    :start_over => starting.start_over()
     :help => show_help(true)
   }
 }

@@ -4,8 +4,8 @@ import router
 import ../rules/special/link { Shared }
 import ../rules/ticket { on_a_break }
 import ./notice
-import ./service
 import ./special
+import ./starting
 
 // What Copy link last did.
 pub data Copied { ticket: Shared, address: Text, is_on_clipboard: Bool }
@@ -43,9 +43,9 @@ task follow_address {
 fn open(code: Str) {
   @received = link.read(code)
   if @received is some(shared) {
-    service.start(:linked(shared))
+    starting.start(:linked(shared))
   } else {
-    service.start(on_a_break)
+    starting.start(on_a_break)
     notice.show("The link's ticket couldn't be opened. It may have been cut short.")
   }
 }

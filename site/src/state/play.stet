@@ -113,10 +113,10 @@ pub fn pour(liquid: Liquid, from: Vector, to: Vector) {
 
 pub fn sponge(from: Vector, to: Vector) { @world.top.spills.sponge(from, to, sponge_radius) }
 
-pub live can_serve = @is_free_play and @world.next_spot() is not none
+pub live can_add_plate = @is_free_play and @world.next_spot() is not none
 
-pub fn serve() {
-  if @is_free_play { @world.bring_out() }
+pub fn add_plate() {
+  if @is_free_play { @world.add_next_plate() }
 }
 
 pub fn take_away(spot: Vector) {

@@ -133,13 +133,13 @@ test "a plate that's chosen after another was taken is still itself after starti
 test "with every plate taken, nothing is aimed and every pea is still there" {
   set_time_limit(2m)
   tab = open_tab("/")
-  served = spots_of(tab, ".pea")
+  before = spots_of(tab, ".pea")
   for (x, y) in [(28, 42), (36, 69), (160, 21)] { take_away_at(tab, x, y) }
   for key in ["n", "f"] { tab.press(key) }
   expect tab.count(css(".plate, .sight, .forecast, .gauge")) == 0 and tab.is_disabled("Skim it")
   expect tab.is_visible("No plates are out.")
   expect pea_counts(tab) == [0, 12, 0] and tab.count(css(".morsel")) == 12
-  expect spots_of(tab, ".pea") == served
+  expect spots_of(tab, ".pea") == before
 
   tab.click("Add plate")
   expect spot_of(tab, ".sight") == spot_of(tab, ".plate.peas")
@@ -209,19 +209,19 @@ test "plates can be swapped until their peas fill the counter, and a break shot 
   tab.click("Sound")
   tab.click("Take away")
   add_plates(tab, 9)
-  var served = 12
+  var plates_added = 12
   loop {
     oldest = spot_of(tab, ":nth-child(1 of .plate)")
     press(tab, oldest.x, oldest.y)
     tab.pointer_up()
     if tab.is_disabled("Add plate") { break }
     tab.click("Add plate")
-    served += 1
+    plates_added += 1
   }
 
-  expect served > 12 + 30 and tab.count(css(".plate")) == 11
+  expect plates_added > 12 + 30 and tab.count(css(".plate")) == 11
   play_out(tab, -30, 100, 25)
-  every_pea = 12 * served.ceil_div(3)
+  every_pea = 12 * plates_added.ceil_div(3)
   expect pea_counts(tab).sum() == every_pea
   expect tab.count(css(".morsel.pea")) == every_pea
 }

@@ -36,7 +36,7 @@ pub fn laid_out(things: [Thing], take spills: Spills) -> Kitchen {
   pots = centers(things, :pot).map(center => Pot { center, radius: F64(Kind.pot.radius) })
   var kitchen = Kitchen(top: Top { spills, towel }, pots: pots)
   for thing in things {
-    if thing is :plate(dish, spot) { kitchen.serve(dish, spot.vector()) }
+    if thing is :plate(dish, spot) { kitchen.add_plate(dish, spot.vector()) }
   }
 
   kitchen

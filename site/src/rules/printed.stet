@@ -1,4 +1,5 @@
-// How the counter is laid out for each ticket, before anything is thrown.
+// How the counter is set up for a break and for each of the eight tickets, before anything is
+// thrown.
 import math { pi }
 import ./collision { Pot }
 import ./kitchen { Kitchen }
@@ -27,58 +28,58 @@ fn on_a_break() -> Kitchen {
   splash(edit kitchen, :water, [xy(52.0, 36.0), xy(92.0, 32.0), xy(122.0, 46.0)], 7.0)
   splash(edit kitchen, :oil, [xy(68.0, 74.0), xy(104.0, 80.0), xy(138.0, 66.0)], 6.0)
   splash(edit kitchen, :sauce, [xy(176.0, 72.0), xy(184.0, 66.0), xy(186.0, 54.0)], 4.5)
-  kitchen.serve(:peas, xy(28.0, 42.0))
-  kitchen.serve(:ravioli, xy(36.0, 69.0))
-  kitchen.serve(:custard, xy(160.0, 21.0))
+  kitchen.add_plate(:peas, xy(28.0, 42.0))
+  kitchen.add_plate(:ravioli, xy(36.0, 69.0))
+  kitchen.add_plate(:custard, xy(160.0, 21.0))
   kitchen
 }
 
 fn dry_run() -> Kitchen {
   var kitchen = Kitchen()
-  kitchen.serve(:peas, xy(30.0, 50.0))
+  kitchen.add_plate(:peas, xy(30.0, 50.0))
   kitchen
 }
 
 fn wet_side() -> Kitchen {
   var kitchen = Kitchen()
   splash(edit kitchen, :water, [xy(52.0, 58.0), xy(108.0, 60.0), xy(150.0, 42.0)], 9.0)
-  kitchen.serve(:ravioli, xy(28.0, 50.0))
+  kitchen.add_plate(:ravioli, xy(28.0, 50.0))
   kitchen
 }
 
 fn oil_slick() -> Kitchen {
   var kitchen = Kitchen()
   splash(edit kitchen, :oil, [xy(66.0, 30.0), xy(104.0, 34.0), xy(150.0, 52.0)], 15.0)
-  kitchen.serve(:custard, xy(28.0, 26.0))
+  kitchen.add_plate(:custard, xy(28.0, 26.0))
   kitchen
 }
 
 fn old_trick() -> Kitchen {
   var kitchen = Kitchen(top: with_towel(140.0, 44.0))
-  kitchen.serve(:custard, xy(123.0, 44.0))
-  kitchen.serve(:peas, xy(157.0, 44.0))
+  kitchen.add_plate(:custard, xy(123.0, 44.0))
+  kitchen.add_plate(:peas, xy(157.0, 44.0))
   kitchen
 }
 
 fn round_the_pot() -> Kitchen {
   var kitchen = Kitchen(pots: [pot(96.0, 60.0, 13.0)])
   splash(edit kitchen, :water, [xy(72.0, 24.0), xy(116.0, 12.0), xy(158.0, 28.0)], 8.0)
-  kitchen.serve(:ravioli, xy(28.0, 48.0))
+  kitchen.add_plate(:ravioli, xy(28.0, 48.0))
   kitchen
 }
 
 fn two_for_one() -> Kitchen {
   var kitchen = Kitchen()
   splash(edit kitchen, :oil, [xy(120.0, 38.0), xy(134.0, 34.0), xy(148.0, 26.0)], 8.0)
-  kitchen.serve(:ravioli, xy(28.0, 44.0))
-  kitchen.serve(:custard, xy(104.0, 42.0))
+  kitchen.add_plate(:ravioli, xy(28.0, 44.0))
+  kitchen.add_plate(:custard, xy(104.0, 42.0))
   kitchen
 }
 
 fn soft_landing() -> Kitchen {
   var kitchen = Kitchen(top: with_towel(168.0, 56.0), pots: [pot(104.0, 72.0, 10.0)])
   splash(edit kitchen, :oil, [xy(50.0, 26.0), xy(92.0, 30.0), xy(132.0, 48.0)], 13.0)
-  kitchen.serve(:peas, xy(26.0, 22.0))
+  kitchen.add_plate(:peas, xy(26.0, 22.0))
   kitchen
 }
 
@@ -87,9 +88,9 @@ fn full_house() -> Kitchen {
   splash(edit kitchen, :water, [xy(58.0, 36.0), xy(88.0, 28.0), xy(122.0, 32.0)], 7.0)
   splash(edit kitchen, :oil, [xy(66.0, 70.0), xy(94.0, 76.0), xy(120.0, 68.0)], 8.0)
   splash(edit kitchen, :sauce, [xy(104.0, 50.0), xy(114.0, 52.0), xy(126.0, 48.0)], 4.5)
-  kitchen.serve(:peas, xy(32.0, 42.0))
-  kitchen.serve(:custard, xy(24.0, 16.0))
-  kitchen.serve(:ravioli, xy(24.0, 69.0))
+  kitchen.add_plate(:peas, xy(32.0, 42.0))
+  kitchen.add_plate(:custard, xy(24.0, 16.0))
+  kitchen.add_plate(:ravioli, xy(24.0, 69.0))
   kitchen
 }
 
