@@ -1,6 +1,7 @@
 // The picture of the pass, which takes the pointer.
 import ../picture/fixtures { back_edge }
-import ../picture/guide { Lamp, Sight, Trail }
+import ../picture/guide { Sight, Trail }
+import ../picture/lamp { Lamp }
 import ../picture/scene { Scene }
 import ../picture/sketch { Sketch }
 import ../rules/counter { room }
@@ -46,7 +47,7 @@ pub view Stage() {
     class="stage"
     class.upright={screen.is_upright}
     class.painting={
-      if play.is_writing { writing.pen != :move } else { pointer.tool is not :skim | :carry }
+      if play.is_writing { writing.pen != :move } else { pointer.tool is not :skim | :fling }
     }
     class.dragging={pointer.gesture is not none}
   >

@@ -14,7 +14,7 @@ test "the sliders skim a plate as far as they should" {
   expect spot_of(tab, ".plate.peas").distance_to(xy(28.0, 42.0 - 12.1)) < 0.2
 }
 
-test "a plate stops on the ring that was shown, having smeared the water" {
+test "a plate stops on the landing that was shown, having smeared the water" {
   tab = open_tab("/")
   foreseen = spot_of(tab, ".landing")
   water = tab.attribute(css(".water .liquid"), "d")

@@ -1,7 +1,7 @@
 /* The first four tools go two to a row, and the other buttons go three to a row. */
 section { display: grid; grid-template-columns: repeat(6, 1fr); gap: 5px; align-content: space-between; }
 button { grid-column: span var(--span, 2); padding-inline: 2px; min-width: 0; white-space: nowrap; }
-.skim, .carry, .sponge, .take_away { --span: 3; }
+.skim, .fling, .sponge, .take_away { --span: 3; }
 .own { grid-template-columns: 1fr 1fr; --span: 1; }
 .water :global(svg) { color: var(--water); fill: var(--water); }
 .oil :global(svg) { color: var(--oil); fill: var(--oil); }

@@ -34,7 +34,7 @@ view Tools() {
     >
       match tool {
         :skim => <Icon name={icons.crosshair}/>
-        :carry => <Icon name={icons.hand}/>
+        :fling => <Icon name={icons.hand}/>
         :sponge => <Icon name={icons.eraser}/>
         :take_away => <Icon name={icons.circle_minus}/>
         else => <Icon name={icons.droplet}/>

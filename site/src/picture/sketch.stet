@@ -5,7 +5,7 @@ import ../rules/special/cooking { laid_out, lamps, poured }
 import ../rules/special/layout { Layout }
 import ../rules/special/thing { Thing }
 import ../rules/spills { pour_radius }
-import ./guide { Lamp }
+import ./lamp { Lamp }
 import ./scene { Scene }
 import ./svg { line_through }
 

@@ -11,7 +11,7 @@ import ./writing { Pen }
 
 pub table Tool | label: Str  | liquid: Liquid? | hint: Str {
   skim         | "Skim"      | none            | "Pull a plate back and let go. Or drag the towel: slowly to tow, fast to whip."
-  carry        | "Fling"     | none            | "Drag a plate and let go on the move. Take it by the rim to set it spinning."
+  fling        | "Fling"     | none            | "Drag a plate and let go on the move. Take it by the rim to set it spinning."
   sponge       | "Sponge"    | none            | "Drag to wipe the steel dry."
   take_away    | "Take away" | none            | "Press a plate or its shards to take it away. Its peas stay behind."
   water        | "Water"     | :water          | "Drag to spill water. A plate with one side in it is shouldered away."
@@ -22,7 +22,7 @@ pub table Tool | label: Str  | liquid: Liquid? | hint: Str {
 pub type Gesture =
   // `before` is the shot to go back to if the pull is called off.
   | pulling(index: Int, from: Vector, before: Shot, is_taut: Bool)
-  | carrying(index: Int)
+  | flinging(index: Int)
   | towing(drag: Drag, to_center: Vector)
   | pouring(liquid: Liquid, last: Vector)
   | wiping(last: Vector)
@@ -81,7 +81,7 @@ fn begin(spot: Vector, time: F64) -> Gesture? {
     aim.pick(index)
     if @tool == :skim { return :pulling(index, spot, aim.next, false) }
     play.grab(index, spot)
-    return :carrying(index)
+    return :flinging(index)
   }
 
   towel = try play.world.top.towel
@@ -101,7 +101,7 @@ fn go_on(current: Gesture, spot: Vector, time: F64) -> Gesture {
       aim.set(pulled else Shot { ..before, spin: aim.next.spin })
       :pulling(index, from, before, pulled is not none)
     }
-    :carrying(index) => {
+    :flinging(index) => {
       play.lead_to(index, spot)
       current
     }
@@ -146,7 +146,7 @@ pub fn whip() {
 }
 
 fn release() {
-  if @gesture is some(:carrying(index)) { play.let_go(index) }
+  if @gesture is some(:flinging(index)) { play.let_go(index) }
   @press = none
 }
 

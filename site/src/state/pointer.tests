@@ -33,7 +33,7 @@ test "a pull isn't called off when some other touch is canceled" {
 const drags: List<(Tool, Vector)> = [
   (:skim, xy(28.0, 42.0)),
   (:skim, xy(185.0, 30.0)),
-  (:carry, xy(28.0, 42.0)),
+  (:fling, xy(28.0, 42.0)),
   (:sponge, xy(100.0, 34.0)),
   (:water, xy(40.0, 12.0)),
   (:oil, xy(40.0, 12.0)),
