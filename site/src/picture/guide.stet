@@ -12,12 +12,12 @@ const halo_radius = radius + 1.8
 pub view Trail(forecast: Forecast, shows_landing: Bool) {
   live dots = dots_along(if shows_landing { forecast.path } else { forecast.opening() })
 
-  <g class="forecast" class.doomed={shows_landing and forecast.end.is_broken}>
+  <g class="forecast" class.doomed={shows_landing and forecast.end.is_broken()}>
     <path class="dots edge" d={@dots}/>
     <path class="dots" d={@dots}/>
     if shows_landing {
       <g class="landing" transform={at(forecast.end.center)}>
-        if forecast.end.is_broken {
+        if forecast.end.is_broken() {
           <path d="M-2.5 -2.5l5 5m0 -5l-5 5"/>
         } else {
           <circle r={radius}/>

@@ -15,7 +15,7 @@ pub view Scene(kitchen: Kitchen, lamps: [Vector]) {
 
   // Shards scatter as they appear, so they have to keep their key when an older plate is taken.
   for i, plate in kitchen.plates key kitchen.serials[i] {
-    if plate.is_broken {
+    if plate.is_broken() {
       <Shards dish={kitchen.dishes[i]} center={plate.center} angle={plate.angle}/>
     }
   }
@@ -28,7 +28,7 @@ pub view Scene(kitchen: Kitchen, lamps: [Vector]) {
   }
   if kitchen.top.towel is some(towel) { <Towel center={towel.center} velocity={towel.velocity}/> }
   for i, plate in kitchen.plates key i {
-    if not plate.is_broken {
+    if not plate.is_broken() {
       <WholePlate
         dish={kitchen.dishes[i]}
         center={plate.center}

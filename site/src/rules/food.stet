@@ -48,7 +48,7 @@ pub fn Place.is_real(self) -> Bool {
 
 pub fn Place.is_supported_by(self, plates: [Plate]) -> Bool {
   :on_plate(index, _) = self else return true
-  0 <= index < plates.size and not plates[index].is_broken
+  0 <= index < plates.size and not plates[index].is_broken()
 }
 
 pub type Morsel {
@@ -80,7 +80,7 @@ pub fn Morsel.is_at_rest(self) -> Bool {
 pub spec fn Morsel.is_held_by(self, plates: [Plate]) -> Bool {
   :on_plate(index, perch) = @place else return false
   0 <= index < plates.size
-    and not plates[index].is_broken
+    and not plates[index].is_broken()
     and perch.slip is none
     and not perch.is_overpowered(plates[index], @food.grip)
 }
@@ -200,7 +200,7 @@ fn ridden(
   around: Surroundings,
   seconds: F64,
 ) -> Place {
-  if under.is_broken {
+  if under.is_broken() {
     // What was on a plate scatters where it breaks.
     spot = under.center + perch.spot.turned(under.angle) * 0.4
     return landed(Loose { spot, velocity: (spot - under.center) * 24.0 })

@@ -93,7 +93,7 @@ pub fn Kitchen.free_spot(self) -> Vector? {
 
 // Whether a plate that's set down here is clear of all that stands or lies on the counter.
 spec fn Kitchen.touches_nothing_at(self, spot: Vector) -> Bool {
-  (every other in @plates { other.is_broken or other.center.distance_to(spot) > 22.0 })
+  (every other in @plates { other.is_broken() or other.center.distance_to(spot) > 22.0 })
     and (every pot in @pots { pot.center.distance_to(spot) > 11.0 + pot.radius })
     and every morsel in @morsels {
       if morsel.place is :on_counter(loose) {
@@ -104,7 +104,7 @@ spec fn Kitchen.touches_nothing_at(self, spot: Vector) -> Bool {
 
 fn Kitchen.has_room_at(self, spot: Vector) -> Bool {
   reach = plate.radius + 2.0
-  @plates.all(other => other.is_broken or other.center.distance_to(spot) > reach + plate.radius)
+  @plates.all(other => other.is_broken() or other.center.distance_to(spot) > reach + plate.radius)
     and @pots.all(pot => pot.center.distance_to(spot) > reach + pot.radius)
     and not @morsels.any(morsel => morsel.is_in_the_way_at(spot))
 }
@@ -138,7 +138,7 @@ pub fn Kitchen.step(edit self) -> List<Noise> {
   claim every i, morsel in @morsels { morsel.food == old @morsels[i].food }
 
   // A plate that's whole is on the counter, and no food comes back from the floor.
-  claim every plate in @plates { plate.is_broken or worktop.has(plate.center) }
+  claim every plate in @plates { plate.is_broken() or worktop.has(plate.center) }
   claim every i, morsel in old @morsels { @morsels[i].keeps_to_the_floor(morsel) }
 
   // Food stays just where it was on its plate, unless this step's jolt was more than its grip.
@@ -167,7 +167,7 @@ pub fn Kitchen.step(edit self) -> List<Noise> {
 
   // The jolt comes from the change that there really was in the plate's motion.
   claim every i, after in @plates {
-    after.is_broken or identical(after.lurch, (after.motion - old @plates[i].motion) / tick)
+    after.is_broken() or identical(after.lurch, (after.motion - old @plates[i].motion) / tick)
   }
 
   // Left to themselves on a still counter, the plates gain no energy from friction, hits and falls
@@ -214,7 +214,7 @@ fn drop_plates(edit plates: [Plate], edit breakages: Int) -> List<Noise> {
     plate.motion.energy() == 0.0 or identical(plate, old plates[i])
   }
 
-  claim every plate in plates { plate.is_broken or worktop.has(plate.center) }
+  claim every plate in plates { plate.is_broken() or worktop.has(plate.center) }
 
   var noises = List<Noise>()
   for edit plate in plates {
@@ -237,7 +237,7 @@ fn move_food(edit morsels: [Morsel], plates: [Plate], pots: [Pot], top: Top) {
 
 fn move_sauce(edit sauce: [Dab], plates: [Plate], edit top: Top) {
   // Nothing gets back onto the counter from the floor.
-  spec are_all_broken = every dab in old sauce { plates[dab.plate].is_broken }
+  spec are_all_broken = every dab in old sauce { plates[dab.plate].is_broken() }
   claim if are_all_broken { identical(top, old top) }
 
   for edit dab in sauce {
@@ -257,7 +257,7 @@ fn move_plates(edit plates: [Plate], edit top: Top, pots: [Pot]) -> List<Noise> 
       is_coasting(plates, top) and total_energy(plates) <= total_energy(old plates)
     }
 
-    if plate.is_broken { continue }
+    if plate.is_broken() { continue }
     spec entered = plate
     plate.feel_forces(top, tick)
     plate.travel(edit top, tick)
@@ -288,11 +288,11 @@ fn collide(edit plates: [Plate], pots: [Pot]) -> F64 {
   for i in 0..plates.size {
     invariant if is_proved { has_at_most(plates, start + 1200 * i) }
 
-    if plates[i].is_broken { continue }
+    if plates[i].is_broken() { continue }
     for j in i + 1..plates.size {
       invariant if is_proved { has_at_most(plates, start + 1200 * i + 60 * j) }
 
-      if plates[j].is_broken { continue }
+      if plates[j].is_broken() { continue }
       spec before = plates
       hardest = max(hardest, hit_plate(edit plates[..j][i], edit plates[j]))
       proof if is_proved { counts_pair(plates, before, i, j, start + 1200 * i + 60 * j) }

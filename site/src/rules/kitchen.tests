@@ -50,7 +50,7 @@ test "a plate that goes over the edge breaks on the floor, and can't be skimmed 
   var kitchen = with_plates([xy(150.0, 40.0)])
   kitchen.skim(0, eastward(180.0))
   expect settle(edit kitchen) == [Noise.smash]
-  expect kitchen.plates[0].is_broken and 200.0 < kitchen.plates[0].center.x < 213.0
+  expect kitchen.plates[0].is_broken() and 200.0 < kitchen.plates[0].center.x < 213.0
   kitchen.skim(0, eastward(-180.0))
   expect kitchen.is_at_rest()
 }
@@ -160,8 +160,8 @@ test "sauce that's spun off a plate becomes a spill" {
 test "sauce on a plate that has broken doesn't drip back onto the counter" {
   var kitchen = printed.set_up(:on_a_break)
   kitchen.skim(1, Shot { aim: 9, strength: 46, spin: 25 }.motion())
-  step_until(edit kitchen, now => now.plates[1].is_broken)
-  expect kitchen.plates[1].is_broken and kitchen.sauce.any(dab => not dab.is_at_rest())
+  step_until(edit kitchen, now => now.plates[1].is_broken())
+  expect kitchen.plates[1].is_broken() and kitchen.sauce.any(dab => not dab.is_at_rest())
   spilled = kitchen.top.spills.sauce.depths.sum()
   _ = settle(edit kitchen)
   expect kitchen.top.spills.sauce.depths.sum() == spilled
@@ -192,7 +192,7 @@ test "after any three throws at once, plates only lose energy and everything com
   }
 
   expect kitchen.is_at_rest()
-  expect kitchen.plates.all(plate => plate.is_broken != worktop.has(plate.center))
+  expect kitchen.plates.all(plate => plate.is_broken() != worktop.has(plate.center))
 }
 
 fn energy(kitchen: Kitchen) -> F64 { kitchen.plates.sum(plate => plate.motion.energy()) }

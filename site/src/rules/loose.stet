@@ -52,7 +52,7 @@ fn slowed(velocity: Vector, loss: F64) -> Vector {
 // Food is too light to disturb a plate or a pot, and is just shoved out of its way.
 pub fn Loose.dodge(edit self, size: F64, plates: [Plate], pots: [Pot]) {
   for other in plates {
-    if not other.is_broken {
+    if not other.is_broken() {
       @bounce(other.center, plate.radius + size, other.motion.velocity)
     }
   }

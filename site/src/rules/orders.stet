@@ -83,13 +83,13 @@ pub type Verdict = waiting | smashed | served(Score)
 pub fn judge(goal: Goal, kitchen: Kitchen, moves: Int) -> Verdict {
   // An order never goes out with a plate that's broken or still moving.
   claim if result is :served(_) {
-    every plate in kitchen.plates { not plate.is_broken and plate.motion.is_still() }
+    every plate in kitchen.plates { not plate.is_broken() and plate.motion.is_still() }
   }
 
   // A ticket is lost just when a plate has broken. Otherwise it's served just when everything has
   // stopped and every ring is filled. A break is never judged.
   spec is_ticket = goal.lamps.size > 0
-  spec is_lost = any plate in kitchen.plates { plate.is_broken }
+  spec is_lost = any plate in kitchen.plates { plate.is_broken() }
   spec is_done = has_stopped(kitchen) and every lamp in goal.lamps { is_filled(lamp, kitchen) }
   claim (result is :smashed) == (is_ticket and is_lost)
   claim (result is :served(_)) == (is_ticket and is_done and not is_lost)
@@ -101,7 +101,7 @@ pub fn judge(goal: Goal, kitchen: Kitchen, moves: Int) -> Verdict {
   }
 
   if goal.lamps.is_empty() { return :waiting }
-  if kitchen.plates.any(plate => plate.is_broken) { return :smashed }
+  if kitchen.plates.any(plate => plate.is_broken()) { return :smashed }
   if not kitchen.is_at_rest() or not goal.lamps.all(lamp => is_filled(lamp, kitchen)) {
     return :waiting
   }
@@ -132,7 +132,7 @@ spec fn has_spilled(kitchen: Kitchen) -> Bool {
 // A plate's radius is 11 cm and a ring's is 18. Rounding may decide the last hundredth of a
 // millimeter.
 spec fn is_wholly_in_ring(candidate: Plate, lamp: Vector, top: Top) -> Bool {
-  not candidate.is_broken and every spot: Vector {
+  not candidate.is_broken() and every spot: Vector {
     if is_within(spot, 10.999, candidate.center) {
       is_within(spot, 18.0, lamp) and not top.has_towel_at(spot)
     }
@@ -140,7 +140,7 @@ spec fn is_wholly_in_ring(candidate: Plate, lamp: Vector, top: Top) -> Bool {
 }
 
 spec fn is_well_placed(candidate: Plate, lamp: Vector, top: Top) -> Bool {
-  not candidate.is_broken and is_within(candidate.center, 6.999, lamp) and every spot: Vector {
+  not candidate.is_broken() and is_within(candidate.center, 6.999, lamp) and every spot: Vector {
     if is_within(spot, 11.001, candidate.center) { not top.has_towel_at(spot) }
   }
 }
@@ -181,7 +181,7 @@ pub fn is_filled(lamp: Vector, kitchen: Kitchen) -> Bool {
 }
 
 fn is_under(candidate: Plate, lamp: Vector) -> Bool {
-  not candidate.is_broken and candidate.center.distance_to(lamp) + plate.radius <= lamp_radius
+  not candidate.is_broken() and candidate.center.distance_to(lamp) + plate.radius <= lamp_radius
 }
 
 fn is_on_towel(candidate: Plate, kitchen: Kitchen) -> Bool {

@@ -31,21 +31,27 @@ pub data Plate {
   // How fast the motion changed in the latest step.
   lurch: Motion = Motion {},
   hand: Hand = :off,
-  is_broken: Bool = false,
-  // This is 1 for the first plate to break in its kitchen, 2 for the next, and so on.
-  breakage: Int = 0,
+  // This is 1 for the first plate to break in its kitchen, 2 for the next, and so on. A whole plate
+  // has none.
+  breakage: Int? = none,
+}
+
+pub fn Plate.is_broken(self) -> Bool { @breakage is not none }
+
+pub fn Plate.broke_after(self, other: Plate) -> Bool {
+  @breakage is some(mine) and other.breakage is some(theirs) and mine > theirs
 }
 
 pub fn Plate.is_at_rest(self) -> Bool { @motion.is_still() and @lurch.is_still() and @hand is :off }
 
-pub fn Plate.can_be_skimmed(self) -> Bool { @is_at_rest() and not @is_broken }
+pub fn Plate.can_be_skimmed(self) -> Bool { @is_at_rest() and not @is_broken() }
 
 pub fn Plate.covers(self, spot: Vector) -> Bool {
-  not @is_broken and @center.distance_to(spot) <= radius
+  not @is_broken() and @center.distance_to(spot) <= radius
 }
 
 pub fn Plate.has_shards_at(self, spot: Vector) -> Bool {
-  @is_broken and @center.distance_to(spot) <= radius
+  @is_broken() and @center.distance_to(spot) <= radius
 }
 
 // These convert between a spot on the plate, which turns with it, and a spot on the counter.
@@ -54,11 +60,11 @@ pub fn Plate.from_counter(self, spot: Vector) -> Vector { (spot - @center).turne
 
 // Starts a push that would add this much motion, if there were no friction.
 pub fn Plate.skim(edit self, motion: Motion) {
-  if not @is_broken { @hand = :shoving(motion / shove_seconds, shove_seconds) }
+  if not @is_broken() { @hand = :shoving(motion / shove_seconds, shove_seconds) }
 }
 
 pub fn Plate.grab(edit self, spot: Vector) {
-  if not @is_broken { @hand = :holding(@from_counter(spot), spot) }
+  if not @is_broken() { @hand = :holding(@from_counter(spot), spot) }
 }
 
 pub fn Plate.lead_to(edit self, goal: Vector) {
@@ -135,7 +141,7 @@ pub fn Plate.travel(edit self, edit top: Top, seconds: F64) {
 }
 
 // A plate tips over once its center is past the edge.
-pub fn Plate.is_falling(self) -> Bool { not @is_broken and not worktop.has(@center) }
+pub fn Plate.is_falling(self) -> Bool { not @is_broken() and not worktop.has(@center) }
 
 pub fn Plate.smash(edit self, breakage: Int) {
   outward = (@center - worktop.nearest(@center)).direction()
@@ -143,6 +149,5 @@ pub fn Plate.smash(edit self, breakage: Int) {
   @motion = Motion {}
   @lurch = Motion {}
   @hand = :off
-  @is_broken = true
   @breakage = breakage
 }

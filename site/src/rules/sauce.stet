@@ -56,7 +56,7 @@ pub fn Dab.creep(edit self, under: Plate, seconds: F64) -> Vector? {
   claim @keeps_stall_rule(old self, under, seconds)
 
   // Sauce reaches the counter just once, and only from a plate that's still on it.
-  claim (result is not none) == (@has_dripped and not old @has_dripped and not under.is_broken)
+  claim (result is not none) == (@has_dripped and not old @has_dripped and not under.is_broken())
 
   if @has_dripped or @perch.holds(under, sauce_grip) { return none }
 
@@ -68,5 +68,5 @@ pub fn Dab.creep(edit self, under: Plate, seconds: F64) -> Vector? {
 
   if @perch.spot.length() <= plate.radius { return none }
   @has_dripped = true
-  if under.is_broken { none } else { under.to_counter(@perch.spot) }
+  if under.is_broken() { none } else { under.to_counter(@perch.spot) }
 }

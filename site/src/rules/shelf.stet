@@ -63,7 +63,11 @@ spec fn is_pressed(plate: Plate, spot: Vector) -> Bool { plate.center.distance_t
 
 // A whole plate goes before shards, and newer shards before older.
 spec fn goes_before(one: Plate, other: Plate) -> Bool {
-  other.is_broken and (not one.is_broken or one.breakage > other.breakage)
+  match (one.breakage, other.breakage) {
+    (_, none) => false
+    (none, some(_)) => true
+    (some(mine), some(theirs)) => mine > theirs
+  }
 }
 
 // Of all the shards that are at a spot, these are the last to have fallen.
@@ -73,7 +77,7 @@ fn Kitchen.shards_at(self, spot: Vector) -> Int? {
   var newest: Int? = none
   for i, plate in @plates {
     if not plate.has_shards_at(spot) { continue }
-    if newest is some(other) and @plates[other].breakage > plate.breakage { continue }
+    if newest is some(other) and @plates[other].broke_after(plate) { continue }
     newest = i
   }
 
@@ -83,7 +87,7 @@ fn Kitchen.shards_at(self, spot: Vector) -> Int? {
 spec fn are_newest_shards(found: Int?, plates: [Plate], spot: Vector) -> Bool {
   index = found else return every other in plates { not other.has_shards_at(spot) }
   0 <= index < plates.size and plates[index].has_shards_at(spot) and every other in plates {
-    if other.has_shards_at(spot) { other.breakage <= plates[index].breakage }
+    if other.has_shards_at(spot) { not goes_before(other, plates[index]) }
   }
 }
 

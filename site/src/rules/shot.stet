@@ -60,7 +60,7 @@ pub fn forecast(kitchen: Kitchen, index: Int, shot: Shot) -> Forecast {
   var distances = List<F64>(), distance = 0.0
   trial.skim(index, shot.motion())
   for step in 0..most_steps {
-    if trial.plates[index].is_broken or trial.are_plates_at_rest() { break }
+    if trial.plates[index].is_broken() or trial.are_plates_at_rest() { break }
     from = copy trial.plates[index].center
     if step % steps_between_points == 0 {
       path.push(from)
@@ -70,7 +70,7 @@ pub fn forecast(kitchen: Kitchen, index: Int, shot: Shot) -> Forecast {
     _ = trial.step()
 
     // A fall moves the center out to where the shards land, which is no part of the path.
-    if not trial.plates[index].is_broken {
+    if not trial.plates[index].is_broken() {
       distance += from.distance_to(trial.plates[index].center)
     }
   }

@@ -34,10 +34,10 @@ fn expect_end_hidden(edit kitchen: Kitchen, index: Int, shot: Shot) {
   kitchen.skim(index, shot.motion())
   for _ in 0..longest_wait {
     if kitchen.is_at_rest() { break }
-    if kitchen.plates[index].is_broken or kitchen.are_plates_at_rest() { has_settled = true }
+    if kitchen.plates[index].is_broken() or kitchen.are_plates_at_rest() { has_settled = true }
     if not has_settled { steps += 1 }
     _ = kitchen.step()
-    if not kitchen.plates[index].is_broken { track.push(kitchen.plates[index].center) }
+    if not kitchen.plates[index].is_broken() { track.push(kitchen.plates[index].center) }
   }
 
   expect kitchen.is_at_rest()
@@ -54,7 +54,7 @@ fn expect_ends_hidden(take kitchen: Kitchen, seed: u32) {
   var rng = random.new(seed)
   for _ in 0..3 {
     index = rng.below(kitchen.plates.size)
-    if kitchen.plates[index].is_broken { continue }
+    if kitchen.plates[index].is_broken() { continue }
 
     // Most skims that give out early have hit something, so these go roughly at another plate.
     toward = kitchen.plates[rng.below(kitchen.plates.size)].center - kitchen.plates[index].center

@@ -63,7 +63,7 @@ test "in any skim, food and sauce let go just when their spot is seen to outrun 
     seen = [seen[1], seen[2], kitchen.plates[0]]
 
     // The back edge also shifts a plate, to part them, and that would spoil the measure.
-    if seen[2].is_broken or seen[2].center.y <= 11.001 { return }
+    if seen[2].is_broken() or seen[2].center.y <= 11.001 { return }
     for i, after in perches(kitchen) {
       (some((from, grip)), some((to, _))) = (before[i], after) else continue
       if from.slip is none { expect_grip_rule(seen, from, to, grip) }

@@ -10,11 +10,11 @@ const plain_shot = Shot { aim: 0, strength: 45, spin: 0 }
 var picked = 0
 pub var next = showy_shot
 
-live first_whole = play.world.plates.find_where(plate => not plate.is_broken)
+live first_whole = play.world.plates.find_where(plate => not plate.is_broken())
 
 // When the plate that was picked breaks or is taken away, the first whole one takes its place.
 pub live chosen = if play.world.serials.find(@picked) is some(index)
-    and not play.world.plates[index].is_broken {
+    and not play.world.plates[index].is_broken() {
   some(index)
 } else {
   @first_whole
@@ -52,7 +52,7 @@ pub fn nudge(degrees: Int = 0, strength: Int = 0, spin: Int = 0) {
 
 pub fn pick_next() {
   current = @chosen else return
-  later = play.world.plates[current + 1..].find_where(plate => not plate.is_broken)
+  later = play.world.plates[current + 1..].find_where(plate => not plate.is_broken())
   pick(if later is some(skipped) { current + 1 + skipped } else { @first_whole else current })
 }
 
