@@ -1,4 +1,5 @@
-// The whole scene, and one step of its time.
+// The whole scene, and one step of its time. shelf.stet has Add plate and Take away, and
+// energy.stet has the terms that the claims about energy use.
 import ./collision { Pot, has_gained_nothing, hit_back_edge, hit_plate, hit_pot }
 import ./counter { worktop }
 import ./dish { Dish }
@@ -10,6 +11,7 @@ import ./sauce { Dab }
 import ./top { Top }
 import ./vector { Vector }
 
+part energy
 part shelf
 part proofs/kitchen
 
@@ -173,7 +175,7 @@ pub fn Kitchen.step(edit self) -> List<Noise> {
   // Left to themselves on a still counter, the plates gain no energy from friction, hits and falls
   // together. The allowance for rounding is under a millionth of a joule.
   claim if is_coasting(old @plates, old @top) and are_ordinary(@pots) {
-    has_at_most(@plates, total_energy(old @plates) + 15_000)
+    has_at_most(@plates, total_energy(old @plates) + step_allowance)
   }
 
   @top.advance(tick)
@@ -183,29 +185,80 @@ pub fn Kitchen.step(edit self) -> List<Noise> {
   noises
 }
 
-// In whole millionths of the unit that `Motion.energy` has, so that adding it up rounds nothing.
-spec fn counted(energy: F64) -> Int { (energy * 1e6).to_int_clamped(0, 1_000_000_000_000_000) }
+fn move_plates(edit plates: [Plate], edit top: Top, pots: [Pot]) -> List<Noise> {
+  spec is_proved = is_coasting(old plates, old top) and are_ordinary(pots)
+  claim if is_proved {
+    has_at_most(plates, total_energy(old plates) + step_allowance)
+  }
 
-spec fn counted_energy(plate: Plate) -> Int { counted(plate.motion.energy()) }
+  before = plates.map(plate => plate.motion)
+  for edit plate in plates {
+    invariant if is_proved {
+      is_coasting(plates, top) and total_energy(plates) <= total_energy(old plates)
+    }
 
-spec fn total_energy(plates: [Plate]) -> Int { plates.sum(plate => counted_energy(plate)) }
+    if plate.is_broken() { continue }
+    spec entered = plate
+    plate.feel_forces(top, tick)
+    plate.travel(edit top, tick)
+    proof if is_proved { counts_no_more(plate, entered) }
+  }
 
-// The second part rules out an energy that isn't a number, which would count as nothing.
-spec fn has_at_most(plates: [Plate], total: Int) -> Bool {
-  total_energy(plates) <= total
-    and every plate in plates { plate.motion.energy() <= 2.0 * most_energy }
+  hardest = collide(edit plates, pots)
+
+  // Recording the lurches changes no energy, but the proof has to be told so.
+  spec collided = total_energy(plates)
+  for i, motion in before {
+    invariant total_energy(plates) == collided
+
+    plates[i].lurch = (plates[i].motion - motion) / tick
+  }
+
+  if hardest > quietest_clink { [:clink(hardest)] } else { [] }
 }
 
-// No hand is on any plate, and the towel is still.
-spec fn is_coasting(plates: [Plate], top: Top) -> Bool {
-  top.is_still()
-    and plates.size <= most_plates
-    and total_energy(plates) <= 10_000_000_000_000
-    and every plate in plates { plate.hand is :off and plate.motion.energy() <= most_energy }
-}
+// Returns the speed of the hardest hit. The proof has to allow for rounding one hit at a time, so
+// it numbers the hits of each plate's turn, and compares the plates before and after each.
+fn collide(edit plates: [Plate], pots: [Pot]) -> F64 {
+  spec start = total_energy(old plates)
+  spec is_proved = plates.size <= most_plates
+    and are_ordinary(pots)
+    and has_at_most(old plates, start)
+    and start <= most_counted
+  claim if is_proved { has_at_most(plates, start + step_allowance) }
 
-spec fn are_ordinary(pots: [Pot]) -> Bool {
-  pots.size <= 4 and every pot in pots { 0.0 <= pot.radius <= 1000.0 }
+  var hardest = 0.0
+  for i in 0..plates.size {
+    invariant if is_proved { has_at_most(plates, start + allowance(i, 0)) }
+
+    if plates[i].is_broken() { continue }
+    for j in i + 1..plates.size {
+      invariant if is_proved { has_at_most(plates, start + allowance(i, j)) }
+
+      if plates[j].is_broken() { continue }
+      spec before = plates
+      hardest = max(hardest, hit_plate(edit plates[..j][i], edit plates[j]))
+      proof if is_proved { counts_pair(plates, before, i, j, start + allowance(i, j)) }
+    }
+
+    for k, pot in pots {
+      invariant if is_proved { has_at_most(plates, start + allowance(i, most_plates + k)) }
+
+      spec before = plates
+      hardest = max(hardest, hit_pot(edit plates[i], pot))
+      proof if is_proved {
+        counts_one(plates, before, i, start + allowance(i, most_plates + k))
+      }
+    }
+
+    spec before = plates
+    hardest = max(hardest, hit_back_edge(edit plates[i]))
+    proof if is_proved {
+      counts_one(plates, before, i, start + allowance(i, most_plates + most_pots))
+    }
+  }
+
+  hardest
 }
 
 fn drop_plates(edit plates: [Plate], edit breakages: Int) -> List<Noise> {
@@ -245,74 +298,4 @@ fn move_sauce(edit sauce: [Dab], plates: [Plate], edit top: Top) {
       top.spills.pour(:sauce, drip, drip, dab.radius + 0.5)
     }
   }
-}
-
-fn move_plates(edit plates: [Plate], edit top: Top, pots: [Pot]) -> List<Noise> {
-  spec is_proved = is_coasting(old plates, old top) and are_ordinary(pots)
-  claim if is_proved { has_at_most(plates, total_energy(old plates) + 15_000) }
-
-  before = plates.map(plate => plate.motion)
-  for edit plate in plates {
-    invariant if is_proved {
-      is_coasting(plates, top) and total_energy(plates) <= total_energy(old plates)
-    }
-
-    if plate.is_broken() { continue }
-    spec entered = plate
-    plate.feel_forces(top, tick)
-    plate.travel(edit top, tick)
-    proof if is_proved { counts_no_more(plate, entered) }
-  }
-
-  hardest = collide(edit plates, pots)
-  spec collided = total_energy(plates)
-  for i, motion in before {
-    invariant total_energy(plates) == collided
-
-    plates[i].lurch = (plates[i].motion - motion) / tick
-  }
-
-  if hardest > quietest_clink { [:clink(hardest)] } else { [] }
-}
-
-// Returns the speed of the hardest hit.
-fn collide(edit plates: [Plate], pots: [Pot]) -> F64 {
-  spec start = total_energy(old plates)
-  spec is_proved = plates.size <= most_plates
-    and are_ordinary(pots)
-    and has_at_most(old plates, start)
-    and start <= 10_000_000_000_000
-  claim if is_proved { has_at_most(plates, start + 15_000) }
-
-  var hardest = 0.0
-  for i in 0..plates.size {
-    invariant if is_proved { has_at_most(plates, start + 1200 * i) }
-
-    if plates[i].is_broken() { continue }
-    for j in i + 1..plates.size {
-      invariant if is_proved { has_at_most(plates, start + 1200 * i + 60 * j) }
-
-      if plates[j].is_broken() { continue }
-      spec before = plates
-      hardest = max(hardest, hit_plate(edit plates[..j][i], edit plates[j]))
-      proof if is_proved { counts_pair(plates, before, i, j, start + 1200 * i + 60 * j) }
-    }
-
-    for k, pot in pots {
-      // Each hit may round up by 60 millionths, and a plate has fewer than 20 hits.
-      invariant if is_proved { has_at_most(plates, start + 1200 * i + 60 * (12 + k)) }
-
-      spec before = plates
-      hardest = max(hardest, hit_pot(edit plates[i], pot))
-      proof if is_proved {
-        counts_one(plates, before, i, start + 1200 * i + 60 * (12 + k))
-      }
-    }
-
-    spec before = plates
-    hardest = max(hardest, hit_back_edge(edit plates[i]))
-    proof if is_proved { counts_one(plates, before, i, start + 1200 * i + 60 * 16) }
-  }
-
-  hardest
 }

@@ -1,6 +1,9 @@
 // Adding up the plates' energy, as one or two of them change.
 part of kitchen
 
+// A round number above `most_counted` with a whole step's allowance.
+const most_with_allowance = 11_000_000_000_000
+
 proof fn counts_closely(plate: Plate) {
   require plate.motion.energy() <= 2.0 * most_energy
   claim 0.0 <= plate.motion.energy()
@@ -21,29 +24,29 @@ proof fn counts_no_more(after: Plate, before: Plate) {
 proof fn counts_one(after: [Plate], before: [Plate], i: Int, total: Int) {
   require 0 <= i < before.size,
     after.size == before.size,
-    total <= 11_000_000_000_000,
+    total <= most_with_allowance,
     has_at_most(before, total)
   require every k in 0..before.size { k == i or identical(after[k], before[k]) }
   require has_gained_nothing(after[i], before[i])
-  claim has_at_most(after, total + 60)
+  claim has_at_most(after, total + hit_allowance)
 
   counts_closely(before[i])
   prove counted_energy(before[i]) <= total
   counts_closely(after[i])
   counts_nearly(after[i].motion.energy(), 0.0, before[i].motion.energy(), 0.0)
-  prove counted_energy(after[i]) <= counted_energy(before[i]) + 60
+  prove counted_energy(after[i]) <= counted_energy(before[i]) + hit_allowance
   differs_at(after, before, i, i)
 }
 
 proof fn counts_pair(after: [Plate], before: [Plate], i: Int, j: Int, total: Int) {
   require 0 <= i < j < before.size,
     after.size == before.size,
-    total <= 11_000_000_000_000,
+    total <= most_with_allowance,
     has_at_most(before, total)
   require every k in 0..before.size { k == i or k == j or identical(after[k], before[k]) }
   require after[i].motion.energy() + after[j].motion.energy()
     <= before[i].motion.energy() + before[j].motion.energy() + 4e-5
-  claim has_at_most(after, total + 60)
+  claim has_at_most(after, total + hit_allowance)
 
   differs_at(after, before, i, j)
   shares_count(after[i], after[j], before[i], before[j])
@@ -52,12 +55,12 @@ proof fn counts_pair(after: [Plate], before: [Plate], i: Int, j: Int, total: Int
 proof fn shares_count(first: Plate, second: Plate, old_first: Plate, old_second: Plate) {
   require old_first.motion.energy() <= 2.0 * most_energy,
     old_second.motion.energy() <= 2.0 * most_energy
-  require counted_energy(old_first) + counted_energy(old_second) <= 11_000_000_000_000
+  require counted_energy(old_first) + counted_energy(old_second) <= most_with_allowance
   require first.motion.energy() + second.motion.energy()
     <= old_first.motion.energy() + old_second.motion.energy() + 4e-5
   claim first.motion.energy() <= 2.0 * most_energy and second.motion.energy() <= 2.0 * most_energy
   claim counted_energy(first) + counted_energy(second)
-    <= counted_energy(old_first) + counted_energy(old_second) + 60
+    <= counted_energy(old_first) + counted_energy(old_second) + hit_allowance
 
   counts_closely(old_first)
   counts_closely(old_second)
@@ -85,7 +88,7 @@ proof fn counts_nearly(first: F64, second: F64, old_first: F64, old_second: F64)
     0.0 <= old_first <= 2e7,
     0.0 <= old_second <= 2e7
   require first + second <= old_first + old_second + 4e-5
-  claim counted(first) + counted(second) <= counted(old_first) + counted(old_second) + 60
+  claim counted(first) + counted(second) <= counted(old_first) + counted(old_second) + hit_allowance
 }
 
 // Two lists that are the same but for two places, which may be one.
