@@ -79,38 +79,6 @@ pub fn Kitchen.plate_at(self, spot: Vector) -> Int? {
   @plates.find_where(plate => plate.covers(spot))
 }
 
-// The first place for another plate, working down the counter from the cook's end.
-pub fn Kitchen.free_spot(self) -> Vector? {
-  claim if result is some(spot) { worktop.has(spot) and @touches_nothing_at(spot) }
-
-  for x in 16..190 by 6 {
-    for y in 15..75 by 6 {
-      spot = Vector { x: F64(x), y: F64(y) }
-      if @has_room_at(spot) { return spot }
-    }
-  }
-
-  none
-}
-
-// Whether a plate that's set down here is clear of all that stands or lies on the counter.
-spec fn Kitchen.touches_nothing_at(self, spot: Vector) -> Bool {
-  (every other in @plates { other.is_broken() or other.center.distance_to(spot) > 22.0 })
-    and (every pot in @pots { pot.center.distance_to(spot) > 11.0 + pot.radius })
-    and every morsel in @morsels {
-      if morsel.place is :on_counter(loose) {
-        loose.spot.distance_to(spot) > 11.0 + morsel.food.radius
-      }
-    }
-}
-
-fn Kitchen.has_room_at(self, spot: Vector) -> Bool {
-  reach = plate.radius + 2.0
-  @plates.all(other => other.is_broken() or other.center.distance_to(spot) > reach + plate.radius)
-    and @pots.all(pot => pot.center.distance_to(spot) > reach + pot.radius)
-    and not @morsels.any(morsel => morsel.is_in_the_way_at(spot))
-}
-
 pub fn Kitchen.are_plates_at_rest(self) -> Bool {
   @top.is_still() and @plates.all(plate => plate.is_at_rest())
 }

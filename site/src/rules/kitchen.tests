@@ -197,14 +197,6 @@ test "after any three throws at once, plates only lose energy and everything com
 
 fn energy(kitchen: Kitchen) -> F64 { kitchen.plates.sum(plate => plate.motion.energy()) }
 
-test "plates that are added at free spots touch nothing, until the counter is full" {
-  var kitchen = Kitchen(pots: [Pot { center: xy(40.0, 40.0), radius: 13.0 }])
-  while kitchen.free_spot() is some(spot) { kitchen.add_plate(:custard, spot) }
-  before = copy kitchen.plates
-  _ = kitchen.step()
-  expect kitchen.plates == before and before.size > 12
-}
-
 test "a plate that jams between a pot and the back edge ends just the same at any frame rate" {
   ends = [1, 4, 7, 12].map(steps_a_frame => {
     var kitchen = Kitchen(pots: [Pot { center: xy(60.0, 32.0), radius: 11.0 }])

@@ -18,6 +18,14 @@ fn pea_spots(kitchen: Kitchen) -> List<Vector> {
   kitchen.morsels.filter(morsel => morsel.food == :pea).map(pea => pea.spot(kitchen.plates))
 }
 
+test "plates that are added at free spots touch nothing, until the counter is full" {
+  var kitchen = Kitchen(pots: [Pot { center: xy(40.0, 40.0), radius: 13.0 }])
+  while kitchen.free_spot() is some(spot) { kitchen.add_plate(:custard, spot) }
+  before = copy kitchen.plates
+  _ = kitchen.step()
+  expect kitchen.plates == before and before.size > 12
+}
+
 test "the dishes take turns, and each plate gets the next serial, until twelve are out" {
   var kitchen = printed.set_up(:on_a_break)
   for _ in 0..10 { kitchen.add_next_plate() }
