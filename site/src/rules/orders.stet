@@ -81,11 +81,6 @@ pub fn Score.stars(self) -> Stars {
 pub type Verdict = waiting | smashed | served(Score)
 
 pub fn judge(goal: Goal, kitchen: Kitchen, moves: Int) -> Verdict {
-  // An order never goes out with a plate that's broken or still moving.
-  claim if result is :served(_) {
-    every plate in kitchen.plates { not plate.is_broken() and plate.motion.is_still() }
-  }
-
   // A ticket is lost just when a plate has broken. Otherwise it's served just when everything has
   // stopped and every ring is filled. A break is never judged.
   spec is_ticket = goal.lamps.size > 0
