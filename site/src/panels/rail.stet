@@ -1,16 +1,17 @@
-// The rail of tickets, and the slip that comes back when one is over.
+// The rail, which has a tab for each ticket.
 import browser
 import icons { Icon }
 import widgets/tabs
-import ../rules/orders { Order, Score, Stars }
+import ../rules/orders { Order }
 import ../rules/special/link
-import ../rules/ticket { Ticket, on_a_break }
+import ../rules/ticket { Ticket }
 import ../state/links
 import ../state/play
 import ../state/progress
 import ../state/screen
 import ../state/special
 import ../state/starting
+import ./score { Rating }
 
 // The id that the tabs widget gives to whichever tab is selected.
 const chosen_tab = "tickets-tab"
@@ -88,54 +89,4 @@ view WrittenTitle(title: Str) {
   <bdi class="title written">
     {if title.is_blank() { "Untitled" } else { title }}
   </bdi>
-}
-
-view Rating(stars: Stars) {
-  <span class="rating" role="img" aria-label="{stars} of 3 stars">
-    <b>{"★".repeat(stars)}</b>{"☆".repeat(3 - stars)}
-  </span>
-}
-
-pub fn par_words() -> Text {
-  if play.goal.par is some(par) { "par {par}" } else { "no par yet" }
-}
-
-pub fn moves_and_par() -> Text { "{play.moves.with_noun("move", "moves")}, {par_words()}" }
-
-pub view Slip() {
-  <div class="slip-place" role="status">
-    match play.verdict {
-      :waiting => {}
-      :smashed => <div class="slip">
-        <h2>"Eighty-six that"</h2>
-        <p>"A plate went over the edge."</p>
-        <button class="primary" autofocus on.click={starting.start_over()}>"Try again"</button>
-      </div>
-      :served(score) => <Served score={score}/>
-    }
-  </div>
-}
-
-view Served(score: Score) {
-  <div class="slip">
-    <h2>"Service!"</h2>
-    <Rating stars={score.stars()}/>
-    <ul>
-      <li>"✓ Under the lamp"</li>
-      <li>
-        if score.is_clean { "✓ Nothing spilled" } else { "✗ Food was spilled" }
-      </li>
-      <li>"{if score.is_quick { "✓" } else { "✗" }} {moves_and_par()}"</li>
-    </ul>
-    <div class="row">
-      <button on.click={starting.start_over()}>"Try again"</button>
-      <button
-        class="primary"
-        autofocus
-        on.click={starting.start(play.current.next() else on_a_break)}
-      >
-        if play.current.next() is none { "Take a break" } else { "Next ticket" }
-      </button>
-    </div>
-  </div>
 }

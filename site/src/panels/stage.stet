@@ -14,7 +14,8 @@ import ../state/pointer
 import ../state/screen
 import ../state/special
 import ../state/writing
-import ./rail { Slip, moves_and_par, par_words }
+import ./score { moves_and_par, par_words }
+import ./slip { Slip }
 
 const width = room.right - room.left
 const height = room.bottom + back_edge
