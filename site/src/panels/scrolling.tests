@@ -6,7 +6,7 @@ import ../phone_helpers { is_inside, open_phone, window_box }
 import ../rules/orders { Order }
 import ../rules/special/layout { Layout }
 import ../rules/special/samples { code_by_hand, lamp, plate }
-import ../rules/special/special { Recipe, Special }
+import ../rules/special/special as saved_special { Recipe, Special }
 
 with test_tabs
 
