@@ -12,6 +12,15 @@ pub fn press(tab: BrowserTab, x: F64, y: F64) {
   tab.pointer_down()
 }
 
+// Drags along the counter, a frame at a time, and leaves the button down.
+pub fn slide_pointer(tab: BrowserTab, from: F64, to: F64, y: F64, frames: Int) {
+  press(tab, from, y)
+  for frame in 1..=frames {
+    point(tab, from + (to - from) * F64(frame) / F64(frames), y)
+    wait(17ms)
+  }
+}
+
 pub fn skim(tab: BrowserTab, aim: Int, strength: Int, spin: Int) {
   tab.type("Aim", "{aim}")
   tab.type("Strength", "{strength}")

@@ -1,5 +1,5 @@
 import test_tabs { css, open_tab, wait }
-import ../helpers { pass, point, press, skim, spot_of }
+import ../helpers { open_ticket, pass, point, press, skim, spot_of }
 import ../rules/vector { xy }
 
 with test_tabs
@@ -12,6 +12,15 @@ test "the sliders skim a plate as far as they should" {
   expect tab.texts(css(".reading")) == ["90° left", "25%", "no spin"]
   wait(2s)
   expect spot_of(tab, ".plate.peas").distance_to(xy(28.0, 42.0 - 12.1)) < 0.2
+}
+
+test "a second press while the plate is moving is neither a push nor a move" {
+  tab = open_ticket("Dry run")
+  skim(tab, -8, 64, 6)
+  wait(100ms)
+  tab.click("Skim it")
+  wait(5s)
+  expect tab.is_visible("✓ 1 move, par 1")
 }
 
 test "a plate stops on the landing that was shown, having smeared the water" {

@@ -1,17 +1,8 @@
-import test_tabs { BrowserTab, css, open_tab, wait }
-import ../helpers { pea_counts, point, press, skim, spot_of }
+import test_tabs { css, open_tab, wait }
+import ../helpers { choose_ticket, pea_counts, point, press, skim, slide_pointer, spot_of }
 import ../rules/vector { xy }
 
 with test_tabs
-
-// Drags along the counter, a frame at a time, and leaves the button down.
-fn slide_pointer(tab: BrowserTab, from: F64, to: F64, y: F64, frames: Int) {
-  press(tab, from, y)
-  for frame in 1..=frames {
-    point(tab, from + (to - from) * F64(frame) / F64(frames), y)
-    wait(17ms)
-  }
-}
 
 test "a plate that's flung slides on after it's let go" {
   tab = open_tab("/")
@@ -31,27 +22,6 @@ test "starting over in the middle of a fling lets go of the plate" {
   point(tab, 90.0, 42.0)
   wait(300ms)
   expect spot_of(tab, ".plate.peas") == xy(28.0, 42.0)
-}
-
-test "the towel tows its plate when it's dragged slowly" {
-  set_time_limit(2m)
-  tab = open_tab("/")
-  slide_pointer(tab, 185.0, 165.0, 30.0, 40)
-  tab.pointer_up()
-  wait(1s)
-  expect spot_of(tab, ".towel").distance_to(xy(144.0, 21.0)) < 0.3
-  expect spot_of(tab, ".plate.custard").distance_to(xy(140.0, 21.0)) < 1.5
-}
-
-test "the towel leaves its plate behind when it's whipped, by the pointer or the button" {
-  tab = open_tab("/")
-  for uses_button in [true, false] {
-    if uses_button { tab.click("Whip towel") } else { slide_pointer(tab, 185.0, 98.0, 30.0, 5) }
-    wait(1s)
-    expect spot_of(tab, ".towel").distance_to(xy(77.0, 21.0)) < 0.3
-    expect spot_of(tab, ".plate.custard").distance_to(xy(160.0, 21.0)) < 3.0
-    if uses_button { tab.click("Start over") }
-  }
 }
 
 test "what's poured in a plate's way changes where it will stop, until it's sponged up" {
@@ -108,4 +78,14 @@ test "an added plate doesn't take over the aim after starting over" {
     tab.click("Add plate")
     expect spot_of(tab, ".sight") == kept
   }
+}
+
+test "a ticket puts away the tools, and hides where the plate will land" {
+  tab = open_tab("/")
+  tab.click("Sponge")
+  expect tab.count(css(".landing")) == 1
+  choose_ticket(tab, "Wet side")
+  expect ["Fling", "Sponge", "Oil", "Add plate", "Whip towel"].all(name => tab.is_disabled(name))
+  expect tab.attribute("Skim", "aria-pressed") == "true"
+  expect tab.count(css(".landing")) == 0 and tab.count(css(".forecast")) == 1
 }

@@ -1,5 +1,6 @@
+// Drags on the counter: how any of them ends, and then the towel's, with the moves that they cost.
 import test_tabs { BrowserTab, css, open_tab, wait }
-import ../helpers { moves, open_ticket, pass, point, press, spot_of }
+import ../helpers { moves, open_ticket, pass, point, press, slide_pointer, spot_of }
 import ../rules/vector { Vector, xy }
 
 with test_tabs
@@ -84,6 +85,139 @@ test "no drag is ended by another pointer, whether that's lifted or canceled" {
       })
     }
   }
+}
+
+test "the towel tows its plate when it's dragged slowly" {
+  set_time_limit(2m)
+  tab = open_tab("/")
+  slide_pointer(tab, 185.0, 165.0, 30.0, 40)
+  tab.pointer_up()
+  wait(1s)
+  expect spot_of(tab, ".towel").distance_to(xy(144.0, 21.0)) < 0.3
+  expect spot_of(tab, ".plate.custard").distance_to(xy(140.0, 21.0)) < 1.5
+}
+
+test "the towel leaves its plate behind when it's whipped, by the pointer or the button" {
+  tab = open_tab("/")
+  for uses_button in [true, false] {
+    if uses_button { tab.click("Whip towel") } else { slide_pointer(tab, 185.0, 98.0, 30.0, 5) }
+    wait(1s)
+    expect spot_of(tab, ".towel").distance_to(xy(77.0, 21.0)) < 0.3
+    expect spot_of(tab, ".plate.custard").distance_to(xy(160.0, 21.0)) < 3.0
+    if uses_button { tab.click("Start over") }
+  }
+}
+
+test "one drag of the towel is one move, and a click on it is none" {
+  tab = open_ticket("Old trick")
+  press(tab, 140.0, 58.0)
+  tab.pointer_up()
+  expect moves(tab) == "0 moves, par 1"
+  press(tab, 140.0, 58.0)
+  for x in [116.0, 76.0, 46.0] {
+    point(tab, x, 58.0)
+    wait(17ms)
+  }
+
+  tab.pointer_up()
+  wait(3s)
+  expect tab.texts(css(".slip .rating")) == ["★★★"]
+}
+
+// The tow needs small steps, or the plate slips at each jerk.
+test "fetching a plate with the towel, towing it and snatching the towel away is three moves" {
+  set_time_limit(5m)
+  tab = open_ticket("Soft landing")
+  tab.set_frame_rate(30)
+  press(tab, 168.0, 56.0)
+  point(tab, 26.0, 22.0)
+  wait(2s)
+  for step in 1..=210 {
+    point(tab, 26.0 + 142.0 * F64(step) / 210.0, 22.0 + 36.0 * F64(step) / 210.0)
+    wait(7s / 210)
+  }
+
+  wait(2s)
+  point(tab, 60.0, 56.0)
+  tab.pointer_up()
+  wait(3s)
+  expect tab.texts(css(".slip li")) == ["✓ Under the lamp", "✓ Nothing spilled", "✗ 3 moves, par 2"]
+  expect tab.texts(css(".slip .rating")) == ["★★☆"]
+}
+
+test "a drag of the towel that starts again is another move, in slow motion too" {
+  set_time_limit(2m)
+  for is_slow in [false, true] {
+    tab = open_ticket("Soft landing")
+    if is_slow { tab.click("Slow motion") }
+    press(tab, 168.0, 56.0)
+    for (hold, x, count) in [
+      (0ms, 128.0, "1 move"),
+      (200ms, 108.0, "1 move"),
+      (1s, 106.0, "1 move"),
+      (1s, 104.0, "2 moves"),
+    ] {
+      wait(hold)
+      point(tab, x, 56.0)
+      expect moves(tab) == "{count}, par 2"
+    }
+
+    wait(1s)
+    tab.pointer_up()
+    expect moves(tab) == "2 moves, par 2"
+    tab.close()
+  }
+}
+
+test "a drag of the towel that turns back is another move" {
+  tab = open_ticket("Soft landing")
+  press(tab, 168.0, 56.0)
+  for (x, count) in [
+    (108.0, "1 move"),
+    (123.0, "1 move"),
+    (133.0, "2 moves"),
+    (168.0, "2 moves"),
+    (143.0, "3 moves"),
+  ] {
+    point(tab, x, 56.0)
+    expect moves(tab) == "{count}, par 2"
+  }
+}
+
+test "a snatch of the towel with a little recoil is one move" {
+  tab = open_ticket("Old trick")
+  press(tab, 140.0, 58.0)
+  point(tab, 10.0, 58.0)
+  wait(200ms)
+  point(tab, 20.0, 58.0)
+  tab.pointer_up()
+  wait(3s)
+  expect tab.is_visible("✓ 1 move, par 1") and tab.texts(css(".slip .rating")) == ["★★★"]
+}
+
+test "a whip is one move though its key is pressed twice, and none once the ticket is served" {
+  tab = open_ticket("Old trick")
+  tab.press("t")
+  wait(50ms)
+  tab.press("t")
+  wait(3s)
+  expect tab.is_visible("✓ 1 move, par 1") and spot_of(tab, ".towel") == xy(53.0, 44.0)
+  tab.press("t")
+  wait(1s)
+  expect tab.is_visible("✓ 1 move, par 1") and spot_of(tab, ".towel") == xy(53.0, 44.0)
+}
+
+test "a drag that's still going on can't move the towel or cost a move once the ticket is served" {
+  tab = open_ticket("Old trick")
+  press(tab, 140.0, 58.0)
+  point(tab, 46.0, 58.0)
+  wait(3s)
+  served_at = spot_of(tab, ".towel")
+  point(tab, 20.0, 58.0)
+  wait(500ms)
+  expect tab.is_visible("Service!") and spot_of(tab, ".towel") == served_at
+  point(tab, 90.0, 58.0)
+  expect tab.is_visible("✓ 1 move, par 1") and moves(tab) == "1 move, par 1"
 }
 
 fn towel_and_moves(tab: BrowserTab) -> (Vector, Text) {
