@@ -1,5 +1,5 @@
 import test_tabs { css, open_tab, wait }
-import ./helpers { pass, pea_counts, press, skim, spot_of }
+import ./helpers { pea_counts, press, skim, spot_of }
 import ./rules/vector { xy }
 
 with test_tabs
@@ -22,22 +22,6 @@ test "the custard leans back as its plate is pushed, and ends up upright" {
   wait(4s)
   expect spot_of(tab, ".custard-top") == xy(0.0, 0.0)
   expect spot_of(tab, ".morsel.custard") == spot_of(tab, ".plate.custard")
-}
-
-test "on a phone the counter stands upright, fits the screen and follows a finger" {
-  tab = open_tab("/")
-  tab.resize(390, 800)
-  picture = tab.bounding_box(pass())
-  expect picture.height > 2.0 * picture.width and picture.y + picture.height < 800.0
-  expect not tab.overflows_horizontally(css("html"))
-
-  // A spot on the counter at (x, y) is now in the picture at (y, -x).
-  tab.finger_down(pass(), 69.0, -36.0)
-  tab.finger_move(pass(), 78.0, -20.4)
-  expect tab.texts(css(".reading"))[..2] == ["30° left", "50%"]
-  tab.finger_up()
-  wait(500ms)
-  expect spot_of(tab, ".plate.ravioli").x > 55.0
 }
 
 test "no run of clicks and keys makes the page panic" {

@@ -5,6 +5,7 @@ import ../helpers {
   choose_ticket, chosen_ticket, moves, notice, open_special, outline, play_out, press, put, ratings,
   slip, spot_of, spots_of, write_layout,
 }
+import ../phone_helpers { expect_fit_sideways, is_inside, open_phone, window_box }
 import ../rules/special/samples { code_by_hand, custard_ticket, fullest, lamp, plate, pot }
 import ../rules/vector { xy }
 
@@ -144,6 +145,25 @@ test "going back from a link to the bare address disturbs nothing" {
   expect tab.address() == "/" and notice(tab) == "" and chosen_ticket(tab) == "Wet side"
   tab.forward()
   expect chosen_ticket(tab) == "By hand"
+}
+
+test "a linked ticket's title is in sight, and neither it nor a bad link's sentence is in the way" {
+  set_time_limit(5m)
+  tab = open_phone(667, 375)
+  for (width, height) in [(390, 800), (1280, 800), (667, 375)] {
+    tab.resize(width, height)
+    for title in ["🍮".repeat(24), "﷽".repeat(24), "e" + "\u{301}".repeat(400)] {
+      tab.visit("/#{code_by_hand(custard_ticket(), par: Int.max_value(), title: title)}")
+      expect is_inside(tab.bounding_box(css("[aria-selected=true]")), window_box(width, height))
+      expect not tab.overflows_horizontally(css("html"))
+    }
+  }
+
+  play_out(tab, 0, 60, 0)
+  expect_fit_sideways(tab)
+  tab.visit("/#1.AA")
+  expect notice(tab) != ""
+  expect_fit_sideways(tab)
 }
 
 // Its title is three spaces.

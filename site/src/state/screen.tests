@@ -1,42 +1,29 @@
+// How the page fits windows of each size, and where a press lands in them.
 import test_tabs { BrowserTab, becomes_true, css, open_tab, wait }
-import ../helpers {
-  choose_ticket, chosen_ticket, notice, open_ticket, pass, pea_counts, pen_for, play_out, point,
-  press, skim, slip, spot_of, spots_of,
+import ../helpers { choose_ticket, open_ticket, pass, point, press, skim, spot_of }
+import ../phone_helpers {
+  expect_fit, expect_fit_sideways, is_inside, open_phone, scroll_to_top, window_box,
 }
-import ../phone_helpers { is_inside, open_phone, window_box }
 import ../rules/orders { Order }
-import ../rules/special/samples {
-  code_by_hand, custard_ticket, fullest, lamp, plate, pot, streak, towel,
-}
-import ../rules/special/thing { Spot, Thing }
 import ../rules/vector { Vector, xy }
 import ./pointer { Tool }
 
 with test_tabs
 
-// Using a control may have scrolled the page.
-fn scroll_to_top(tab: BrowserTab) {
-  tab.scroll_by(css(".hint"), 0.0, -2000.0)
+test "on a phone the counter stands upright, fits the screen and follows a finger" {
+  tab = open_tab("/")
+  tab.resize(390, 800)
+  picture = tab.bounding_box(pass())
+  expect picture.height > 2.0 * picture.width and picture.y + picture.height < 800.0
+  expect not tab.overflows_horizontally(css("html"))
+
+  // A spot on the counter at (x, y) is now in the picture at (y, -x).
+  tab.finger_down(pass(), 69.0, -36.0)
+  tab.finger_move(pass(), 78.0, -20.4)
+  expect tab.texts(css(".reading"))[..2] == ["30° left", "50%"]
+  tab.finger_up()
   wait(500ms)
-}
-
-// All that play needs is in the window, and only a slip covers any of it, which is the picture.
-fn expect_fit(tab: BrowserTab, width: Int, height: Int) {
-  boxes = [pass(), css(".hint"), "Spin", "Start over"].map(target => tab.bounding_box(target))
-  for i, box in boxes {
-    expect is_inside(box, window_box(width, height))
-    expect boxes[..i].all(other => not other.overlaps(box))
-  }
-
-  if tab.count(css(".slip")) > 0 {
-    for box in tab.bounding_boxes(css(".slip, .slip button")) {
-      expect is_inside(box, window_box(width, height))
-      expect boxes[1..].all(other => not other.overlaps(box))
-    }
-  }
-
-  expect tab.bounding_box(css(`rect[fill="url(#steel)"]`)).width >= 400.0
-  expect not tab.overflows_horizontally(css("html, .hint"))
+  expect spot_of(tab, ".plate.ravioli").x > 55.0
 }
 
 test "a phone held sideways shows the counter, the count of moves, Spin and Start over" {
@@ -69,24 +56,6 @@ test "a pull gives the same shot on a phone held sideways as on a desk" {
     press(tab, 30.0, 50.0)
     point(tab, 10.0, 55.0)
     expect tab.texts(css(".reading"))[..2] == ["14° left", "57%"]
-  }
-}
-
-// The corners of the range of sideways windows, both sides of the one breakpoint within it, and one
-// more window that's drawn at random.
-fn expect_fit_sideways(tab: BrowserTab) {
-  scroll_to_top(tab)
-  for (width, height) in [
-    (667, 375),
-    (667, 430),
-    (860, 375),
-    (861, 375),
-    (932, 375),
-    (932, 430),
-    (667 + Random.below(266), 375 + Random.below(56)),
-  ] {
-    tab.resize(width, height)
-    expect_fit(tab, width, height)
   }
 }
 
@@ -143,22 +112,6 @@ test "on a phone held sideways, a finger beside the counter scrolls down to the 
   expect is_inside(tab.bounding_box(css("[aria-label=Food]")), window_box(667, 375))
 }
 
-test "Take away can be reached and used by a finger, on a phone either way up" {
-  set_time_limit(2m)
-  for (width, height) in [(390, 800), (667, 375)] {
-    tab = open_phone(width, height)
-    tab.tap("Take away")
-    scroll_to_top(tab)
-    ravioli = in_picture(Spot { x: 36, y: 69 }, width < height)
-    tab.finger_down(pass(), ravioli.x, ravioli.y)
-    tab.finger_up()
-    expect spots_of(tab, ".plate") == [xy(28.0, 42.0), xy(160.0, 21.0)]
-    expect not tab.overflows_horizontally(css("html, [aria-label=Tools] button"))
-    if width > height { expect_fit(tab, width, height) }
-    tab.close()
-  }
-}
-
 test "on a desk, the tools fit their buttons and the whole page fits the window" {
   tab = open_tab("/")
   for (width, height) in [(1070, 768), (1280, 800), (1920, 1080)] {
@@ -195,81 +148,4 @@ test "at every size of window, a press lands on the spot that's drawn under it" 
       expect chosen_by_click(tab, custard + way * 11.5) == xy(28.0, 42.0)
     }
   }
-}
-
-fn write_by_finger(tab: BrowserTab, thing: Thing, is_upright: Bool) {
-  tab.tap(pen_for(thing))
-  start = in_picture(thing.spot(), is_upright)
-  tab.finger_down(pass(), start.x, start.y)
-  if thing is :streak(_, _, to) {
-    end = in_picture(to, is_upright)
-    tab.finger_move(pass(), end.x, end.y)
-  }
-
-  tab.finger_up()
-}
-
-fn in_picture(spot: Spot, is_upright: Bool) -> Vector {
-  if is_upright { xy(F64(spot.y), F64(-spot.x)) } else { spot.vector() }
-}
-
-test "the fullest ticket can be written on a phone either way up, and its link plays sideways" {
-  set_time_limit(10m)
-  title = "👨‍👩‍👧‍👦🇫🇷🍮".repeat(8)
-  for (width, height) in [(390, 800), (667, 375)] {
-    tab = open_phone(width, height)
-    tab.click(css("[role=tab]:nth-child(10)"))
-    tab.click("Clear")
-    for box in tab.bounding_boxes(css(".stage > svg, .hint, [aria-label='Writing tools'] button")) {
-      expect is_inside(box, window_box(width, height))
-    }
-
-    for thing in fullest() { write_by_finger(tab, thing, width < height) }
-    for extra in [
-      plate(120, 48), lamp(100, 40), pot(90, 11), towel(50, 50), streak(:oil, (5, 5), (9, 9)),
-    ] {
-      write_by_finger(tab, extra, width < height)
-      expect notice(tab).starts_with("A ticket can't have more than {extra.kind().most} ")
-    }
-
-    tab.type("Title", title)
-    tab.click("Cook it")
-    if width > height { expect_fit(tab, width, height) }
-    play_out(tab, 0, 36, 0)
-    expect slip(tab) == ["★★★", "✓ 1 move, par 1"]
-    tab.click("Copy link")
-    (address, code) = (tab.value("Link"), code_by_hand(fullest(), title: title))
-    expect address.size <= 2000 and address.ends_with("/#{code}")
-    expect not tab.overflows_horizontally(css("html"))
-
-    tab.resize(667, 375)
-    tab.visit("/#{code}")
-    expect chosen_ticket(tab) == title
-    expect spots_of(tab, ".plate") == fullest()[..12].map(thing => thing.spot().vector())
-    expect pea_counts(tab) == [84, 0, 0] and tab.count(css(".morsel.pea")) == 84
-    expect_fit(tab, 667, 375)
-    play_out(tab, 0, 36, 0)
-    expect slip(tab) == ["★★★", "✓ 1 move, par 1"]
-    expect_fit_sideways(tab)
-    tab.close()
-  }
-}
-
-test "a linked ticket's title is in sight, and neither it nor a bad link's sentence is in the way" {
-  set_time_limit(5m)
-  tab = open_phone(667, 375)
-  for (width, height) in [(390, 800), (1280, 800), (667, 375)] {
-    tab.resize(width, height)
-    for title in ["🍮".repeat(24), "﷽".repeat(24), "e" + "\u{301}".repeat(400)] {
-      tab.visit("/#{code_by_hand(custard_ticket(), par: Int.max_value(), title: title)}")
-      expect is_inside(tab.bounding_box(css("[aria-selected=true]")), window_box(width, height))
-      expect not tab.overflows_horizontally(css("html"))
-    }
-  }
-
-  play_out(tab, 0, 60, 0)
-  expect_fit_sideways(tab)
-  tab.visit("/#1.AA")
-  expect notice(tab) != ""
-  expect_fit_sideways(tab)
 }

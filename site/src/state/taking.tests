@@ -1,10 +1,12 @@
 // Taking plates away on a break.
 import test_tabs { BrowserTab, becomes_true, css, open_tab, wait }
 import ../helpers {
-  choose_ticket, notice, outline, pea_counts, play_out, point, press, put, skim, spot_of, spots_of,
-  write_layout,
+  choose_ticket, notice, outline, pass, pea_counts, play_out, point, press, put, skim, spot_of,
+  spots_of, write_layout,
 }
+import ../phone_helpers { expect_fit, in_picture, open_phone, scroll_to_top }
 import ../rules/special/samples { code_by_hand, custard_ticket }
+import ../rules/special/thing { Spot }
 import ../rules/vector { Vector, xy }
 
 with test_tabs
@@ -201,6 +203,22 @@ test "Take away can't be used on a ticket, a linked ticket or a cooked special" 
   tab.click("Cook it")
   expect not tab.is_visible("Take away")
   expect_a_pull_to_skim(tab, xy(30.0, 45.0))
+}
+
+test "Take away can be reached and used by a finger, on a phone either way up" {
+  set_time_limit(2m)
+  for (width, height) in [(390, 800), (667, 375)] {
+    tab = open_phone(width, height)
+    tab.tap("Take away")
+    scroll_to_top(tab)
+    on_ravioli = in_picture(Spot { x: 36, y: 69 }, width < height)
+    tab.finger_down(pass(), on_ravioli.x, on_ravioli.y)
+    tab.finger_up()
+    expect spots_of(tab, ".plate") == [xy(28.0, 42.0), xy(160.0, 21.0)]
+    expect not tab.overflows_horizontally(css("html, [aria-label=Tools] button"))
+    if width > height { expect_fit(tab, width, height) }
+    tab.close()
+  }
 }
 
 test "plates can be swapped until their peas fill the counter, and a break shot still comes to rest" {

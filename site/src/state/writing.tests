@@ -1,7 +1,13 @@
-import test_tabs { css, wait }
+import test_tabs { BrowserTab, css, wait }
 import ../helpers {
-  choose_ticket, draw, moves, notice, open_special, outline, pass, point, press, put, spots_of,
+  choose_ticket, chosen_ticket, draw, moves, notice, open_special, outline, pass, pea_counts,
+  pen_for, play_out, point, press, put, slip, spots_of,
 }
+import ../phone_helpers {
+  expect_fit, expect_fit_sideways, in_picture, is_inside, open_phone, window_box,
+}
+import ../rules/special/samples { code_by_hand, fullest, lamp, plate, pot, streak, towel }
+import ../rules/special/thing { Thing }
 import ../rules/vector { xy }
 
 with test_tabs
@@ -109,4 +115,58 @@ test "the layout is kept between visits, unless what's saved breaks a rule" {
   tab.reload()
   choose_ticket(tab, "My special")
   expect tab.count(css(".plate, .pot")) == 0
+}
+
+fn write_by_finger(tab: BrowserTab, thing: Thing, is_upright: Bool) {
+  tab.tap(pen_for(thing))
+  start = in_picture(thing.spot(), is_upright)
+  tab.finger_down(pass(), start.x, start.y)
+  if thing is :streak(_, _, to) {
+    end = in_picture(to, is_upright)
+    tab.finger_move(pass(), end.x, end.y)
+  }
+
+  tab.finger_up()
+}
+
+test "the fullest ticket can be written on a phone either way up, and its link plays sideways" {
+  set_time_limit(10m)
+  title = "👨‍👩‍👧‍👦🇫🇷🍮".repeat(8)
+  for (width, height) in [(390, 800), (667, 375)] {
+    tab = open_phone(width, height)
+    tab.click(css("[role=tab]:nth-child(10)"))
+    tab.click("Clear")
+    for box in tab.bounding_boxes(css(".stage > svg, .hint, [aria-label='Writing tools'] button")) {
+      expect is_inside(box, window_box(width, height))
+    }
+
+    for thing in fullest() { write_by_finger(tab, thing, width < height) }
+    for extra in [
+      plate(120, 48), lamp(100, 40), pot(90, 11), towel(50, 50), streak(:oil, (5, 5), (9, 9)),
+    ] {
+      write_by_finger(tab, extra, width < height)
+      expect notice(tab).starts_with("A ticket can't have more than {extra.kind().most} ")
+    }
+
+    tab.type("Title", title)
+    tab.click("Cook it")
+    if width > height { expect_fit(tab, width, height) }
+    play_out(tab, 0, 36, 0)
+    expect slip(tab) == ["★★★", "✓ 1 move, par 1"]
+    tab.click("Copy link")
+    (address, code) = (tab.value("Link"), code_by_hand(fullest(), title: title))
+    expect address.size <= 2000 and address.ends_with("/#{code}")
+    expect not tab.overflows_horizontally(css("html"))
+
+    tab.resize(667, 375)
+    tab.visit("/#{code}")
+    expect chosen_ticket(tab) == title
+    expect spots_of(tab, ".plate") == fullest()[..12].map(thing => thing.spot().vector())
+    expect pea_counts(tab) == [84, 0, 0] and tab.count(css(".morsel.pea")) == 84
+    expect_fit(tab, 667, 375)
+    play_out(tab, 0, 36, 0)
+    expect slip(tab) == ["★★★", "✓ 1 move, par 1"]
+    expect_fit_sideways(tab)
+    tab.close()
+  }
 }
