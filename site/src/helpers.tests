@@ -21,16 +21,24 @@ pub fn slide_pointer(tab: BrowserTab, from: F64, to: F64, y: F64, frames: Int) {
   }
 }
 
-pub fn skim(tab: BrowserTab, aim: Int, strength: Int, spin: Int) {
+pub fn set_sliders(tab: BrowserTab, aim: Int, strength: Int, spin: Int) {
   tab.type("Aim", "{aim}")
   tab.type("Strength", "{strength}")
   tab.type("Spin", "{spin}")
+}
+
+pub fn skim(tab: BrowserTab, aim: Int, strength: Int, spin: Int) {
+  set_sliders(tab, aim, strength, spin)
   tab.click("Skim it")
+}
+
+pub fn attribute(tab: BrowserTab, selector: Str, name: Str) -> Text {
+  tab.attribute(css(selector), name) else panic("{selector} has no {name}")
 }
 
 // Where something is drawn. Its transform begins "translate(X Y)".
 pub fn spot_of(tab: BrowserTab, selector: Str) -> Vector {
-  transform = tab.attribute(css(selector), "transform") else panic("it has no transform")
+  transform = attribute(tab, selector, "transform")
   (inside, _) = (transform.strip_prefix("translate(") else panic("it isn't placed")).cut(')')
   [x, y] = inside.words().list().filter_map(word => word.to_float()) else panic("it has no x and y")
   xy(x, y)
@@ -87,9 +95,7 @@ pub fn spots_of(tab: BrowserTab, selector: Str) -> List<Vector> {
   List.filled_by(tab.count(css(selector)), i => spot_of(tab, ":nth-child({i + 1} of {selector})"))
 }
 
-pub fn outline(tab: BrowserTab, liquid: Str) -> Text {
-  tab.attribute(css(".{liquid} .liquid"), "d") else panic("it isn't drawn")
-}
+pub fn outline(tab: BrowserTab, liquid: Str) -> Text { attribute(tab, ".{liquid} .liquid", "d") }
 
 // The sentence in the line of help that says what went wrong, or "" if there's none.
 pub fn notice(tab: BrowserTab) -> Text { tab.texts(css(".notice")).join("") }

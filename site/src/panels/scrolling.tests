@@ -88,7 +88,7 @@ test "each printed ticket begins at the top of the page, with its whole tab on t
   }
 }
 
-test "so does one that's reached by a slip, a link, the history, Cook it, Edit or another tab" {
+test "a ticket begins in sight after a slip, a link, the history, Cook it, Edit or another tab" {
   set_time_limit(5m)
   for (width, height) in phones {
     tab = open_phone(width, height)

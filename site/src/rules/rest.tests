@@ -81,7 +81,10 @@ test "after any moves on any ticket, all is at rest within five seconds of the p
   expect_rest_after(moves, set_up(order), seed)
 }
 
-test "so it is on any written ticket, however crowded" (moves: [Move; 4], seed: u32) {
+test "on any written ticket, however crowded, all is at rest within five seconds of the plates" (
+  moves: [Move; 4],
+  seed: u32,
+) {
   set_time_limit(5m)
   expect_rest_after(moves, cooking.set_up(any_layout(seed)), seed)
 }
@@ -136,7 +139,10 @@ test "every ticket has pots that the proofs cover, and no fling or whip nears th
   expect_within_proofs(set_up(order), goals)
 }
 
-test "nor does one on any written ticket" (seed: u32, goals: [(u8, u8); 12]) {
+test "any written ticket has pots that the proofs cover, and no fling or whip nears the most energy" (
+  seed: u32,
+  goals: [(u8, u8); 12],
+) {
   set_time_limit(2m)
   expect_within_proofs(cooking.set_up(any_layout(seed)), goals)
 }

@@ -74,7 +74,9 @@ test "on any ticket, the dots leave out the last quarter of the way, and no more
   expect_ends_hidden(printed.set_up(order), seed)
 }
 
-test "so they do on any written ticket, however crowded" (seed: u32) {
+test "on any written ticket, however crowded, the dots leave out the last quarter and no more" (
+  seed: u32,
+) {
   set_time_limit(5m)
   expect_ends_hidden(cooking.set_up(any_layout(seed)), seed)
 }
