@@ -12,6 +12,6 @@ button { grid-column: span var(--span, 2); padding-inline: 2px; min-width: 0; wh
   section { grid-template-columns: 1fr 1fr; }
   button { grid-column: auto; }
   .take_away :global(svg) { display: none; }
-  button:last-child, section:not(.own) > button:nth-last-child(2) { order: -1; }
-  .own > button:last-child { grid-column: span 2; }
+  .start-over, section:not(.own) > .whip { order: -1; }
+  .own > .start-over { grid-column: span 2; }
 }

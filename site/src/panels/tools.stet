@@ -14,13 +14,13 @@ pub view ToolPanel() {
       <Tools/>
     }
     <button
-      class="small"
+      class="small whip"
       disabled={play.world.top.towel is none or not play.is_open}
       on.click={pointer.whip()}
     >
       "Whip towel"
     </button>
-    <button class="small" on.click={starting.start_over()}>"Start over"</button>
+    <button class="small start-over" on.click={starting.start_over()}>"Start over"</button>
   </section>
 }
 

@@ -1,10 +1,11 @@
 // How the page fits windows of each size, and where a press lands in them.
 import test_tabs { BrowserTab, becomes_true, css, open_tab, wait }
-import ../helpers { choose_ticket, open_ticket, pass, point, press, skim, spot_of }
+import ../helpers { choose_ticket, open_ticket, pass, point, press, skim, spot_of, write_layout }
 import ../phone_helpers {
   expect_fit, expect_fit_sideways, is_inside, open_phone, scroll_to_top, window_box,
 }
 import ../rules/orders { Order }
+import ../rules/special/samples { custard_ticket }
 import ../rules/vector { Vector, xy }
 import ./pointer { Tool }
 
@@ -82,6 +83,32 @@ test "every ticket, tool and slip fits any sideways window, with a touch screen 
       tab.click("Try again")
     }
   }
+}
+
+// These controls in the order that they're seen: from the top, and then from the left.
+fn as_seen(tab: BrowserTab, controls: List<Text>) -> List<Text> {
+  controls.sorted_by(control => {
+    box = tab.bounding_box(control)
+    (box.y, box.x)
+  })
+}
+
+test "a phone puts Spin first, and sideways Start over too, with Whip towel unless it's cooking" {
+  set_time_limit(2m)
+  dials: List<Text> = ["Aim", "Strength", "Spin"]
+  tools: List<Text> = ["Skim", "Add plate", "Whip towel", "Start over"]
+  tab = open_phone(1280, 800)
+  expect as_seen(tab, dials) == dials and as_seen(tab, tools) == tools
+  tab.resize(390, 800)
+  expect as_seen(tab, dials) == ["Spin", "Aim", "Strength"] and as_seen(tab, tools) == tools
+  tab.resize(667, 375)
+  expect as_seen(tab, dials) == ["Spin", "Aim", "Strength"]
+  expect as_seen(tab, tools) == ["Whip towel", "Start over", "Skim", "Add plate"]
+
+  choose_ticket(tab, "My special")
+  write_layout(tab, custard_ticket())
+  tab.click("Cook it")
+  expect as_seen(tab, ["Edit", "Whip towel", "Start over"]) == ["Start over", "Edit", "Whip towel"]
 }
 
 // A line of text is as tall as its letters make it.
