@@ -6,11 +6,11 @@ input { width: 100%; min-width: 0; min-height: 0; height: 1.4rem; }
 .buttons button { flex: 1; padding-inline: 4px; white-space: nowrap; }
 
 /* A pull sets the other two, so on a phone the spin comes first, where it's in reach. */
-@media (orientation: portrait) { .dial:nth-child(3) { order: -1; } }
+@media (orientation: portrait) { .first-on-phone { order: -1; } }
 
 /* On a phone held sideways, the panel is narrow, so each slider goes under its words. */
 @media (560px <= width <= 1000px) and (height <= 500px) {
   .dial { grid-template-columns: auto auto; gap: 0; }
-  .dial:nth-child(3) { order: -1; }
+  .first-on-phone { order: -1; }
   input { grid-area: 2 / 1 / auto / span 2; }
 }

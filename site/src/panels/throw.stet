@@ -4,42 +4,31 @@ import ../state/play
 
 pub view ThrowPanel() {
   <section class="panel" aria-label="Throw">
-    <div class="dial">
-      <span>"Aim"</span>
-      <input
-        type="range"
-        min="-180"
-        max="180"
-        aria-label="Aim"
-        value={aim.next.aim}
-        on.input={aim.set_aim(value)}
-      />
-      <span class="reading">{aim_words(aim.next.aim)}</span>
-    </div>
-    <div class="dial">
-      <span>"Strength"</span>
-      <input
-        type="range"
-        min="0"
-        max="100"
-        aria-label="Strength"
-        value={aim.next.strength}
-        on.input={aim.set_strength(value)}
-      />
-      <span class="reading">"{aim.next.strength}%"</span>
-    </div>
-    <div class="dial">
-      <span>"Spin"</span>
-      <input
-        type="range"
-        min="-25"
-        max="25"
-        aria-label="Spin"
-        value={aim.next.spin}
-        on.input={aim.set_spin(value)}
-      />
-      <span class="reading">{spin_words(F64(aim.next.spin) / 10.0)}</span>
-    </div>
+    <Dial
+      label="Aim"
+      reading={aim_words(aim.next.aim)}
+      min="-180"
+      max="180"
+      value={aim.next.aim}
+      on.input={aim.set_aim(value)}
+    />
+    <Dial
+      label="Strength"
+      reading="{aim.next.strength}%"
+      min="0"
+      max="100"
+      value={aim.next.strength}
+      on.input={aim.set_strength(value)}
+    />
+    <Dial
+      label="Spin"
+      reading={spin_words(F64(aim.next.spin) / 10.0)}
+      is_first_on_phone={true}
+      min="-25"
+      max="25"
+      value={aim.next.spin}
+      on.input={aim.set_spin(value)}
+    />
     <div class="buttons">
       <button
         class="primary small"
@@ -53,6 +42,14 @@ pub view ThrowPanel() {
       </button>
     </div>
   </section>
+}
+
+view Dial(label: Str, reading: Str, is_first_on_phone: Bool = false, ...input) {
+  <div class="dial" class.first-on-phone={is_first_on_phone}>
+    <span>{label}</span>
+    <input type="range" aria-label={label} .../>
+    <span class="reading">{reading}</span>
+  </div>
 }
 
 fn aim_words(degrees: Int) -> Text {
