@@ -1,8 +1,19 @@
 import test_tabs { css, wait }
-import ../helpers { chosen_ticket, moves, open_ticket, play_out, ratings, skim, slip, spot_of }
+import ../helpers {
+  chosen_ticket, moves, open_ticket, play_out, ratings, set_sliders, skim, slip, spot_of,
+}
 import ../rules/vector { xy }
 
 with test_tabs
+
+test "the first ticket is won as README.md shows" {
+  tab = open_ticket("Dry run")
+  set_sliders(tab, -8, 64, 6)
+  expect tab.texts(css(".reading")) == ["8° left", "64%", "↻ 0.6 rev/s"]
+  tab.click("Skim it")
+  wait(5s)
+  expect slip(tab) == ["★★★", "✓ 1 move, par 1"]
+}
 
 test "a plate that stops under the lamp is served, and its stars are kept" {
   tab = open_ticket("Dry run")
